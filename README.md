@@ -1,0 +1,2 @@
+# reblock
+Feeds fixed, overlapping blocks of samples to audio effects, from a host's irregular deliveries.
