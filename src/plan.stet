@@ -1,0 +1,75 @@
+// Flattens a route into a list of steps, and works out the size of the ring after each one.
+
+import ./route { Blocks, Problem, Route }
+import ./timing { Timing }
+
+// No list can be longer than this. Staying below it also keeps the sums here from overflowing.
+const max_samples = 1 << 48
+
+// A stream of samples, which gets a ring that reaches `history` samples back.
+pub data Signal { timing: Timing, history: Size = 0 }
+
+// A place where a signal is read. The reader hears `silence` samples before the signal's first.
+pub data Tap { signal: Size, silence: Size }
+
+pub data Stage<Id: Plain> { id: Id, from: Tap, size: Size }
+
+// Signal 0 is the host's input. Step n writes signal n + 1, and reads only earlier ones.
+pub type Plan<Id: Plain> {
+  pub readonly signals: List<Signal>,
+  pub readonly steps: List<Stage<Id>> = [],
+  pub readonly output: Tap = Tap { signal: 0, silence: 0 },
+}
+
+pub fn Plan.new(route: Route<Id>, pass_size: Size) -> Plan<Id> fails Problem {
+  var plan = Plan<Id> { signals: [Signal { timing: Timing.of_input(pass_size) }] }
+  last = plan.add_route(route, 0)
+  silence = plan.signals[last].timing.lag
+  plan.output = plan.add_tap(last, silence, backlog: silence)
+  plan
+}
+
+// How many samples late the host's output is.
+pub fn Plan.delay(self) -> Size { @output.silence }
+
+pub fn Plan.largest_block(self) -> Size { @steps.map(stage => stage.size).max() else 0 }
+
+// Feeds the signal `from` to a route, and returns the signal that comes out of it.
+fn Plan.add_route(edit self, route: Route<Id>, from: Size) -> Size fails Problem {
+  match route {
+    :dry => from
+    :effect(id, blocks) => @add_stage(id, blocks, from)
+    :series(parts) => {
+      var last = from
+      for part in parts { last = @add_route(part, last) }
+      last
+    }
+  }
+}
+
+fn Plan.add_stage(edit self, id: Id, blocks: Blocks, from: Size) -> Size fails Problem {
+  blocks.check()
+  size = checked_samples(blocks.size)
+  tap = @add_tap(from, silence: 0, backlog: size - 1)
+  @add_step(Stage { id, from: tap, size }, @signals[from].timing.after_stage(size))
+}
+
+// Makes room in a signal's ring for a reader that leaves at most `backlog` samples for the next
+// pass. That pass may add a whole burst before the reader gets its turn.
+fn Plan.add_tap(edit self, from: Size, silence: Size, backlog: Size) -> Tap fails Problem {
+  edit signal = @signals[from]
+  signal.history = max(signal.history, checked_samples(backlog + signal.timing.burst))
+  Tap { signal: from, silence }
+}
+
+fn Plan.add_step(edit self, take step: Stage<Id>, timing: Timing) -> Size fails Problem {
+  _ = checked_samples(timing.lag)
+  @steps.push(step)
+  @signals.push(Signal { timing })
+  @steps.size
+}
+
+fn checked_samples(count: Int) -> Size fails Problem {
+  if count > max_samples { fail :too_large }
+  count
+}
