@@ -9,6 +9,7 @@ import ./src/steps
 
 pub type Route<Id: Plain> = routes.Route<Id>
 pub type Blocks = routes.Blocks
+pub type Merge = routes.Merge
 pub type Problem = routes.Problem
 
 // A longer delivery is taken in several passes, so the rings don't depend on the host's sizes, and
@@ -29,7 +30,7 @@ pub fn Adapter.new(route: Route<Id>) -> Adapter<Id> fails Problem {
 
 fn Adapter.with_pass_size(route: Route<Id>, pass_size: Size) -> Adapter<Id> fails Problem {
   plan = Plan.new(route, pass_size)
-  rings = plan.signals.map(signal => Ring.new(signal.history))
+  rings = plan.signals.map(signal => Ring.new(signal.history, signal.draft_size))
   scratch = List.filled(plan.largest_block(), F32(0))
   Adapter { plan, pass_size, rings, scratch }
 }

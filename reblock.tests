@@ -1,4 +1,6 @@
-fn effect(id: Int, size: Int) -> Route<Int> { :effect(id, Blocks { size }) }
+fn effect(id: Int, size: Int, overlap: Int = 0) -> Route<Int> {
+  :effect(id, Blocks { size, overlap })
+}
 
 // The samples 1, 2, 3 and so on, which can be told from each other and from silence.
 fn ramp(size: Size) -> List<F32> { List.filled_by(size, i => F32(i + 1)) }
@@ -63,4 +65,63 @@ test "a block size that's empty or absurd is refused" {
   expect Adapter.new(effect(0, Int.min_value())) fails :bad_size(_)
   expect Adapter.new(effect(0, Int.max_value())) fails :too_large
   expect Adapter.new(:series([effect(0, 1 << 47), effect(1, 1 << 48)])) fails :too_large
+}
+
+test "each block repeats the end of the one before, and the first repeats silence" {
+  var adapter = Adapter.new(effect(0, 5, overlap: 3)), seen = List<List<F32>>()
+  _ = play(edit adapter, ramp(7), [3, 3], (_, edit block) => {
+    seen.push(copy block)
+    block.fill(-1.0)  // The next block mustn't see this.
+  })
+
+  expect seen == [[0.0, 0.0, 0.0, 1.0, 2.0], [0.0, 1.0, 2.0, 3.0, 4.0], [2.0, 3.0, 4.0, 5.0, 6.0]]
+  expect adapter.delay() == 4
+}
+
+test "unchanged blocks give back the input with any overlap" {
+  size = each(1..10)
+  var adapter = Adapter.with_pass_size(effect(0, size, overlap: each(0..size)), each(1, 4))
+  input = ramp(60).map(sample => 1.0 / sample)
+  expect play(edit adapter, input, [1, 7, 0, 2], (_, _) => {}) == delayed(input, size - 1)
+  expect adapter.delay() == size - 1
+}
+
+test "unchanged blocks keep even the oddest floats" {
+  odd = [-0.0, 0.0, F32.infinity(), -F32.infinity(), F32.nan(), F32.max_value(), 1e-45, 0.1]
+  input = odd.repeat(4)
+  var adapter = Adapter.new(effect(0, 7, overlap: 5))
+  output = play(edit adapter, input, [], (_, _) => {})
+  expect output.map(sample => sample.bits()) == delayed(input, 6).map(sample => sample.bits())
+}
+
+test "results that are added as they are sum up" {
+  var adapter = Adapter.new(:effect(0, Blocks { size: 3, overlap: 2, merge: :add }))
+  output = play(edit adapter, ramp(5), [], (_, edit block) => block.copy_from([1.0, 10.0, 100.0]))
+  expect output == [1.0, 11.0, 111.0, 111.0, 111.0]
+}
+
+test "a crossfade hides a jump between blocks" {
+  var adapter = Adapter.new(effect(0, 256, overlap: 128)), level = F32(0)
+  output = play(edit adapter, ramp(2000), [], (_, edit block) => {
+    level = 1.0 - level
+    block.fill(level)
+  })
+
+  for i in 1..output.size { expect output[i].is_near(output[i - 1], 0.013) }
+  expect output.any(sample => sample > 0.99) and output[1000..].any(sample => sample < 0.01)
+}
+
+test "a bad result doesn't outlast its block" {
+  var adapter = Adapter.new(effect(0, 4, overlap: 2)), is_first = true
+  output = play(edit adapter, ramp(20), [], (_, edit block) => {
+    if is_first { block.fill(F32.nan()) }
+    is_first = false
+  })
+
+  expect output[5..] == delayed(ramp(20), 3)[5..]
+}
+
+test "an overlap has to leave something new in each block" {
+  overlap = each(-1, 4, 5)
+  expect Adapter.new(effect(0, 4, overlap)) fails Problem.bad_overlap(overlap)
 }

@@ -1,18 +1,27 @@
 // Flattens a route into a list of steps, and works out the size of the ring after each one.
 
-import ./route { Blocks, Problem, Route }
+import ./mixing
+import ./route { Blocks, Merge, Problem, Route }
 import ./timing { Timing }
 
 // No list can be longer than this. Staying below it also keeps the sums here from overflowing.
 const max_samples = 1 << 48
 
-// A stream of samples, which gets a ring that reaches `history` samples back.
-pub data Signal { timing: Timing, history: Size = 0 }
+// A stream of samples, which gets a ring that reaches `history` samples back, and has room for
+// `draft_size` unfinished ones ahead.
+pub data Signal { timing: Timing, history: Size = 0, draft_size: Size = 0 }
 
 // A place where a signal is read. The reader hears `silence` samples before the signal's first.
 pub data Tap { signal: Size, silence: Size }
 
-pub data Stage<Id: Plain> { id: Id, from: Tap, size: Size }
+pub data Stage<Id: Plain> {
+  id: Id,
+  from: Tap,
+  size: Size,
+  hop: Size,  // How far each block starts after the one before.
+  merge: Merge,
+  shares: List<F32>,  // For a crossfade.
+} where 0 < hop <= size
 
 // Signal 0 is the host's input. Step n writes signal n + 1, and reads only earlier ones.
 pub type Plan<Id: Plain> {
@@ -30,7 +39,7 @@ pub fn Plan.new(route: Route<Id>, pass_size: Size) -> Plan<Id> fails Problem {
 }
 
 // How many samples late the host's output is.
-pub fn Plan.delay(self) -> Size { @output.silence }
+pub fn Plan.delay(self) -> Size { @signals[@output.signal].timing.shift + @output.silence }
 
 pub fn Plan.largest_block(self) -> Size { @steps.map(stage => stage.size).max() else 0 }
 
@@ -50,8 +59,15 @@ fn Plan.add_route(edit self, route: Route<Id>, from: Size) -> Size fails Problem
 fn Plan.add_stage(edit self, id: Id, blocks: Blocks, from: Size) -> Size fails Problem {
   blocks.check()
   size = checked_samples(blocks.size)
-  tap = @add_tap(from, silence: 0, backlog: size - 1)
-  @add_step(Stage { id, from: tap, size }, @signals[from].timing.after_stage(size))
+  overlap = checked_samples(blocks.overlap)
+  hop = size - overlap
+
+  // The first block overlaps silence, so that the first sample is in as many blocks as any other.
+  tap = @add_tap(from, silence: overlap, backlog: size - 1)
+  timing = @signals[from].timing.after_stage(hop, shift: overlap)
+  shares = if blocks.merge is :crossfade { mixing.crossfade_shares(size, overlap) } else { [] }
+  stage = Stage { id, from: tap, size, hop, merge: blocks.merge, shares }
+  @add_step(stage, Signal { timing, draft_size: overlap })
 }
 
 // Makes room in a signal's ring for a reader that leaves at most `backlog` samples for the next
@@ -62,10 +78,10 @@ fn Plan.add_tap(edit self, from: Size, silence: Size, backlog: Size) -> Tap fail
   Tap { signal: from, silence }
 }
 
-fn Plan.add_step(edit self, take step: Stage<Id>, timing: Timing) -> Size fails Problem {
-  _ = checked_samples(timing.lag)
+fn Plan.add_step(edit self, take step: Stage<Id>, signal: Signal) -> Size fails Problem {
+  _ = checked_samples(signal.timing.shift + signal.timing.lag)
   @steps.push(step)
-  @signals.push(Signal { timing })
+  @signals.push(signal)
   @steps.size
 }
 

@@ -4,21 +4,22 @@
 // stream, so a signal that splits into several paths is stored only once. The stream is silent
 // before position 0, so loading silence for a reader just means starting it at a negative position.
 
-// The sample at position `written` will go in `samples[head]`.
-pub type Ring { samples: List<F32>, head: Size, pub readonly written: Int }
-  where head < samples.size
+// The sample at position `written` will go in `samples[head]`. Readers may look at the `history`
+// samples before it. The rest of the ring holds a draft, which later results are still added to.
+pub type Ring { samples: List<F32>, history: Size, head: Size, pub readonly written: Int }
+  where head < samples.size and history <= samples.size
 
 // Makes a ring whose readers may be up to `history` samples behind its writer.
-pub fn Ring.new(history: Size) -> Ring {
+pub fn Ring.new(history: Size, draft_size: Size = 0) -> Ring {
   require history > 0
 
-  Ring { samples: List.filled(history, F32(0)), head: 0, written: 0 }
+  Ring { samples: List.filled(history + draft_size, F32(0)), history, head: 0, written: 0 }
 }
 
 // Returns the `count` samples from `position` on, or fewer if the ring wraps before their end.
 pub fn Ring.piece(self, position: Int, count: Size) -> [F32] {
-  require position + count <= @written          // Otherwise too little silence was loaded.
-  require @written - position <= @samples.size  // Otherwise the ring is too small.
+  require position + count <= @written     // Otherwise too little silence was loaded.
+  require @written - position <= @history  // Otherwise the ring is too small.
 
   behind = @written - position
   start = if behind <= @head { @head - behind } else { @head - behind + @samples.size }
@@ -36,16 +37,24 @@ pub fn Ring.read(self, position: Int, edit out: [F32]) {
 
 // Appends samples to the stream.
 pub fn Ring.write(edit self, samples: [F32]) {
-  require samples.size <= @samples.size
-
-  first = min(samples.size, @samples.size - @head)
-  @samples[@head..@head + first].copy_from(samples[..first])
-  if first < samples.size { @samples[..samples.size - first].copy_from(samples[first..]) }
+  @edit_draft(0, samples.size, (edit piece, at) => piece.copy_from(samples[at..at + piece.size]))
   @advance(samples.size)
 }
 
-fn Ring.advance(edit self, count: Size) {
-  require count <= @samples.size
+// Lends the samples from `start` to `end`, counted from the end of the stream. They come in one or
+// two pieces, each with its own start.
+pub fn Ring.edit_draft(edit self, start: Size, end: Size, change: fn(edit [F32], Size)) {
+  require start <= end <= @samples.size
+
+  index = @index_ahead(start)
+  first = min(end - start, @samples.size - index)
+  change(edit @samples[index..index + first], start)
+  if start + first < end { change(edit @samples[..end - start - first], start + first) }
+}
+
+// Makes the first `count` samples of the draft part of the stream.
+pub fn Ring.advance(edit self, count: Size) {
+  require count <= @history
 
   @head = @index_ahead(count)
   @written += count

@@ -33,3 +33,18 @@ test "a ring holds the end of all that was written" (spare: Small, writes: List<
 
   expect ring.written == stream.size - history
 }
+
+test "a draft is kept until it's finished, and takes nothing from the history" {
+  var ring = Ring.new(2, draft_size: 2), heard = [F32(9); 2]
+  for round in 0..9 {
+    ring.edit_draft(0, 2, (edit piece, _) => {
+      for edit sample in piece { sample += 100.0 }
+    })
+
+    ring.edit_draft(2, 3, (edit piece, _) => piece.fill(F32(round)))
+    ring.advance(1)
+  }
+
+  ring.read(7, edit heard)
+  expect heard == [205.0, 206.0]
+}

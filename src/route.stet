@@ -8,15 +8,25 @@ pub type Route<Id: Plain> =
   | series(List<Route<Id>>)  // Each part feeds the next.
 
 // The blocks that an effect wants.
-pub data Blocks { size: Int }
+pub data Blocks {
+  size: Int,
+  overlap: Int = 0,  // How much of each block repeats the end of the one before.
+  merge: Merge = :crossfade,
+}
+
+// How the results for overlapping blocks are added together.
+pub type Merge =
+  | crossfade  // With smooth weights that total one, so unchanged blocks give back the input.
+  | add        // As they are, for an effect that applies its own window.
 
 // Why a route was refused.
-pub type Problem = bad_size(Int) | too_large
+pub type Problem = bad_size(Int) | bad_overlap(Int) | too_large
 
 Problem is Shown {
   fn text(self) -> Text {
     match self {
       :bad_size(size) => "a block's size has to be at least 1, and not {size}"
+      :bad_overlap(overlap) => "an overlap has to be from 0 to below the size, and not {overlap}"
       :too_large => "the route has to hold back more samples than any memory could"
     }
   }
@@ -24,4 +34,5 @@ Problem is Shown {
 
 pub fn Blocks.check(self) fails Problem {
   if @size < 1 { fail :bad_size(@size) }
+  if not 0 <= @overlap < @size { fail :bad_overlap(@overlap) }
 }

@@ -1,0 +1,44 @@
+// Adds results together.
+//
+// A weighted sum is built up as a running mean, in which each new result takes its share of the
+// mean so far. That's the same in exact arithmetic. But in floats, weights never quite total one,
+// while a mean of equal samples can simply be that sample. So unchanged sound keeps every bit.
+
+import math { pi }
+
+// The mean of two samples, in which `newer` has the given share, from 0 to 1.
+fn blend(older: F32, newer: F32, share: F32) -> F32 {
+  claim if older == newer { identical(result, newer) }
+
+  mean = older * (1.0 - share) + newer * share
+  if older == newer { newer } else { mean }
+}
+
+pub simd fn fade_into(edit mean: [F32], newer: [F32], shares: [F32]) {
+  require newer.size == mean.size, shares.size == mean.size
+
+  for i in 0..mean.size { mean[i] = blend(mean[i], newer[i], shares[i]) }
+}
+
+pub simd fn add_into(edit total: [F32], newer: [F32]) {
+  require newer.size == total.size
+
+  for i in 0..total.size { total[i] += newer[i] }
+}
+
+// For each sample at the start of a block that earlier blocks also cover, the share of the mean
+// that this block gets. Results are weighted by a Hann window, which hides the blocks' edges.
+pub fn crossfade_shares(size: Size, overlap: Size) -> List<F32> {
+  require overlap < size
+
+  if overlap == 0 { return [] }
+
+  // The block before this one has the same sample one hop further in.
+  hop = size - overlap
+  var totals = List.filled_by(size, at => hann(at, size))
+  for at in reverse 0..overlap { totals[at] += totals[at + hop] }
+  List.filled_by(overlap, at => F32(hann(at, size) / totals[at]))
+}
+
+// It's measured at the middle of each sample, so that no weight is zero.
+fn hann(at: Int, size: Size) -> F64 { (pi * (F64(at) + 0.5) / F64(size)).sin().powi(2) }
