@@ -55,8 +55,8 @@ pub fn Adapter.process(edit self, edit samples: [F32], effects: fn(Id, edit [F32
 fn Adapter.run_pass(edit self, edit samples: [F32], effects: fn(Id, edit [F32])) {
   position = @rings[0].written - @plan.output.silence
   @rings[0].write(samples)
-  for at, stage in @plan.steps {
-    steps.run_stage(stage, @rings[..at + 1], edit @rings[at + 1], edit @scratch, effects)
+  for at, step in @plan.steps {
+    steps.run(step, @rings[..at + 1], edit @rings[at + 1], edit @scratch, effects)
   }
 
   @rings[@plan.output.signal].read(position, edit samples)

@@ -125,3 +125,36 @@ test "an overlap has to leave something new in each block" {
   overlap = each(-1, 4, 5)
   expect Adapter.new(effect(0, 4, overlap)) fails Problem.bad_overlap(overlap)
 }
+
+fn click(size: Size) -> List<F32> {
+  List.filled_by(size, i => if i == 0 { 1.0 } else { 0.0 })
+}
+
+test "a click on parallel paths comes out once, as late as the slowest path alone" {
+  slow = effect(0, 16, overlap: 12)
+  fast = effect(1, 5, overlap: each(0, 2))
+  var adapter =
+    Adapter.with_pass_size(:sum(each([slow, fast, :dry], [Route<Int>.dry, fast, slow])), 3)
+  output = play(edit adapter, click(50), [2, 9], (_, _) => {})
+  expect adapter.delay() == 15 and output == delayed(click(50), 15).map(sample => 3.0 * sample)
+}
+
+test "a mix scales its weights to total one" {
+  var adapter = Adapter.new(:mix([(effect(8, 2), 2.0), (effect(16, 3), 2.0), (effect(64, 1), 4.0)]))
+  output = play(edit adapter, ramp(4), [], (id, edit block) => block.fill(F32(id)))
+  expect output == [0.0, 0.0, 38.0, 38.0]
+}
+
+test "a path with no weight isn't heard, but still sets the delay" {
+  muted: (Route<Int>, F32) = (effect(0, 4), 0.0)
+  heard: (Route<Int>, F32) = (:dry, 0.3)
+  var adapter = Adapter.new(:mix(each([muted, muted, heard], [heard, muted, muted])))
+  expect play(edit adapter, ramp(9), [], (_, edit block) => block.fill(1e9)) == delayed(ramp(9), 3)
+}
+
+test "a mix needs a path, and weights that can total one" {
+  expect Adapter<Int>.new(each(Route<Int>.mix([]), :sum([]))) fails :no_paths
+  expect Adapter<Int>.new(:mix([(:dry, 0.0), (:dry, 0.0)])) fails :bad_weights
+  weight = each(F32(-1), F32.nan(), F32.infinity())
+  expect Adapter<Int>.new(:mix([(:dry, 5.0), (:dry, weight)])) fails :bad_weights
+}

@@ -26,6 +26,27 @@ pub simd fn add_into(edit total: [F32], newer: [F32]) {
   for i in 0..total.size { total[i] += newer[i] }
 }
 
+pub simd fn blend_pair(edit out: [F32], first: [F32], second: [F32], share: F32) {
+  require first.size == out.size, second.size == out.size
+
+  for i in 0..out.size { out[i] = blend(first[i], second[i], share) }
+}
+
+pub simd fn add_pair(edit out: [F32], first: [F32], second: [F32]) {
+  require first.size == out.size, second.size == out.size
+
+  for i in 0..out.size { out[i] = first[i] + second[i] }
+}
+
+// The share of the mean that each path gets as it joins those before it.
+pub fn path_shares(weights: [F32]) -> List<F32> {
+  var total = 0.0
+  weights.map(weight => {
+    total += F64(weight)
+    if weight > 0.0 { F32(F64(weight) / total) } else { 0.0 }
+  })
+}
+
 // For each sample at the start of a block that earlier blocks also cover, the share of the mean
 // that this block gets. Results are weighted by a Hann window, which hides the blocks' edges.
 pub fn crossfade_shares(size: Size, overlap: Size) -> List<F32> {

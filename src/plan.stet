@@ -1,7 +1,7 @@
 // Flattens a route into a list of steps, and works out the size of the ring after each one.
 
 import ./mixing
-import ./route { Blocks, Merge, Problem, Route }
+import ./route { Blocks, Merge, Problem, Route, check_weights }
 import ./timing { Timing }
 
 // No list can be longer than this. Staying below it also keeps the sums here from overflowing.
@@ -23,10 +23,15 @@ pub data Stage<Id: Plain> {
   shares: List<F32>,  // For a crossfade.
 } where 0 < hop <= size
 
+// Merges two paths. The second gets `share` of their mean, and with no share they're simply added.
+pub data Join { first: Tap, second: Tap, share: F32? }
+
+pub type Step<Id: Plain> = stage(Stage<Id>) | join(Join)
+
 // Signal 0 is the host's input. Step n writes signal n + 1, and reads only earlier ones.
 pub type Plan<Id: Plain> {
   pub readonly signals: List<Signal>,
-  pub readonly steps: List<Stage<Id>> = [],
+  pub readonly steps: List<Step<Id>> = [],
   pub readonly output: Tap = Tap { signal: 0, silence: 0 },
 }
 
@@ -41,7 +46,9 @@ pub fn Plan.new(route: Route<Id>, pass_size: Size) -> Plan<Id> fails Problem {
 // How many samples late the host's output is.
 pub fn Plan.delay(self) -> Size { @signals[@output.signal].timing.shift + @output.silence }
 
-pub fn Plan.largest_block(self) -> Size { @steps.map(stage => stage.size).max() else 0 }
+pub fn Plan.largest_block(self) -> Size {
+  @steps.map(step => if step is :stage(stage) { stage.size } else { 0 }).max() else 0
+}
 
 // Feeds the signal `from` to a route, and returns the signal that comes out of it.
 fn Plan.add_route(edit self, route: Route<Id>, from: Size) -> Size fails Problem {
@@ -53,6 +60,8 @@ fn Plan.add_route(edit self, route: Route<Id>, from: Size) -> Size fails Problem
       for part in parts { last = @add_route(part, last) }
       last
     }
+    :mix(paths) => @add_mix(paths, from)
+    :sum(paths) => @add_sum(paths, from)
   }
 }
 
@@ -67,7 +76,51 @@ fn Plan.add_stage(edit self, id: Id, blocks: Blocks, from: Size) -> Size fails P
   timing = @signals[from].timing.after_stage(hop, shift: overlap)
   shares = if blocks.merge is :crossfade { mixing.crossfade_shares(size, overlap) } else { [] }
   stage = Stage { id, from: tap, size, hop, merge: blocks.merge, shares }
-  @add_step(stage, Signal { timing, draft_size: overlap })
+  @add_step(:stage(stage), Signal { timing, draft_size: overlap })
+}
+
+fn Plan.add_mix(edit self, paths: [(Route<Id>, F32)], from: Size) -> Size fails Problem {
+  if paths.is_empty() { fail :no_paths }
+  weights = paths.map(((_, weight)) => weight)
+  check_weights(weights)
+
+  shares = mixing.path_shares(weights)
+  var mean = @add_route(paths[0].0, from)
+  for at in 1..paths.size {
+    next = @add_route(paths[at].0, from)
+    mean = @add_join(mean, next, shares[at])
+  }
+
+  mean
+}
+
+fn Plan.add_sum(edit self, paths: [Route<Id>], from: Size) -> Size fails Problem {
+  if paths.is_empty() { fail :no_paths }
+
+  var total = @add_route(paths[0], from)
+  for path in paths[1..] {
+    next = @add_route(path, from)
+    total = @add_join(total, next, none)
+  }
+
+  total
+}
+
+fn Plan.add_join(edit self, first: Size, second: Size, share: F32?) -> Size fails Problem {
+  timing = @signals[first].timing.joined(@signals[second].timing)
+  join = Join {
+    first: @add_matched_tap(first, timing),
+    second: @add_matched_tap(second, timing),
+    share,
+  }
+
+  @add_step(:join(join), Signal { timing })
+}
+
+// Taps one side of a join. Its samples wait there for as long as the other side is behind.
+fn Plan.add_matched_tap(edit self, from: Size, joined: Timing) -> Tap fails Problem {
+  silence = @signals[from].timing.silence_to_match(joined)
+  @add_tap(from, silence, backlog: silence + joined.lag)
 }
 
 // Makes room in a signal's ring for a reader that leaves at most `backlog` samples for the next
@@ -78,8 +131,8 @@ fn Plan.add_tap(edit self, from: Size, silence: Size, backlog: Size) -> Tap fail
   Tap { signal: from, silence }
 }
 
-fn Plan.add_step(edit self, take step: Stage<Id>, signal: Signal) -> Size fails Problem {
-  _ = checked_samples(signal.timing.shift + signal.timing.lag)
+fn Plan.add_step(edit self, take step: Step<Id>, signal: Signal) -> Size fails Problem {
+  _ = checked_samples(signal.timing.delay())
   @steps.push(step)
   @signals.push(signal)
   @steps.size

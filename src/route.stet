@@ -6,6 +6,8 @@ pub type Route<Id: Plain> =
   | dry  // Passes the sound on as it is.
   | effect(Id, Blocks)
   | series(List<Route<Id>>)  // Each part feeds the next.
+  | mix(List<(Route<Id>, F32)>)  // Parallel paths and their weights, which are scaled to total one.
+  | sum(List<Route<Id>>)  // Parallel paths that are added as they are, such as frequency bands.
 
 // The blocks that an effect wants.
 pub data Blocks {
@@ -20,13 +22,15 @@ pub type Merge =
   | add        // As they are, for an effect that applies its own window.
 
 // Why a route was refused.
-pub type Problem = bad_size(Int) | bad_overlap(Int) | too_large
+pub type Problem = bad_size(Int) | bad_overlap(Int) | no_paths | bad_weights | too_large
 
 Problem is Shown {
   fn text(self) -> Text {
     match self {
       :bad_size(size) => "a block's size has to be at least 1, and not {size}"
       :bad_overlap(overlap) => "an overlap has to be from 0 to below the size, and not {overlap}"
+      :no_paths => "a mix or a sum needs at least one path"
+      :bad_weights => "a mix's weights have to be finite, with none below 0 and some above"
       :too_large => "the route has to hold back more samples than any memory could"
     }
   }
@@ -35,4 +39,9 @@ Problem is Shown {
 pub fn Blocks.check(self) fails Problem {
   if @size < 1 { fail :bad_size(@size) }
   if not 0 <= @overlap < @size { fail :bad_overlap(@overlap) }
+}
+
+pub fn check_weights(weights: [F32]) fails Problem {
+  if not weights.all(weight => weight.is_finite() and weight >= 0.0) { fail :bad_weights }
+  if not weights.any(weight => weight > 0.0) { fail :bad_weights }
 }

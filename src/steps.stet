@@ -2,18 +2,30 @@
 // samples that it has written also says how far it has read.
 
 import ./mixing
-import ./plan { Stage }
+import ./plan { Join, Stage, Step }
 import ./ring { Ring }
 
-// Gives the effect each block that's ready, and adds the results to `out`.
-pub fn run_stage<Id: Plain>(
-  stage: Stage<Id>,
+// Writes to `out` all that can be finished from what's in the earlier rings.
+pub fn run<Id: Plain>(
+  step: Step<Id>,
   rings: [Ring],
   edit out: Ring,
   edit scratch: [F32],
   effects: fn(Id, edit [F32]),
 ) {
-  source = rings[stage.from.signal]
+  match step {
+    :stage(stage) => run_stage(stage, rings[stage.from.signal], edit out, edit scratch, effects)
+    :join(join) => run_join(join, rings[join.first.signal], rings[join.second.signal], edit out)
+  }
+}
+
+fn run_stage<Id: Plain>(
+  stage: Stage<Id>,
+  source: Ring,
+  edit out: Ring,
+  edit scratch: [F32],
+  effects: fn(Id, edit [F32]),
+) {
   edit block = scratch[..stage.size]
   while source.written - out.written >= stage.hop {
     source.read(out.written - stage.from.silence, edit block)
@@ -38,4 +50,22 @@ fn overlap_add<Id: Plain>(stage: Stage<Id>, block: [F32], edit out: Ring) {
   })
 
   out.advance(stage.hop)
+}
+
+fn run_join(join: Join, first: Ring, second: Ring, edit out: Ring) {
+  ready = min(first.written + join.first.silence, second.written + join.second.silence)
+  while out.written < ready {
+    // Each round goes as far as it can before either ring wraps.
+    firsts = first.piece(out.written - join.first.silence, ready - out.written)
+    seconds = second.piece(out.written - join.second.silence, firsts.size)
+    out.edit_draft(0, seconds.size, (edit draft, start) => {
+      end = start + draft.size
+      match join.share {
+        some(share) => mixing.blend_pair(edit draft, firsts[start..end], seconds[start..end], share)
+        none => mixing.add_pair(edit draft, firsts[start..end], seconds[start..end])
+      }
+    })
+
+    out.advance(seconds.size)
+  }
 }

@@ -15,3 +15,16 @@ pub fn Timing.after_stage(self, hop: Size, shift: Size) -> Timing {
 
   Timing { shift: @shift + shift, lag: @lag + hop - 1, burst: @burst.round_up(hop) }
 }
+
+// How late this signal could be played with no gaps.
+pub fn Timing.delay(self) -> Size { @shift + @lag }
+
+// The silence that this signal needs in front of it, so that it isn't ahead of the other.
+pub fn Timing.silence_to_match(self, other: Timing) -> Size { max(other.shift - @shift, 0) }
+
+// Two signals that are lined up and merged. The silence in front of the earlier one also covers
+// some of its lag, so the two together are no later than the slower one alone.
+pub fn Timing.joined(self, other: Timing) -> Timing {
+  shift = max(@shift, other.shift)
+  Timing { shift, lag: max(@delay(), other.delay()) - shift, burst: max(@burst, other.burst) }
+}
