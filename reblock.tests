@@ -1,3 +1,8 @@
+import random
+
+import ./tests/model
+import ./tests/rigs
+
 fn effect(id: Int, size: Int, overlap: Int = 0) -> Route<Int> {
   :effect(id, Blocks { size, overlap })
 }
@@ -157,4 +162,71 @@ test "a mix needs a path, and weights that can total one" {
   expect Adapter<Int>.new(:mix([(:dry, 0.0), (:dry, 0.0)])) fails :bad_weights
   weight = each(F32(-1), F32.nan(), F32.infinity())
   expect Adapter<Int>.new(:mix([(:dry, 5.0), (:dry, weight)])) fails :bad_weights
+}
+
+test "a dry path waits for an effect that looks ahead" {
+  var adapter = Adapter<Int>.new(:sum([:dry, :effect(0, Blocks { size: 4, latency: 1 })]))
+  var held = F32(0)
+  output = play(edit adapter, ramp(20), [3, 6], (_, edit block) => {
+    for edit sample in block { swap(edit sample, edit held) }
+  })
+
+  expect adapter.delay() == 4 and output == delayed(ramp(20), 4).map(sample => 2.0 * sample)
+}
+
+test "a latency that's negative or absurd is refused" {
+  expect Adapter.new(:effect(0, Blocks { size: 4, latency: -1 })) fails :bad_latency(-1)
+  expect Adapter.new(:effect(0, Blocks { size: 4, latency: Int.max_value() })) fails :too_large
+}
+
+// The tests below use short passes, which make the rings small enough to wrap many times.
+
+test "any route of unchanged blocks gives the input, late by the delay" (seed: u64) {
+  var rng = random.new(seed)
+  rig = rigs.random_rig(edit rng, has_plain_sums: false)
+  var adapter = Adapter.with_pass_size(rig.route, rng.below(12) + 1)
+  input = rigs.noise(edit rng, adapter.delay() + 200)
+
+  // Each effect only delays what it has heard, by the latency that it declared.
+  var heard = rig.effects.map(blocks => List.filled(blocks.overlap + blocks.latency, F32(0)))
+  output = play(edit adapter, input, rigs.random_deliveries(edit rng), (id, edit block) => {
+    blocks = rig.effects[id]
+    expect block.size == blocks.size
+    expect block[..blocks.overlap] == heard[id].last_items(blocks.overlap)
+    heard[id].extend(block[blocks.overlap..])
+    block.copy_from(heard[id].last_items(blocks.size + blocks.latency)[..blocks.size])
+  })
+
+  expect output == delayed(input, adapter.delay())
+}
+
+// Each result depends on the effect, on the place in the block, and on the block's other samples.
+fn scramble(id: Int, edit block: [F32]) {
+  block.reverse()
+  for at, edit sample in block { sample = 0.5 * sample + F32((id + at) % 7) / 16.0 }
+}
+
+test "the deliveries never change the output" (seed: u64) {
+  var rng = random.new(seed)
+  route = rigs.random_rig(edit rng, has_plain_sums: true).route
+  var whole = Adapter.new(route), divided = Adapter.with_pass_size(route, rng.below(12) + 1)
+  input = rigs.noise(edit rng, whole.delay() + 200)
+  deliveries = rigs.random_deliveries(edit rng)
+  expect play(edit divided, input, deliveries, scramble) == play(edit whole, input, [], scramble)
+}
+
+test "any route sounds like the plain model" (seed: u64) {
+  var rng = random.new(seed)
+  route = rigs.random_rig(edit rng, has_plain_sums: true).route
+  var adapter = Adapter.with_pass_size(route, rng.below(12) + 1)
+  input = rigs.noise(edit rng, adapter.delay() + 100)
+  output = play(edit adapter, input, rigs.random_deliveries(edit rng), scramble)
+
+  silence = List.filled(adapter.delay() - model.shift(route), 0.0)
+  expected = silence + model.render(route, input.map(sample => F64(sample)), scramble)
+
+  // The model rounds less often, so allow for rounding at the level of the loudest sample.
+  var peak = 1.0
+  for sample in expected { peak = max(peak, sample.abs()) }
+  for at, sample in output { expect F64(sample).is_near(expected[at], 1e-5 * peak) }
 }

@@ -69,11 +69,12 @@ fn Plan.add_stage(edit self, id: Id, blocks: Blocks, from: Size) -> Size fails P
   blocks.check()
   size = checked_samples(blocks.size)
   overlap = checked_samples(blocks.overlap)
+  latency = checked_samples(blocks.latency)
   hop = size - overlap
 
   // The first block overlaps silence, so that the first sample is in as many blocks as any other.
   tap = @add_tap(from, silence: overlap, backlog: size - 1)
-  timing = @signals[from].timing.after_stage(hop, shift: overlap)
+  timing = @signals[from].timing.after_stage(hop, shift: overlap + latency)
   shares = if blocks.merge is :crossfade { mixing.crossfade_shares(size, overlap) } else { [] }
   stage = Stage { id, from: tap, size, hop, merge: blocks.merge, shares }
   @add_step(:stage(stage), Signal { timing, draft_size: overlap })

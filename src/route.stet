@@ -14,6 +14,7 @@ pub data Blocks {
   size: Int,
   overlap: Int = 0,  // How much of each block repeats the end of the one before.
   merge: Merge = :crossfade,
+  latency: Int = 0,  // How much the effect itself delays the sound, as one that looks ahead does.
 }
 
 // How the results for overlapping blocks are added together.
@@ -22,13 +23,20 @@ pub type Merge =
   | add        // As they are, for an effect that applies its own window.
 
 // Why a route was refused.
-pub type Problem = bad_size(Int) | bad_overlap(Int) | no_paths | bad_weights | too_large
+pub type Problem =
+  | bad_size(Int)
+  | bad_overlap(Int)
+  | bad_latency(Int)
+  | no_paths
+  | bad_weights
+  | too_large
 
 Problem is Shown {
   fn text(self) -> Text {
     match self {
       :bad_size(size) => "a block's size has to be at least 1, and not {size}"
       :bad_overlap(overlap) => "an overlap has to be from 0 to below the size, and not {overlap}"
+      :bad_latency(latency) => "an effect's latency has to be at least 0, and not {latency}"
       :no_paths => "a mix or a sum needs at least one path"
       :bad_weights => "a mix's weights have to be finite, with none below 0 and some above"
       :too_large => "the route has to hold back more samples than any memory could"
@@ -39,6 +47,7 @@ Problem is Shown {
 pub fn Blocks.check(self) fails Problem {
   if @size < 1 { fail :bad_size(@size) }
   if not 0 <= @overlap < @size { fail :bad_overlap(@overlap) }
+  if @latency < 0 { fail :bad_latency(@latency) }
 }
 
 pub fn check_weights(weights: [F32]) fails Problem {
