@@ -230,3 +230,26 @@ test "any route sounds like the plain model" (seed: u64) {
   for sample in expected { peak = max(peak, sample.abs()) }
   for at, sample in output { expect F64(sample).is_near(expected[at], 1e-5 * peak) }
 }
+
+fn delay_of_series(sizes: List<Int>) -> Size {
+  Adapter<Int>.new(:series(sizes.map(size => effect(0, size)))).delay()
+}
+
+test delay_of_series {
+  [256, 256, 256]    => 255
+  [512, 64, 512]     => 511
+  [64, 1024]         => 1023
+  [480, 512]         => 959
+  [480, 512, 480]    => 959
+  [441, 512]         => 951
+  [262_144, 262_144] => 262_143
+}
+
+test "with any less delay, some delivery would run short" (seed: u64) {
+  var rng = random.new(seed)
+  route = rigs.random_rig(edit rng, has_plain_sums: true).route
+
+  // A rig's hops are from 1 to 6, so its pattern repeats every 60 samples.
+  shortfalls = List.filled_by(180, supplied => supplied - model.finished(route, supplied))
+  expect Adapter.new(route).delay() == model.shift(route) + try shortfalls.max()
+}

@@ -2,6 +2,7 @@
 
 import ./mixing
 import ./route { Blocks, Merge, Problem, Route, check_weights }
+import ./silence { default_effort, least_silence }
 import ./timing { Timing }
 
 // No list can be longer than this. Staying below it also keeps the sums here from overflowing.
@@ -28,7 +29,8 @@ pub data Join { first: Tap, second: Tap, share: F32? }
 
 pub type Step<Id: Plain> = stage(Stage<Id>) | join(Join)
 
-// Signal 0 is the host's input. Step n writes signal n + 1, and reads only earlier ones.
+// Signal 0 is the host's input. Step n writes signal n + 1, and reads only earlier ones. The last
+// signal goes back to the host.
 pub type Plan<Id: Plain> {
   pub readonly signals: List<Signal>,
   pub readonly steps: List<Step<Id>> = [],
@@ -38,7 +40,7 @@ pub type Plan<Id: Plain> {
 pub fn Plan.new(route: Route<Id>, pass_size: Size) -> Plan<Id> fails Problem {
   var plan = Plan<Id> { signals: [Signal { timing: Timing.of_input(pass_size) }] }
   last = plan.add_route(route, 0)
-  silence = plan.signals[last].timing.lag
+  silence = least_silence(plan.steps, plan.signals[last].timing.lag, default_effort)
   plan.output = plan.add_tap(last, silence, backlog: silence)
   plan
 }

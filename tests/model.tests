@@ -14,6 +14,24 @@ pub fn shift(route: Route<Int>) -> Int {
   }
 }
 
+// How many samples a route can finish from this many.
+pub fn finished(route: Route<Int>, supplied: Int) -> Int {
+  match route {
+    :dry => supplied
+    :effect(_, blocks) => supplied - supplied % (blocks.size - blocks.overlap)
+    :series(parts) => {
+      var count = supplied
+      for part in parts { count = finished(part, count) }
+      count
+    }
+    :mix(paths) => finished(:sum(paths.map(((path, _)) => path)), supplied)
+    :sum(paths) => {
+      counts = paths.map(path => shift(route) - shift(path) + finished(path, supplied))
+      counts.min() else panic("a sum has a path")
+    }
+  }
+}
+
 // All the output that a route can finish from this input.
 pub fn render(route: Route<Int>, input: [F64], effects: fn(Int, edit [F32])) -> List<F64> {
   match route {

@@ -1,0 +1,19 @@
+import ./plan { Stage }
+
+fn chain(hops: [Size]) -> List<Step<Int>> {
+  List.filled_by(hops.size, at => {
+    from = Tap { signal: at, silence: 0 }
+    Step.stage(Stage { id: at, from, size: hops[at], hop: hops[at], merge: :add, shares: [] })
+  })
+}
+
+test "a rehearsal that runs out of effort settles for what's known to be enough" {
+  expect least_silence(chain([480, 512, 480]), enough: 1469, effort: 1000) == 959
+  expect least_silence(chain([480, 512, 480]), enough: 1469, effort: 10) == 1469
+}
+
+test "so does one whose pattern is too long to count" {
+  hops: List<Size> = [1009, 1013, 1019, 1021, 1031, 1033, 1039]
+  expect period_of(chain(hops)) is none
+  expect least_silence(chain(hops), enough: 7158, effort: default_effort) == 7158
+}
