@@ -14,7 +14,7 @@ fn delayed(samples: [F32], delay: Size) -> List<F32> {
   List.filled_by(samples.size, i => if i < delay { 0.0 } else { samples[i - delay] })
 }
 
-// Plays the input in deliveries of the given sizes, and then delivers whatever is left.
+// Plays the input in deliveries of so many frames, and then delivers whatever is left.
 fn play(
   edit adapter: Adapter<Int>,
   input: [F32],
@@ -23,7 +23,7 @@ fn play(
 ) -> List<F32> {
   var samples = copy input, done: Size = 0
   for size in deliveries {
-    end = min(done + size, samples.size)
+    end = min(done + size * adapter.channels(), samples.size)
     adapter.process(edit samples[done..end], effects)
     done = end
   }
@@ -60,7 +60,7 @@ test "a route with no effects has no delay" {
 
 test "unchanged blocks in series give the input, late by the delay" {
   route: Route<Int> = :series([effect(0, each(1..6)), effect(1, each(1..6)), effect(2, 4)])
-  var adapter = Adapter.with_pass_size(route, each(1, 3, 50))
+  var adapter = Adapter.with_passes(route, each(1, 3, 50))
   output = play(edit adapter, ramp(150), [1, 7, 0, 2, 40], (_, _) => {})
   expect output == delayed(ramp(150), adapter.delay())
 }
@@ -85,7 +85,7 @@ test "each block repeats the end of the one before, and the first repeats silenc
 
 test "unchanged blocks give back the input with any overlap" {
   size = each(1..10)
-  var adapter = Adapter.with_pass_size(effect(0, size, overlap: each(0..size)), each(1, 4))
+  var adapter = Adapter.with_passes(effect(0, size, overlap: each(0..size)), each(1, 4))
   input = ramp(60).map(sample => 1.0 / sample)
   expect play(edit adapter, input, [1, 7, 0, 2], (_, _) => {}) == delayed(input, size - 1)
   expect adapter.delay() == size - 1
@@ -138,8 +138,7 @@ fn click(size: Size) -> List<F32> {
 test "a click on parallel paths comes out once, as late as the slowest path alone" {
   slow = effect(0, 16, overlap: 12)
   fast = effect(1, 5, overlap: each(0, 2))
-  var adapter =
-    Adapter.with_pass_size(:sum(each([slow, fast, :dry], [Route<Int>.dry, fast, slow])), 3)
+  var adapter = Adapter.with_passes(:sum(each([slow, fast, :dry], [Route<Int>.dry, fast, slow])), 3)
   output = play(edit adapter, click(50), [2, 9], (_, _) => {})
   expect adapter.delay() == 15 and output == delayed(click(50), 15).map(sample => 3.0 * sample)
 }
@@ -184,7 +183,7 @@ test "a latency that's negative or absurd is refused" {
 test "any route of unchanged blocks gives the input, late by the delay" (seed: u64) {
   var rng = random.new(seed)
   rig = rigs.random_rig(edit rng, has_plain_sums: false)
-  var adapter = Adapter.with_pass_size(rig.route, rng.below(12) + 1)
+  var adapter = Adapter.with_passes(rig.route, rng.below(12) + 1)
   input = rigs.noise(edit rng, adapter.delay() + 200)
 
   // Each effect only delays what it has heard, by the latency that it declared.
@@ -209,7 +208,7 @@ fn scramble(id: Int, edit block: [F32]) {
 test "the deliveries never change the output" (seed: u64) {
   var rng = random.new(seed)
   route = rigs.random_rig(edit rng, has_plain_sums: true).route
-  var whole = Adapter.new(route), divided = Adapter.with_pass_size(route, rng.below(12) + 1)
+  var whole = Adapter.new(route), divided = Adapter.with_passes(route, rng.below(12) + 1)
   input = rigs.noise(edit rng, whole.delay() + 200)
   deliveries = rigs.random_deliveries(edit rng)
   expect play(edit divided, input, deliveries, scramble) == play(edit whole, input, [], scramble)
@@ -218,7 +217,7 @@ test "the deliveries never change the output" (seed: u64) {
 test "any route sounds like the plain model" (seed: u64) {
   var rng = random.new(seed)
   route = rigs.random_rig(edit rng, has_plain_sums: true).route
-  var adapter = Adapter.with_pass_size(route, rng.below(12) + 1)
+  var adapter = Adapter.with_passes(route, rng.below(12) + 1)
   input = rigs.noise(edit rng, adapter.delay() + 100)
   output = play(edit adapter, input, rigs.random_deliveries(edit rng), scramble)
 
@@ -252,4 +251,35 @@ test "with any less delay, some delivery would run short" (seed: u64) {
   // A rig's hops are from 1 to 6, so its pattern repeats every 60 samples.
   shortfalls = List.filled_by(180, supplied => supplied - model.finished(route, supplied))
   expect Adapter.new(route).delay() == model.shift(route) + try shortfalls.max()
+}
+
+fn one_channel(samples: [F32], channel: Size, channels: Size) -> List<F32> {
+  List.filled_by(samples.size / channels, frame => samples[frame * channels + channel])
+}
+
+test "each channel sounds as it would alone" (seed: u64) {
+  var rng = random.new(seed)
+  route = rigs.random_rig(edit rng, has_plain_sums: true).route
+  channels = rng.below(4) + 2
+  var adapter = Adapter.with_passes(route, rng.below(12) + 1, channels)
+  input = rigs.noise(edit rng, (adapter.delay() + 100) * channels)
+  output = play(edit adapter, input, rigs.random_deliveries(edit rng), (id, edit block) => {
+    for channel in 0..channels {
+      var part = one_channel(block, channel, channels)
+      scramble(id, edit part)
+      for frame, sample in part { block[frame * channels + channel] = sample }
+    }
+  })
+
+  for channel in 0..channels {
+    var mono = Adapter.new(route)
+    alone = play(edit mono, one_channel(input, channel, channels), [], scramble)
+    expect mono.delay() == adapter.delay() and one_channel(output, channel, channels) == alone
+  }
+}
+
+test "a count of channels that's empty or absurd is refused" {
+  expect Adapter.new(effect(0, 4), channels: 0) fails :bad_channels(0)
+  expect Adapter.new(effect(0, 4), channels: Int.max_value()) fails :too_large
+  expect Adapter.new(effect(0, 1 << 47), channels: 1 << 20) fails :too_large
 }

@@ -49,17 +49,19 @@ pub fn path_shares(weights: [F32]) -> List<F32> {
 
 // For each sample at the start of a block that earlier blocks also cover, the share of the mean
 // that this block gets. Results are weighted by a Hann window, which hides the blocks' edges.
-pub fn crossfade_shares(size: Size, overlap: Size) -> List<F32> {
+// The sizes are in frames.
+pub fn crossfade_shares(size: Size, overlap: Size, channels: Size = 1) -> List<F32> {
   require overlap < size
 
   if overlap == 0 { return [] }
 
-  // The block before this one has the same sample one hop further in.
+  // The block before this one has the same frame one hop further in.
   hop = size - overlap
   var totals = List.filled_by(size, at => hann(at, size))
   for at in reverse 0..overlap { totals[at] += totals[at + hop] }
-  List.filled_by(overlap, at => F32(hann(at, size) / totals[at]))
+  shares = List.filled_by(overlap, at => F32(hann(at, size) / totals[at]))
+  List.filled_by(overlap * channels, at => shares[at / channels])
 }
 
-// It's measured at the middle of each sample, so that no weight is zero.
+// It's measured at the middle of each frame, so that no weight is zero.
 fn hann(at: Int, size: Size) -> F64 { (pi * (F64(at) + 0.5) / F64(size)).sin().powi(2) }

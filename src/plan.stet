@@ -1,4 +1,5 @@
 // Flattens a route into a list of steps, and works out the size of the ring after each one.
+// A route counts frames, but a plan counts samples, so the steps needn't know about channels.
 
 import ./mixing
 import ./route { Blocks, Merge, Problem, Route, check_weights }
@@ -32,21 +33,36 @@ pub type Step<Id: Plain> = stage(Stage<Id>) | join(Join)
 // Signal 0 is the host's input. Step n writes signal n + 1, and reads only earlier ones. The last
 // signal goes back to the host.
 pub type Plan<Id: Plain> {
+  pub readonly channels: Size,
+  pub readonly pass_size: Size,
   pub readonly signals: List<Signal>,
   pub readonly steps: List<Step<Id>> = [],
   pub readonly output: Tap = Tap { signal: 0, silence: 0 },
-}
+} where channels > 0 and pass_size > 0
 
-pub fn Plan.new(route: Route<Id>, pass_size: Size) -> Plan<Id> fails Problem {
-  var plan = Plan<Id> { signals: [Signal { timing: Timing.of_input(pass_size) }] }
+pub fn Plan.new(route: Route<Id>, channels: Int, pass_frames: Size) -> Plan<Id> fails Problem {
+  if channels < 1 { fail :bad_channels(channels) }
+
+  pass_size = checked_samples(pass_frames.checked_mul(channels) else fail :too_large)
+  var plan = Plan<Id> {
+    channels,
+    pass_size,
+    signals: [Signal { timing: Timing.of_input(pass_size) }],
+  }
+
   last = plan.add_route(route, 0)
-  silence = least_silence(plan.steps, plan.signals[last].timing.lag, default_effort)
+
+  // The host and the steps both move in whole frames, so nobody waits for part of one.
+  wait = least_silence(plan.steps, plan.signals[last].timing.lag, default_effort)
+  silence = wait.round_down(channels)
   plan.output = plan.add_tap(last, silence, backlog: silence)
   plan
 }
 
-// How many samples late the host's output is.
-pub fn Plan.delay(self) -> Size { @signals[@output.signal].timing.shift + @output.silence }
+// How many frames late the host's output is.
+pub fn Plan.delay(self) -> Size {
+  (@signals[@output.signal].timing.shift + @output.silence) / @channels
+}
 
 pub fn Plan.largest_block(self) -> Size {
   @steps.map(step => if step is :stage(stage) { stage.size } else { 0 }).max() else 0
@@ -69,15 +85,20 @@ fn Plan.add_route(edit self, route: Route<Id>, from: Size) -> Size fails Problem
 
 fn Plan.add_stage(edit self, id: Id, blocks: Blocks, from: Size) -> Size fails Problem {
   blocks.check()
-  size = checked_samples(blocks.size)
-  overlap = checked_samples(blocks.overlap)
-  latency = checked_samples(blocks.latency)
+  size = @samples_in(blocks.size)
+  overlap = @samples_in(blocks.overlap)
+  latency = @samples_in(blocks.latency)
   hop = size - overlap
 
   // The first block overlaps silence, so that the first sample is in as many blocks as any other.
   tap = @add_tap(from, silence: overlap, backlog: size - 1)
   timing = @signals[from].timing.after_stage(hop, shift: overlap + latency)
-  shares = if blocks.merge is :crossfade { mixing.crossfade_shares(size, overlap) } else { [] }
+  shares = if blocks.merge is :crossfade {
+    mixing.crossfade_shares(blocks.size, blocks.overlap, @channels)
+  } else {
+    []
+  }
+
   stage = Stage { id, from: tap, size, hop, merge: blocks.merge, shares }
   @add_step(:stage(stage), Signal { timing, draft_size: overlap })
 }
@@ -139,6 +160,10 @@ fn Plan.add_step(edit self, take step: Step<Id>, signal: Signal) -> Size fails P
   @steps.push(step)
   @signals.push(signal)
   @steps.size
+}
+
+fn Plan.samples_in(self, frames: Int) -> Size fails Problem {
+  checked_samples(frames.checked_mul(@channels) else fail :too_large)
 }
 
 fn checked_samples(count: Int) -> Size fails Problem {

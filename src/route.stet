@@ -9,7 +9,8 @@ pub type Route<Id: Plain> =
   | mix(List<(Route<Id>, F32)>)  // Parallel paths and their weights, which are scaled to total one.
   | sum(List<Route<Id>>)  // Parallel paths that are added as they are, such as frequency bands.
 
-// The blocks that an effect wants.
+// The blocks that an effect wants. The numbers count frames, which have one sample for each
+// channel.
 pub data Blocks {
   size: Int,
   overlap: Int = 0,  // How much of each block repeats the end of the one before.
@@ -27,6 +28,7 @@ pub type Problem =
   | bad_size(Int)
   | bad_overlap(Int)
   | bad_latency(Int)
+  | bad_channels(Int)
   | no_paths
   | bad_weights
   | too_large
@@ -37,6 +39,7 @@ Problem is Shown {
       :bad_size(size) => "a block's size has to be at least 1, and not {size}"
       :bad_overlap(overlap) => "an overlap has to be from 0 to below the size, and not {overlap}"
       :bad_latency(latency) => "an effect's latency has to be at least 0, and not {latency}"
+      :bad_channels(count) => "there has to be at least 1 channel, and not {count}"
       :no_paths => "a mix or a sum needs at least one path"
       :bad_weights => "a mix's weights have to be finite, with none below 0 and some above"
       :too_large => "the route has to hold back more samples than any memory could"
