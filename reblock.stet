@@ -56,6 +56,15 @@ pub fn Adapter.process(edit self, edit samples: [F32], effects: fn(Id, edit [F32
   }
 }
 
+// Forgets the sound that's held, as a host needs after a seek. The effects' own state is left to
+// the caller.
+pub fn Adapter.reset(edit self) {
+  claim never allocates
+  claim never frees
+
+  for edit ring in @rings { ring.clear() }
+}
+
 fn Adapter.run_pass(edit self, edit samples: [F32], effects: fn(Id, edit [F32])) {
   position = @rings[0].written - @plan.output.silence
   @rings[0].write(samples)

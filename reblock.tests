@@ -283,3 +283,14 @@ test "a count of channels that's empty or absurd is refused" {
   expect Adapter.new(effect(0, 4), channels: Int.max_value()) fails :too_large
   expect Adapter.new(effect(0, 1 << 47), channels: 1 << 20) fails :too_large
 }
+
+test "after a reset, nothing of the old sound is heard" (seed: u64) {
+  var rng = random.new(seed)
+  route = rigs.random_rig(edit rng, has_plain_sums: true).route
+  var used = Adapter.with_passes(route, rng.below(12) + 1), fresh = Adapter.new(route)
+  _ = play(edit used, rigs.noise(edit rng, rng.below(100)), [], scramble)
+  used.reset()
+
+  input = rigs.noise(edit rng, fresh.delay() + 50)
+  expect play(edit used, input, [], scramble) == play(edit fresh, input, [], scramble)
+}

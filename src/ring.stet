@@ -16,6 +16,13 @@ pub fn Ring.new(history: Size, draft_size: Size = 0) -> Ring {
   Ring { samples: List.filled(history + draft_size, F32(0)), history, head: 0, written: 0 }
 }
 
+// Starts the stream again, with nothing but silence behind it.
+pub fn Ring.clear(edit self) {
+  @samples.fill(0.0)
+  @head = 0
+  @written = 0
+}
+
 // Returns the `count` samples from `position` on, or fewer if the ring wraps before their end.
 pub fn Ring.piece(self, position: Int, count: Size) -> [F32] {
   require position + count <= @written     // Otherwise too little silence was loaded.
