@@ -19,7 +19,7 @@ const default_pass_frames = 1024
 pub type Adapter<Id: Plain> {
   plan: Plan<Id>,
   rings: List<Ring>,   // One for each of the plan's signals.
-  scratch: List<F32>,  // Holds a block while an effect works on it.
+  scratch: List<F32>,  // Holds an overlapping block while an effect works on it.
 }
 
 // Works out the delay, and allocates all the memory that the adapter will ever use.
@@ -31,7 +31,7 @@ fn Adapter.with_passes(route: Route<Id>, pass_frames: Size, channels: Int = 1) -
     fails Problem {
   plan = Plan.new(route, channels, pass_frames)
   rings = plan.signals.map(signal => Ring.new(signal.history, signal.draft_size))
-  scratch = List.filled(plan.largest_block(), F32(0))
+  scratch = List.filled(plan.scratch_size(), F32(0))
   Adapter { plan, rings, scratch }
 }
 

@@ -10,8 +10,9 @@ import ./timing { Timing }
 const max_samples = 1 << 48
 
 // A stream of samples, which gets a ring that reaches `history` samples back, and has room for
-// `draft_size` unfinished ones ahead.
-pub data Signal { timing: Timing, history: Size = 0, draft_size: Size = 0 }
+// `draft_size` unfinished ones ahead. The history is a multiple of `unit`.
+pub data Signal { timing: Timing, history: Size = 0, draft_size: Size = 0, unit: Size = 1 }
+  where unit > 0
 
 // A place where a signal is read. The reader hears `silence` samples before the signal's first.
 pub data Tap { signal: Size, silence: Size }
@@ -24,6 +25,8 @@ pub data Stage<Id: Plain> {
   merge: Merge,
   shares: List<F32>,  // For a crossfade.
 } where 0 < hop <= size
+
+pub fn Stage.overlaps(self) -> Bool { @hop < @size }
 
 // Merges two paths. The second gets `share` of their mean, and with no share they're simply added.
 pub data Join { first: Tap, second: Tap, share: F32? }
@@ -64,8 +67,10 @@ pub fn Plan.delay(self) -> Size {
   (@signals[@output.signal].timing.shift + @output.silence) / @channels
 }
 
-pub fn Plan.largest_block(self) -> Size {
-  @steps.map(step => if step is :stage(stage) { stage.size } else { 0 }).max() else 0
+// Only blocks that overlap need room outside the rings.
+pub fn Plan.scratch_size(self) -> Size {
+  @steps.map(step => if step is :stage(stage) and stage.overlaps() { stage.size } else { 0 }).max()
+    else 0
 }
 
 // Feeds the signal `from` to a route, and returns the signal that comes out of it.
@@ -100,7 +105,11 @@ fn Plan.add_stage(edit self, id: Id, blocks: Blocks, from: Size) -> Size fails P
   }
 
   stage = Stage { id, from: tap, size, hop, merge: blocks.merge, shares }
-  @add_step(:stage(stage), Signal { timing, draft_size: overlap })
+  @add_step(:stage(stage), Signal {
+    timing,
+    draft_size: overlap,
+    unit: if overlap == 0 { size } else { 1 },
+  })
 }
 
 fn Plan.add_mix(edit self, paths: [(Route<Id>, F32)], from: Size) -> Size fails Problem {
@@ -151,7 +160,8 @@ fn Plan.add_matched_tap(edit self, from: Size, joined: Timing) -> Tap fails Prob
 // pass. That pass may add a whole burst before the reader gets its turn.
 fn Plan.add_tap(edit self, from: Size, silence: Size, backlog: Size) -> Tap fails Problem {
   edit signal = @signals[from]
-  signal.history = max(signal.history, checked_samples(backlog + signal.timing.burst))
+  needed = checked_samples((backlog + signal.timing.burst).round_up(signal.unit))
+  signal.history = max(signal.history, needed)
   Tap { signal: from, silence }
 }
 

@@ -59,6 +59,14 @@ pub fn Ring.edit_draft(edit self, start: Size, end: Size, change: fn(edit [F32],
   if start + first < end { change(edit @samples[..end - start - first], start + first) }
 }
 
+// Lends the next `count` samples in one piece. A writer whose blocks all have this size never meets
+// the wrap, if the ring's size is a multiple of it.
+pub fn Ring.next_block(self, count: Size) -> edit [F32] {
+  require @head + count <= @samples.size
+
+  @samples[@head..@head + count]
+}
+
 // Makes the first `count` samples of the draft part of the stream.
 pub fn Ring.advance(edit self, count: Size) {
   require count <= @history

@@ -14,12 +14,30 @@ pub fn run<Id: Plain>(
   effects: fn(Id, edit [F32]),
 ) {
   match step {
-    :stage(stage) => run_stage(stage, rings[stage.from.signal], edit out, edit scratch, effects)
+    :stage(stage) if stage.overlaps() =>
+      run_overlapping(stage, rings[stage.from.signal], edit out, edit scratch, effects)
+    :stage(stage) => run_in_place(stage, rings[stage.from.signal], edit out, effects)
     :join(join) => run_join(join, rings[join.first.signal], rings[join.second.signal], edit out)
   }
 }
 
-fn run_stage<Id: Plain>(
+// With nothing to merge, the effect can work directly in the next ring, which saves a copy.
+fn run_in_place<Id: Plain>(
+  stage: Stage<Id>,
+  source: Ring,
+  edit out: Ring,
+  effects: fn(Id, edit [F32]),
+) {
+  while source.written - out.written >= stage.size {
+    position = out.written
+    edit block = out.next_block(stage.size)
+    source.read(position, edit block)
+    effects(stage.id, edit block)
+    out.advance(stage.size)
+  }
+}
+
+fn run_overlapping<Id: Plain>(
   stage: Stage<Id>,
   source: Ring,
   edit out: Ring,
