@@ -12,6 +12,7 @@ pub type Ring { samples: List<F32>, history: Size, head: Size, pub readonly writ
 // Makes a ring whose readers may be up to `history` samples behind its writer.
 pub fn Ring.new(history: Size, draft_size: Size = 0) -> Ring {
   require history > 0
+  claim every position in -history..0 { identical(result.sample_at(position), 0.0) }
 
   Ring { samples: List.filled(history + draft_size, F32(0)), history, head: 0, written: 0 }
 }
@@ -35,6 +36,8 @@ pub fn Ring.piece(self, position: Int, count: Size) -> [F32] {
 
 // Fills `out` with the samples from `position` on.
 pub fn Ring.read(self, position: Int, edit out: [F32]) {
+  claim every i in 0..out.size { identical(out[i], @sample_at(position + i)) }
+
   first = @piece(position, out.size)
   out[..first.size].copy_from(first)
   if first.size < out.size {
@@ -44,6 +47,12 @@ pub fn Ring.read(self, position: Int, edit out: [F32]) {
 
 // Appends samples to the stream.
 pub fn Ring.write(edit self, samples: [F32]) {
+  claim @written == old @written + samples.size
+  claim every i in 0..samples.size { identical(@sample_at(old @written + i), samples[i]) }
+  claim every position in @written - @history..old @written {
+    identical(@sample_at(position), (old self).sample_at(position))
+  }
+
   @edit_draft(0, samples.size, (edit piece, at) => piece.copy_from(samples[at..at + piece.size]))
   @advance(samples.size)
 }
@@ -79,4 +88,10 @@ fn Ring.index_ahead(self, offset: Size) -> Size {
   require offset <= @samples.size
 
   if @head + offset < @samples.size { @head + offset } else { @head + offset - @samples.size }
+}
+
+// The sample at a position in the history.
+spec fn Ring.sample_at(self, position: Int) -> F32 {
+  index = @head - (@written - position)
+  @samples.get(if index < 0 { index + @samples.size } else { index }) else F32.nan()
 }
