@@ -294,3 +294,35 @@ test "after a reset, nothing of the old sound is heard" (seed: u64) {
   input = rigs.noise(edit rng, fresh.delay() + 50)
   expect play(edit used, input, [], scramble) == play(edit fresh, input, [], scramble)
 }
+
+// A stereo rig with the sizes that real effects use.
+test "real sizes and deliveries give the input, late by the delay" {
+  paths: Route<Int> = :mix([(:dry, 0.2), (effect(1, 8192, 6144), 0.7), (effect(2, 441), 0.1)])
+  route: Route<Int> = :series([effect(0, 64), paths, effect(3, 480, 160)])
+  var adapter = Adapter.new(route, channels: 2), rng = random.new(1)
+  input = rigs.noise(edit rng, 2 * 96_000)
+  deliveries = List.filled_by(100, _ => Size(rng.below(1500)))
+  expect play(edit adapter, input, deliveries, (_, _) => {}) == delayed(input, 2 * adapter.delay())
+}
+
+test "a route whose pattern is too long to rehearse still keeps its delay" {
+  route: Route<Int> =
+    :series([101, 103, 107, 109, 113, 127, 131, 137, 139].map(size => effect(0, size)))
+  var adapter = Adapter.new(route, channels: 2)
+  input = ramp(2 * 5000)
+  expect play(edit adapter, input, [1, 999], (_, _) => {}) == delayed(input, 2 * adapter.delay())
+}
+
+test "a refusal says what's wrong" {
+  problem = each(
+    (Problem.bad_size(0), "size"),
+    (:bad_overlap(9), "overlap"),
+    (:bad_latency(-1), "latency"),
+    (:bad_channels(0), "channel"),
+    (:no_paths, "path"),
+    (:bad_weights, "weights"),
+    (:too_large, "memory"),
+  )
+
+  expect "{problem.0}".contains(problem.1)
+}
