@@ -14,3 +14,18 @@
 4. My effect only ever gets whole blocks of its own size, in order, with the overlap it asked for.
 5. Parallel paths arrive together.
 6. Nothing is allocated or freed once sound is flowing.
+
+## Other rules
+- An effect's first block overlaps silence. Its blocks then follow at every hop (its size less its
+  overlap), and it gets each one during the delivery that completes it.
+- The search for the least silence stops after some tens of milliseconds, which takes several hops
+  with few common factors, such as four primes near 1,000. The adapter then loads the sum of each
+  stage's longest wait. That's always enough, and `delay()` is still exact.
+- The order of calls between *different* effects can depend on the deliveries, so rule 3 only covers
+  effects that don't share state.
+- If two effects in a route have the same id, the caller can't tell their blocks apart.
+- A path whose weight is 0 still runs, and still counts toward the delay.
+- Samples aren't clipped or cleaned. A NaN from an effect spoils only the frames of its own block,
+  and whatever later effects make of them.
+- A route is refused as too large only if it needs more than 2^48 samples in one ring or of delay.
+  One that's smaller, but more than the machine has, runs out of memory like any other list.

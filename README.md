@@ -1,2 +1,85 @@
 # reblock
-Feeds fixed, overlapping blocks of samples to audio effects, from a host's irregular deliveries.
+A sound card delivers any number of samples at a time, while each effect wants blocks of its own size, which may overlap. This package sits between them. You describe the route, and it sizes the rings, loads the least silence that works, adds overlapping results together and lines up parallel paths. Nothing is allocated once sound is flowing.
+
+## Using it
+Add it to your program with `stet add DIR audio/reblock`, where DIR is this folder.
+
+```stet
+import audio/reblock { Adapter, Blocks, Route }
+
+type Effect = halve | invert
+
+fn main() {
+  // The sound is halved in blocks of 64, and then mixed with an inverted copy of itself.
+  halve: Route<Effect> = :effect(:halve, Blocks { size: 64 })
+  invert: Route<Effect> = :effect(:invert, Blocks { size: 256, overlap: 192 })
+  var adapter = Adapter<Effect>.new(:series([halve, :mix([(:dry, 0.75), (invert, 0.25)])]))
+  Console.print("The delay is {adapter.delay()} frames.")  // 255
+
+  for size in [100, 7, 441] {
+    var samples = List.filled(size, F32(1))  // This stands for a delivery from the sound card.
+    adapter.process(edit samples, (effect, edit block) => {
+      gain: F32 = match effect { :halve => 0.5; :invert => -1.0 }
+      for edit sample in block { sample *= gain }
+    })
+
+    Console.print("{size} samples, ending in {samples[size - 1]}")  // 0, 0 and 0.25
+  }
+}
+```
+
+Samples are `F32`. Sizes and delays count *frames*, which have one sample for each channel.
+
+| Call | What it does |
+|-|-|
+| `Adapter.new(route, channels = 1)` | Allocates everything, so call it outside the audio callback. It fails with a `Problem` if the route makes no sense. |
+| `process(edit samples, effects)` | Replaces a delivery of any size with the output, and calls `effects` on each block that's ready. Channels are interleaved in both. A delivery that ends partway through a frame panics. |
+| `delay()` | How many frames late the output is. To hear the end of a sound, deliver that much silence after it. |
+| `reset()` | Forgets the sound that's held, as after a seek. Your effects' state is yours to reset. |
+
+| Route | What it does |
+|-|-|
+| `:effect(id, Blocks { size, overlap, merge, latency })` | Runs an effect. Only `size` is needed. The id is any plain value, such as a case or a number. |
+| `:dry` | Passes the sound on. |
+| `:series([a, b])` | Feeds each part to the next. |
+| `:mix([(a, 0.7), (b, 0.3)])` | Runs paths in parallel, lines them up and mixes them. The weights are scaled to total one. |
+| `:sum([a, b])` | The same, but adds them as they are, as for frequency bands. |
+
+- `overlap` is how much of each block repeats the one before. It's always the effect's input that's repeated, and never its result.
+- `merge` says how overlapping results are added. With `:crossfade`, the default, they get Hann weights that total one, for any overlap. With `:add` they're added as they are, for an effect that applies its own window, as a spectral one does.
+- `latency` is how much the effect itself delays the sound. It's counted in `delay()`, and other paths wait for it.
+
+With effects that change nothing, the output is the input bit for bit, `delay()` frames later. Only `:sum` and `merge: :add` make it louder.
+
+One effect's delay is `size - 1 + latency`, and parallel paths cost only as much as the slowest. A series often costs less than its parts: blocks of 512, 64 and 512 have a delay of 511.
+
+demo/main.stet is a stereo program to start from, with a callback that's proved not to allocate.
+
+## Speed
+bench/main.stet plays an hour of 48 kHz stereo, and can be built with `stet build bench/main.stet -o tmp/bench`. These are the seconds that the adapter took on one core of an x86-64 machine.
+
+| Route | Deliveries of 1 to 1,000 frames | 1 to 16 frames |
+|-|-:|-:|
+| One block of 512 | 0.07 | 0.5 |
+| 1,024, with an overlap of 768 | 0.3 | 0.8 |
+| Eight effects in series | 0.4 | 1.3 |
+| Three paths between two effects | 0.7 | 1.7 |
+
+## What's proved, and what's only tested
+The host gets back as many samples as it supplied, because `process` works in place.
+
+**Proved**
+- `process` and `reset` never allocate or free memory, as long as your effects don't. To cover those too, put `claim never allocates` on your callback, as the demo does.
+- The formula for merging two paths lines them up, and gives the delay of the slower one.
+- The formulas for the longest wait after a stage or a merge never give too little. Applying them to a whole route, and cutting the silence down to the least that works, are only tested.
+- A ring starts silent. Writing to it keeps its history, and reading gives back what was written. Putting an effect's or a merge's results into a ring is only tested.
+- Blending two equal samples gives that same sample.
+
+**Checked on every call.** A read panics if it asks for samples that aren't finished, or that are older than the ring's history. That's what would happen if too little silence were loaded, or a ring's history were too short.
+
+**Only tested,** on random routes and deliveries:
+- Unchanged blocks give exactly the input, late by the reported delay.
+- Each effect gets whole blocks, in order, with the overlap that it asked for.
+- The way that deliveries are divided doesn't change the output.
+- The output matches a plain model that uses no rings, and each channel sounds as it would alone.
+- With any less silence, some delivery would run short. NOTES.md has the one exception.
