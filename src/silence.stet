@@ -18,8 +18,6 @@ pub fn least_silence<Id: Plain>(steps: [Step<Id>], enough: Size, effort: Size) -
   var rehearsal = Rehearsal { counts: List.filled(steps.size + 1, 0) }
   var silence: Size = 0, supplied = 0
   while supplied < period and silence < enough {
-    invariant silence <= enough
-
     if rehearsal.effort > effort { return enough }
     finished = rehearsal.finished(steps, supplied)
     if supplied > finished + silence {
