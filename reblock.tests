@@ -14,6 +14,10 @@ fn delayed(samples: [F32], delay: Size) -> List<F32> {
   List.filled_by(samples.size, i => if i < delay { 0.0 } else { samples[i - delay] })
 }
 
+// Comparing these tells -0.0 from 0.0, and finds a NaN equal to a NaN, which `==` on floats
+// doesn't.
+fn bits(samples: [F32]) -> List<u32> { samples.map(sample => sample.bits()) }
+
 // Plays the input in deliveries of so many frames, and then delivers whatever is left.
 fn play(
   edit adapter: Adapter<Int>,
@@ -92,11 +96,11 @@ test "unchanged blocks give back the input with any overlap" {
 }
 
 test "unchanged blocks keep even the oddest floats" {
-  odd = [-0.0, 0.0, F32.infinity(), -F32.infinity(), F32.nan(), F32.max_value(), 1e-45, 0.1]
-  input = odd.repeat(4)
-  var adapter = Adapter.new(effect(0, 7, overlap: 5))
-  output = play(edit adapter, input, [], (_, _) => {})
-  expect output.map(sample => sample.bits()) == delayed(input, 6).map(sample => sample.bits())
+  slow = effect(0, 7, overlap: 5)
+  route = each(slow, :mix([(slow, 0.3), (:dry, 0.7)]), :mix([(effect(1, 3), 1.0), (slow, 0.0)]))
+  input = rigs.odd_floats.repeat(4)
+  var adapter = Adapter.new(route)
+  expect bits(play(edit adapter, input, [], (_, _) => {})) == bits(delayed(input, 6))
 }
 
 test "results that are added as they are sum up" {
@@ -184,19 +188,19 @@ test "any route of unchanged blocks gives the input, late by the delay" (seed: u
   var rng = random.new(seed)
   rig = rigs.random_rig(edit rng, has_plain_sums: false)
   var adapter = Adapter.with_passes(rig.route, rng.below(12) + 1)
-  input = rigs.noise(edit rng, adapter.delay() + 200)
+  input = rigs.odd_noise(edit rng, adapter.delay() + 200)
 
   // Each effect only delays what it has heard, by the latency that it declared.
   var heard = rig.effects.map(blocks => List.filled(blocks.overlap + blocks.latency, F32(0)))
   output = play(edit adapter, input, rigs.random_deliveries(edit rng), (id, edit block) => {
     blocks = rig.effects[id]
     expect block.size == blocks.size
-    expect block[..blocks.overlap] == heard[id].last_items(blocks.overlap)
+    expect bits(block[..blocks.overlap]) == bits(heard[id].last_items(blocks.overlap))
     heard[id].extend(block[blocks.overlap..])
     block.copy_from(heard[id].last_items(blocks.size + blocks.latency)[..blocks.size])
   })
 
-  expect output == delayed(input, adapter.delay())
+  expect bits(output) == bits(delayed(input, adapter.delay()))
 }
 
 // Each result depends on the effect, on the place in the block, and on the block's other samples.
@@ -211,7 +215,8 @@ test "the deliveries never change the output" (seed: u64) {
   var whole = Adapter.new(route), divided = Adapter.with_passes(route, rng.below(12) + 1)
   input = rigs.noise(edit rng, whole.delay() + 200)
   deliveries = rigs.random_deliveries(edit rng)
-  expect play(edit divided, input, deliveries, scramble) == play(edit whole, input, [], scramble)
+  expected = play(edit whole, input, [], scramble)
+  expect bits(play(edit divided, input, deliveries, scramble)) == bits(expected)
 }
 
 test "any route sounds like the plain model" (seed: u64) {
@@ -274,7 +279,8 @@ test "each channel sounds as it would alone" (seed: u64) {
   for channel in 0..channels {
     var mono = Adapter.new(route)
     alone = play(edit mono, one_channel(input, channel, channels), [], scramble)
-    expect mono.delay() == adapter.delay() and one_channel(output, channel, channels) == alone
+    expect mono.delay() == adapter.delay()
+    expect bits(one_channel(output, channel, channels)) == bits(alone)
   }
 }
 
@@ -292,7 +298,7 @@ test "after a reset, nothing of the old sound is heard" (seed: u64) {
   used.reset()
 
   input = rigs.noise(edit rng, fresh.delay() + 50)
-  expect play(edit used, input, [], scramble) == play(edit fresh, input, [], scramble)
+  expect bits(play(edit used, input, [], scramble)) == bits(play(edit fresh, input, [], scramble))
 }
 
 // A stereo rig with the sizes that real effects use.
@@ -300,9 +306,10 @@ test "real sizes and deliveries give the input, late by the delay" {
   paths: Route<Int> = :mix([(:dry, 0.2), (effect(1, 8192, 6144), 0.7), (effect(2, 441), 0.1)])
   route: Route<Int> = :series([effect(0, 64), paths, effect(3, 480, 160)])
   var adapter = Adapter.new(route, channels: 2), rng = random.new(1)
-  input = rigs.noise(edit rng, 2 * 96_000)
+  input = rigs.odd_noise(edit rng, 2 * 96_000)
   deliveries = List.filled_by(100, _ => Size(rng.below(1500)))
-  expect play(edit adapter, input, deliveries, (_, _) => {}) == delayed(input, 2 * adapter.delay())
+  output = play(edit adapter, input, deliveries, (_, _) => {})
+  expect bits(output) == bits(delayed(input, 2 * adapter.delay()))
 }
 
 test "a route whose pattern is too long to rehearse still keeps its delay" {

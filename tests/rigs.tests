@@ -48,6 +48,25 @@ pub fn noise(edit rng: Rng, size: Size) -> List<F32> {
   List.filled_by(size, _ => F32(2.0 * rng.float() - 1.0))
 }
 
+// Arithmetic that leaves ordinary samples alone, such as adding 0, may still change these.
+pub const odd_floats: List<F32> = [
+  -0.0,
+  0.0,
+  F32.infinity(),
+  -F32.infinity(),
+  F32.nan(),
+  F32.max_value(),
+  1e-45,
+  0.1,
+]
+
+// Noise in which about one sample in eight is an odd float.
+pub fn odd_noise(edit rng: Rng, size: Size) -> List<F32> {
+  noise(edit rng, size).map(sample => {
+    if rng.below(8) == 0 { odd_floats[rng.below(odd_floats.size)] } else { sample }
+  })
+}
+
 // Some are empty, most are small, and a few are many blocks long.
 pub fn random_deliveries(edit rng: Rng) -> List<Size> {
   List.filled_by(rng.below(100), _ => Size(rng.below(if rng.below(9) == 0 { 60 } else { 5 })))
