@@ -1,4 +1,6 @@
 import random
+import sim
+import tasks
 
 import ./tests/model
 import ./tests/rigs
@@ -288,6 +290,22 @@ test "a count of channels that's empty or absurd is refused" {
   expect Adapter.new(effect(0, 4), channels: 0) fails :bad_channels(0)
   expect Adapter.new(effect(0, 4), channels: Int.max_value()) fails :too_large
   expect Adapter.new(effect(0, 1 << 47), channels: 1 << 20) fails :too_large
+}
+
+// Nothing else would go wrong in the call itself, but the channels would be swapped from then on.
+test "a delivery that ends partway through a frame panics" {
+  route = each(Route<Int>.dry, effect(0, 4, overlap: 1))
+  (channels, size) = each((2, 1), (2, 7), (3, 4), (2, 2049))
+  sim.allow_panics(1)
+  expect deliver_once(route, channels, size - size % channels) succeeds
+  expect deliver_once(route, channels, size) fails tasks.StopReport { reason: :panic, .. }
+}
+
+fn deliver_once(route: Route<Int>, channels: Int, size: Size) {
+  tasks.isolated(() => {
+    var adapter = Adapter.new(route, channels), samples = ramp(size)
+    adapter.process(edit samples, (_, _) => {})
+  })
 }
 
 test "after a reset, nothing of the old sound is heard" (seed: u64) {
