@@ -3,7 +3,7 @@ import sim
 import tasks
 
 import ./tests/model
-import ./tests/rigs
+import ./tests/rigs { Rig }
 
 fn effect(id: Int, size: Int, overlap: Int = 0) -> Route<Int> {
   :effect(id, Blocks { size, overlap })
@@ -191,18 +191,25 @@ test "any route of unchanged blocks gives the input, late by the delay" (seed: u
   rig = rigs.random_rig(edit rng, has_plain_sums: false)
   var adapter = Adapter.with_passes(rig.route, rng.below(12) + 1)
   input = rigs.odd_noise(edit rng, adapter.delay() + 200)
+  expect_only_delayed(edit adapter, rig, input, rigs.random_deliveries(edit rng))
+}
 
-  // Each effect only delays what it has heard, by the latency that it declared.
-  var heard = rig.effects.map(blocks => List.filled(blocks.overlap + blocks.latency, F32(0)))
-  output = play(edit adapter, input, rigs.random_deliveries(edit rng), (id, edit block) => {
+// Each effect checks its blocks, and only delays what it has heard, by the latency that it
+// declared.
+fn expect_only_delayed(edit adapter: Adapter<Int>, rig: Rig, input: [F32], deliveries: [Size]) {
+  channels = adapter.channels()
+  var heard =
+    rig.effects.map(blocks => List.filled((blocks.overlap + blocks.latency) * channels, F32(0)))
+  output = play(edit adapter, input, deliveries, (id, edit block) => {
     blocks = rig.effects[id]
-    expect block.size == blocks.size
-    expect bits(block[..blocks.overlap]) == bits(heard[id].last_items(blocks.overlap))
-    heard[id].extend(block[blocks.overlap..])
-    block.copy_from(heard[id].last_items(blocks.size + blocks.latency)[..blocks.size])
+    overlap = blocks.overlap * channels
+    expect block.size == blocks.size * channels
+    expect bits(block[..overlap]) == bits(heard[id].last_items(overlap))
+    heard[id].extend(block[overlap..])
+    block.copy_from(heard[id].last_items(block.size + blocks.latency * channels)[..block.size])
   })
 
-  expect bits(output) == bits(delayed(input, adapter.delay()))
+  expect bits(output) == bits(delayed(input, adapter.delay() * channels))
 }
 
 // Each result depends on the effect, on the place in the block, and on the block's other samples.
@@ -227,8 +234,11 @@ test "any route sounds like the plain model" (seed: u64) {
   var adapter = Adapter.with_passes(route, rng.below(12) + 1)
   input = rigs.noise(edit rng, adapter.delay() + 100)
   output = play(edit adapter, input, rigs.random_deliveries(edit rng), scramble)
+  expect_like_model(route, adapter.delay(), input, output)
+}
 
-  silence = List.filled(adapter.delay() - model.shift(route), 0.0)
+fn expect_like_model(route: Route<Int>, delay: Size, input: [F32], output: [F32]) {
+  silence = List.filled(delay - model.shift(route), 0.0)
   expected = silence + model.render(route, input.map(sample => F64(sample)), scramble)
 
   // The model rounds less often, so allow for rounding at the level of the loudest sample.
@@ -328,6 +338,29 @@ test "real sizes and deliveries give the input, late by the delay" {
   deliveries = List.filled_by(100, _ => Size(rng.below(1500)))
   output = play(edit adapter, input, deliveries, (_, _) => {})
   expect bits(output) == bits(delayed(input, 2 * adapter.delay()))
+}
+
+// The tests below use the passes of `Adapter.new`. Each sound outlasts the delay by about three of
+// the longest hops.
+
+test "any route of real sizes gives the input, late by the delay" (seed: u64) {
+  var rng = random.new(seed)
+  rig = rigs.random_rig(edit rng, has_plain_sums: false, scale: :real)
+  var adapter = Adapter.new(rig.route, channels: rng.below(2) + 1)
+  input = rigs.odd_noise(edit rng, (adapter.delay() + 12_000) * adapter.channels())
+  expect_only_delayed(edit adapter, rig, input, rigs.real_deliveries(edit rng))
+}
+
+test "any route of real sizes sounds like the plain model, however it's delivered" (seed: u64) {
+  var rng = random.new(seed)
+  route = rigs.random_rig(edit rng, has_plain_sums: true, scale: :real).route
+  var adapter = Adapter.new(route)
+  input = rigs.noise(edit rng, adapter.delay() + 12_000)
+  output = play(edit adapter, input, rigs.real_deliveries(edit rng), scramble)
+  expect_like_model(route, adapter.delay(), input, output)
+
+  adapter.reset()
+  expect bits(play(edit adapter, input, [], scramble)) == bits(output)
 }
 
 test "a route whose pattern is too long to rehearse still keeps its delay" {

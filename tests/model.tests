@@ -52,12 +52,13 @@ pub fn render(route: Route<Int>, input: [F64], effects: fn(Int, edit [F32])) -> 
 
 fn render_effect(blocks: Blocks, input: [F64], effect: fn(edit [F32])) -> List<F64> {
   hop = blocks.size - blocks.overlap
+  weights = weights_of(blocks)
   padded = List.filled(blocks.overlap, 0.0) + input
   var output = List.filled(padded.size, 0.0), start = 0
   while start + blocks.size <= padded.size {
     var block = padded[start..start + blocks.size].map(sample => F32(sample))
     effect(edit block)
-    for at, sample in block { output[start + at] += F64(sample) * weight(blocks, at) }
+    for at, sample in block { output[start + at] += F64(sample) * weights[at] }
     start += hop
   }
 
@@ -66,17 +67,14 @@ fn render_effect(blocks: Blocks, input: [F64], effect: fn(edit [F32])) -> List<F
 }
 
 // A crossfade is a Hann window, scaled so that the weights that fall on each sample total one.
-fn weight(blocks: Blocks, at: Int) -> F64 {
-  if blocks.merge is :add { return 1.0 }
+fn weights_of(blocks: Blocks) -> List<F64> {
+  if blocks.merge is :add { return List.filled(blocks.size, 1.0) }
 
   hop = blocks.size - blocks.overlap
   window = List.filled_by(blocks.size, i => 1.0 - (pi * F64(2 * i + 1) / F64(blocks.size)).cos())
-  var total = 0.0
-  for i, value in window {
-    if i % hop == at % hop { total += value }
-  }
-
-  window[at] / total
+  var totals = List.filled(hop, 0.0)
+  for at, value in window { totals[at % hop] += value }
+  List.filled_by(blocks.size, at => window[at] / totals[at % hop])
 }
 
 fn render_paths(

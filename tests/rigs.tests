@@ -6,10 +6,21 @@ import reblock { Blocks, Route }
 // Effect number n of the route wants `effects[n]`.
 pub data Rig { route: Route<Int>, effects: List<Blocks> }
 
+// Tiny blocks meet every alignment in a short sound. Real ones have the sizes that effects use,
+// some of which are longer than a pass of `Adapter.new`.
+pub type Scale = tiny | real
+
+const real_hops = [16, 64, 128, 160, 256, 441, 480, 512, 960, 1023, 1024, 1025, 1152, 2048, 4096]
+
 // Plain sums are optional, because they make even unchanged sound louder.
-pub fn random_rig(edit rng: Rng, has_plain_sums: Bool) -> Rig {
+pub fn random_rig(edit rng: Rng, has_plain_sums: Bool, scale: Scale = :tiny) -> Rig {
   var effects = List<Blocks>()
-  route = random_route(edit rng, edit effects, has_plain_sums, depth: rng.below(3) + 1)
+  depth = rng.below(match scale {
+    :tiny => 3
+    :real => 2
+  }) + 1
+
+  route = random_route(edit rng, edit effects, has_plain_sums, scale, depth)
   Rig { route, effects }
 }
 
@@ -17,17 +28,18 @@ fn random_route(
   edit rng: Rng,
   edit effects: List<Blocks>,
   has_plain_sums: Bool,
+  scale: Scale,
   depth: Int,
 ) -> Route<Int> {
   if depth == 0 or rng.below(6) == 0 {
     if rng.below(5) == 0 { return :dry }
-    effects.push(random_blocks(edit rng, has_plain_sums))
+    effects.push(random_blocks(edit rng, has_plain_sums, scale))
     return :effect(effects.size - 1, effects[effects.size - 1])
   }
 
   parts = List.filled_by(
     rng.below(3) + 1,
-    _ => random_route(edit rng, edit effects, has_plain_sums, depth - 1),
+    _ => random_route(edit rng, edit effects, has_plain_sums, scale, depth - 1),
   )
   match rng.below(4) {
     0 | 1 => :series(parts)
@@ -36,12 +48,21 @@ fn random_route(
   }
 }
 
-fn random_blocks(edit rng: Rng, has_plain_sums: Bool) -> Blocks {
-  hop = rng.below(6) + 1
-  overlap = rng.below(2) * rng.below(9)
-  latency = rng.below(2) * rng.below(9)
+fn random_blocks(edit rng: Rng, has_plain_sums: Bool, scale: Scale) -> Blocks {
+  (hop, overlap, latency) = match scale {
+    :tiny => (rng.below(6) + 1, rng.below(2) * rng.below(9), rng.below(2) * rng.below(9))
+    :real => real_sizes(edit rng)
+  }
+
   is_added = has_plain_sums and rng.below(3) == 0
   Blocks { size: hop + overlap, overlap, latency, merge: if is_added { :add } else { :crossfade } }
+}
+
+// A hop, an overlap and a latency.
+fn real_sizes(edit rng: Rng) -> (Int, Int, Int) {
+  hop = if rng.below(4) == 0 { rng.below(3000) + 1 } else { real_hops[rng.below(real_hops.size)] }
+  overlaps = [0, 0, hop, 3 * hop, rng.below(2 * hop)]
+  (hop, overlaps[rng.below(overlaps.size)], rng.below(2) * rng.below(2000))
 }
 
 pub fn noise(edit rng: Rng, size: Size) -> List<F32> {
@@ -70,4 +91,16 @@ pub fn odd_noise(edit rng: Rng, size: Size) -> List<F32> {
 // Some are empty, most are small, and a few are many blocks long.
 pub fn random_deliveries(edit rng: Rng) -> List<Size> {
   List.filled_by(rng.below(100), _ => Size(rng.below(if rng.below(9) == 0 { 60 } else { 5 })))
+}
+
+// A sound card that keeps to one size, with some shorter deliveries and some of several passes.
+pub fn real_deliveries(edit rng: Rng) -> List<Size> {
+  usual = real_hops[rng.below(real_hops.size)]
+  List.filled_by(rng.below(100), _ => {
+    Size(match rng.below(9) {
+      0 => rng.below(5000)
+      1 | 2 => rng.below(usual)
+      else => usual
+    })
+  })
 }
