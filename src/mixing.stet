@@ -6,6 +6,8 @@
 
 import math { pi }
 
+import ./timing { max_samples }
+
 // The mean of two samples, in which `newer` has the given share, from 0 to 1.
 fn blend(older: F32, newer: F32, share: F32) -> F32 {
   claim if older == newer { identical(result, newer) }
@@ -40,6 +42,8 @@ pub simd fn add_pair(edit out: [F32], first: [F32], second: [F32]) {
 
 // The share of the mean that each path gets as it joins those before it.
 pub fn path_shares(weights: [F32]) -> List<F32> {
+  claim result.size == weights.size
+
   var total = 0.0
   weights.map(weight => {
     total += F64(weight)
@@ -51,7 +55,8 @@ pub fn path_shares(weights: [F32]) -> List<F32> {
 // that this block gets. Results are weighted by a Hann window, which hides the blocks' edges.
 // The sizes are in frames.
 pub fn crossfade_shares(size: Size, overlap: Size, channels: Size = 1) -> List<F32> {
-  require overlap < size
+  require overlap < size, channels > 0, overlap * channels <= max_samples
+  claim result.size == overlap * channels
 
   if overlap == 0 { return [] }
 

@@ -4,14 +4,12 @@
 import ./mixing
 import ./route { Blocks, Merge, Problem, Route, check_weights }
 import ./silence { default_effort, least_silence }
-import ./timing { Timing }
-
-// No list can be longer than this. Staying below it also keeps the sums here from overflowing.
-const max_samples = 1 << 48
+import ./timing { Timing, max_samples }
+import ./wiring { is_multiple, is_wired }
 
 // A stream of samples, which gets a ring that reaches `history` samples back, and has room for
 // `draft_size` unfinished ones ahead. The history is a multiple of `unit`.
-pub data Signal { timing: Timing, history: Size = 0, draft_size: Size = 0, unit: Size = 1 }
+pub data Signal { timing: Timing, history: Size, draft_size: Size = 0, unit: Size = 1 }
   where unit > 0
 
 // A place where a signal is read. The reader hears `silence` samples before the signal's first.
@@ -42,15 +40,19 @@ pub type Plan<Id: Plain> {
   pub readonly steps: List<Step<Id>> = [],
   pub readonly output: Tap = Tap { signal: 0, silence: 0 },
 } where channels > 0 and pass_size > 0
+  claim is_wired(@steps, @signals, @channels, @pass_size)
+  claim @output.signal < @signals.size and @output.silence <= max_samples
 
 pub fn Plan.new(route: Route<Id>, channels: Int, pass_frames: Size) -> Plan<Id> fails Problem {
+  require pass_frames > 0
+
   if channels < 1 { fail :bad_channels(channels) }
 
   pass_size = checked_samples(pass_frames.checked_mul(channels) else fail :too_large)
   var plan = Plan<Id> {
     channels,
     pass_size,
-    signals: [Signal { timing: Timing.of_input(pass_size) }],
+    signals: [Signal { timing: Timing.of_input(pass_size), history: pass_size }],
   }
 
   last = plan.add_route(route, 0)
@@ -75,12 +77,20 @@ pub fn Plan.scratch_size(self) -> Size {
 
 // Feeds the signal `from` to a route, and returns the signal that comes out of it.
 fn Plan.add_route(edit self, route: Route<Id>, from: Size) -> Size fails Problem {
+  proved require from < @signals.size
+  claim if succeeds { @has_led_on(old self, from, result) }
+
   match route {
     :dry => from
     :effect(id, blocks) => @add_stage(id, blocks, from)
     :series(parts) => {
       var last = from
-      for part in parts { last = @add_route(part, last) }
+      for part in parts {
+        invariant @has_led_on(old self, from, last)
+
+        last = @add_route(part, last)
+      }
+
       last
     }
     :mix(paths) => @add_mix(paths, from)
@@ -89,6 +99,9 @@ fn Plan.add_route(edit self, route: Route<Id>, from: Size) -> Size fails Problem
 }
 
 fn Plan.add_stage(edit self, id: Id, blocks: Blocks, from: Size) -> Size fails Problem {
+  proved require from < @signals.size
+  claim if succeeds { @has_led_on(old self, from, result) }
+
   blocks.check()
   size = @samples_in(blocks.size)
   overlap = @samples_in(blocks.overlap)
@@ -107,12 +120,16 @@ fn Plan.add_stage(edit self, id: Id, blocks: Blocks, from: Size) -> Size fails P
   stage = Stage { id, from: tap, size, hop, merge: blocks.merge, shares }
   @add_step(:stage(stage), Signal {
     timing,
+    history: timing.burst,
     draft_size: overlap,
     unit: if overlap == 0 { size } else { 1 },
   })
 }
 
 fn Plan.add_mix(edit self, paths: [(Route<Id>, F32)], from: Size) -> Size fails Problem {
+  proved require from < @signals.size
+  claim if succeeds { @has_led_on(old self, from, result) }
+
   if paths.is_empty() { fail :no_paths }
   weights = paths.map(((_, weight)) => weight)
   check_weights(weights)
@@ -120,6 +137,8 @@ fn Plan.add_mix(edit self, paths: [(Route<Id>, F32)], from: Size) -> Size fails 
   shares = mixing.path_shares(weights)
   var mean = @add_route(paths[0].0, from)
   for at in 1..paths.size {
+    invariant @has_led_on(old self, from, mean)
+
     next = @add_route(paths[at].0, from)
     mean = @add_join(mean, next, shares[at])
   }
@@ -128,10 +147,15 @@ fn Plan.add_mix(edit self, paths: [(Route<Id>, F32)], from: Size) -> Size fails 
 }
 
 fn Plan.add_sum(edit self, paths: [Route<Id>], from: Size) -> Size fails Problem {
+  proved require from < @signals.size
+  claim if succeeds { @has_led_on(old self, from, result) }
+
   if paths.is_empty() { fail :no_paths }
 
   var total = @add_route(paths[0], from)
   for path in paths[1..] {
+    invariant @has_led_on(old self, from, total)
+
     next = @add_route(path, from)
     total = @add_join(total, next, none)
   }
@@ -140,6 +164,11 @@ fn Plan.add_sum(edit self, paths: [Route<Id>], from: Size) -> Size fails Problem
 }
 
 fn Plan.add_join(edit self, first: Size, second: Size, share: F32?) -> Size fails Problem {
+  proved require first < @signals.size, second < @signals.size
+  claim if succeeds {
+    @extends(old self) and result == @steps.size > old @steps.size
+  }
+
   timing = @signals[first].timing.joined(@signals[second].timing)
   join = Join {
     first: @add_matched_tap(first, timing),
@@ -147,11 +176,13 @@ fn Plan.add_join(edit self, first: Size, second: Size, share: F32?) -> Size fail
     share,
   }
 
-  @add_step(:join(join), Signal { timing })
+  @add_step(:join(join), Signal { timing, history: timing.burst })
 }
 
 // Taps one side of a join. Its samples wait there for as long as the other side is behind.
 fn Plan.add_matched_tap(edit self, from: Size, joined: Timing) -> Tap fails Problem {
+  proved require from < @signals.size, joined.is_in_range()
+
   silence = @signals[from].timing.silence_to_match(joined)
   @add_tap(from, silence, backlog: silence + joined.lag)
 }
@@ -159,6 +190,8 @@ fn Plan.add_matched_tap(edit self, from: Size, joined: Timing) -> Tap fails Prob
 // Makes room in a signal's ring for a reader that leaves at most `backlog` samples for the next
 // pass. That pass may add a whole burst before the reader gets its turn.
 fn Plan.add_tap(edit self, from: Size, silence: Size, backlog: Size) -> Tap fails Problem {
+  proved require from < @signals.size
+
   edit signal = @signals[from]
   needed = checked_samples((backlog + signal.timing.burst).round_up(signal.unit))
   signal.history = max(signal.history, needed)
@@ -166,17 +199,38 @@ fn Plan.add_tap(edit self, from: Size, silence: Size, backlog: Size) -> Tap fail
 }
 
 fn Plan.add_step(edit self, take step: Step<Id>, signal: Signal) -> Size fails Problem {
-  _ = checked_samples(signal.timing.delay())
+  proved require wiring.fits(step, @signals, signal, @channels)
+  proved require wiring.is_sized(signal, @channels)
+
+  if not signal.timing.is_in_range() { fail :too_large }
   @steps.push(step)
   @signals.push(signal)
   @steps.size
 }
 
 fn Plan.samples_in(self, frames: Int) -> Size fails Problem {
+  require frames >= 0
+  claim if succeeds {
+    result == frames * @channels and is_multiple(result, @channels)
+  }
+
   checked_samples(frames.checked_mul(@channels) else fail :too_large)
 }
 
 fn checked_samples(count: Int) -> Size fails Problem {
+  require count >= 0
+
   if count > max_samples { fail :too_large }
   count
+}
+
+spec fn Plan.extends(self, earlier: Plan<Id>) -> Bool {
+  @channels == earlier.channels
+    and @pass_size == earlier.pass_size
+    and @steps.size >= earlier.steps.size
+}
+
+// Whether `to` is the newest signal, or else no step was added and it's still `from`.
+spec fn Plan.has_led_on(self, earlier: Plan<Id>, from: Int, to: Int) -> Bool {
+  @extends(earlier) and to == if @steps.size == earlier.steps.size { from } else { @steps.size }
 }

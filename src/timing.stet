@@ -1,5 +1,8 @@
 // How a signal inside the adapter keeps time with the host.
 
+// No list can be longer than this. Staying below it also keeps the sums here from overflowing.
+pub const max_samples = 1 << 48
+
 pub data Timing {
   shift: Size,  // How many samples further on a sound is in this signal than in the input.
   lag: Size,    // The most that its count of finished samples can trail the host's count.
@@ -11,24 +14,16 @@ pub fn Timing.of_input(pass_size: Size) -> Timing { Timing { shift: 0, lag: 0, b
 
 // The output of a stage that takes this signal `hop` samples at a time, and moves it on by `shift`.
 pub fn Timing.after_stage(self, hop: Size, shift: Size) -> Timing {
-  require hop > 0
-
-  // Loading `lag` samples of silence after the stage is enough, and no pass outgrows `burst`.
-  claim every supplied: Size, count: Size {
-    if @allows(supplied, count) { result.allows(supplied, whole_hops(count, hop)) }
-  }
-
-  claim every before: Size, after: Size {
-    if after <= before + @burst {
-      whole_hops(after, hop) <= whole_hops(before, hop) + result.burst
-    }
-  }
+  require 0 < hop <= max_samples, shift <= 2 * max_samples, @is_in_range()
+  claim result.covers_stage(self, hop)
 
   Timing { shift: @shift + shift, lag: @lag + hop - 1, burst: @burst.round_up(hop) }
 }
 
 // How late this signal could be played with no gaps.
-pub fn Timing.delay(self) -> Size { @shift + @lag }
+pub fn Timing.delay(self) -> Int { @shift + @lag }
+
+pub fn Timing.is_in_range(self) -> Bool { @delay() <= max_samples and @burst <= max_samples }
 
 // The silence that this signal needs in front of it, so that it isn't ahead of the other.
 pub fn Timing.silence_to_match(self, other: Timing) -> Size { max(other.shift - @shift, 0) }
@@ -36,29 +31,61 @@ pub fn Timing.silence_to_match(self, other: Timing) -> Size { max(other.shift - 
 // Two signals that are lined up and merged. The silence in front of the earlier one also covers
 // some of its lag, so the two together are no later than the slower one alone.
 pub fn Timing.joined(self, other: Timing) -> Timing {
+  require @is_in_range(), other.is_in_range()
+
   spec mine = @silence_to_match(result)
   spec theirs = other.silence_to_match(result)
 
   // A sound arrives by both paths at once, and no later than it has to.
   claim @shift + mine == result.shift and other.shift + theirs == result.shift
   claim result.delay() == max(@delay(), other.delay())
-
-  // Loading `lag` samples of silence after the join is enough.
-  claim every supplied: Size, my_count: Size, their_count: Size {
-    if @allows(supplied, my_count) and other.allows(supplied, their_count) {
-      result.allows(supplied, min(my_count + mine, their_count + theirs))
-    }
-  }
+  claim result.covers_join(self, mine, other, theirs)
 
   shift = max(@shift, other.shift)
   Timing { shift, lag: max(@delay(), other.delay()) - shift, burst: max(@burst, other.burst) }
 }
 
 // Whether the signal may have finished `count` samples when the host has supplied so many.
-spec fn Timing.allows(self, supplied: Int, count: Int) -> Bool {
-  supplied - @lag <= count <= supplied
+pub spec fn Timing.allows(self, supplied: Int, count: Int) -> Bool {
+  0 <= count and supplied - @lag <= count <= supplied
 }
 
-spec fn whole_hops(count: Int, hop: Int) -> Int {
+// Whether one pass may take the signal's count from `before` to `after`.
+pub spec fn Timing.allows_pass(self, before: Int, after: Int) -> Bool {
+  0 <= before <= after <= before + @burst
+}
+
+// Whatever the source's timing allows, this one allows what a stage makes of it.
+pub spec fn Timing.covers_stage(self, source: Timing, hop: Int) -> Bool {
+  opaque
+
+  (every supplied: Int, count: Int {
+    if source.allows(supplied, count) { @allows(supplied, whole_hops(count, hop)) }
+  })
+    and every before: Int, after: Int {
+      if source.allows_pass(before, after) {
+        @allows_pass(whole_hops(before, hop), whole_hops(after, hop))
+      }
+    }
+}
+
+// The same for a join of two signals, each of which has some silence in front.
+pub spec fn Timing.covers_join(
+  self,
+  first: Timing,
+  first_silence: Int,
+  second: Timing,
+  second_silence: Int,
+) -> Bool {
+  opaque
+
+  @burst >= max(first.burst, second.burst) and every supplied: Int, firsts: Int, seconds: Int {
+    if first.allows(supplied, firsts) and second.allows(supplied, seconds) {
+      @allows(supplied, min(firsts + first_silence, seconds + second_silence))
+    }
+  }
+}
+
+pub spec fn whole_hops(count: Int, hop: Int) -> Int {
   if hop > 0 { count / hop * hop } else { 0 }
 }

@@ -1,0 +1,83 @@
+// What a plan's steps and rings have to be like for sound to flow through them. This is only for
+// proofs, and none of it is compiled.
+
+import ./plan { Join, Signal, Stage, Step, Tap }
+import ./timing { Timing, max_samples }
+
+pub spec fn is_wired<Id: Plain>(
+  steps: [Step<Id>],
+  signals: [Signal],
+  channels: Int,
+  pass_size: Int,
+) -> Bool {
+  signals.size == steps.size + 1
+    and is_multiple(pass_size, channels)
+    and signals[0].timing.shift == 0
+    and signals[0].timing.burst == pass_size
+    and signals[0].draft_size == 0
+    and (every signal in signals { is_sized(signal, channels) and signal.timing.is_in_range() })
+    and every at, step in steps {
+      reads_before(step, at + 1) and fits(step, signals, signals[at + 1], channels)
+    }
+}
+
+// The ring has room for all that one pass can write to it.
+pub spec fn is_sized(signal: Signal, channels: Int) -> Bool {
+  0 < signal.timing.burst <= signal.history
+    and signal.unit <= max_samples
+    and signal.draft_size <= max_samples
+    and signal.history <= max(max_samples, signal.timing.burst)
+    and is_multiple(signal.history, signal.unit)
+    and is_multiple(signal.timing.shift, channels)
+}
+
+pub spec fn reads_before<Id: Plain>(step: Step<Id>, end: Int) -> Bool {
+  match step {
+    :stage(stage) => stage.from.signal < end
+    :join(join) => join.first.signal < end and join.second.signal < end
+  }
+}
+
+// Whether a step can make the signal `out` from these signals.
+pub spec fn fits<Id: Plain>(step: Step<Id>, signals: [Signal], out: Signal, channels: Int) -> Bool {
+  reads_before(step, signals.size) and match step {
+    :stage(stage) => stage_fits(stage, signals[stage.from.signal], out, channels)
+    :join(join) =>
+      join_fits(join, signals[join.first.signal], signals[join.second.signal], out, channels)
+  }
+}
+
+spec fn stage_fits<Id: Plain>(
+  stage: Stage<Id>,
+  source: Signal,
+  out: Signal,
+  channels: Int,
+) -> Bool {
+  overlap = stage.size - stage.hop
+  stage.from.silence == overlap
+    and is_multiple(stage.hop, channels)
+    and (stage.merge is :add or stage.shares.size == overlap)
+    and source.history >= stage.size - 1 + source.timing.burst
+    and out.timing.covers_stage(source.timing, stage.hop)
+    and out.timing.burst >= stage.hop
+    and out.draft_size == overlap
+    and (overlap > 0 or out.unit == stage.size)
+}
+
+spec fn join_fits(join: Join, first: Signal, second: Signal, out: Signal, channels: Int) -> Bool {
+  side_fits(join.first, first, out, channels)
+    and side_fits(join.second, second, out, channels)
+    and out.timing.covers_join(first.timing, join.first.silence, second.timing, join.second.silence)
+    and out.draft_size == 0
+}
+
+// The silence lines this side up with the join, and its ring can hold it until the other is ready.
+spec fn side_fits(tap: Tap, source: Signal, out: Signal, channels: Int) -> Bool {
+  source.timing.shift + tap.silence == out.timing.shift
+    and is_multiple(tap.silence, channels)
+    and source.history >= tap.silence + out.timing.lag + source.timing.burst
+}
+
+pub spec fn is_multiple(count: Int, unit: Int) -> Bool {
+  unit > 0 and count >= 0 and count % unit == 0
+}
