@@ -1,6 +1,7 @@
 // Flattens a route into a list of steps, and works out the size of the ring after each one.
 // A route counts frames, but a plan counts samples, so the steps needn't know about channels.
 
+import ./counts
 import ./mixing
 import ./route { Blocks, Merge, Problem, Route, check_weights }
 import ./silence { default_effort, least_silence }
@@ -45,6 +46,7 @@ pub type Plan<Id: Plain> {
 
 pub fn Plan.new(route: Route<Id>, channels: Int, pass_frames: Size) -> Plan<Id> fails Problem {
   require pass_frames > 0
+  claim if succeeds { result.never_runs_short() }
 
   if channels < 1 { fail :bad_channels(channels) }
 
@@ -58,8 +60,10 @@ pub fn Plan.new(route: Route<Id>, channels: Int, pass_frames: Size) -> Plan<Id> 
   last = plan.add_route(route, 0)
 
   // The host and the steps both move in whole frames, so nobody waits for part of one.
+  proof counts.lag_is_enough(plan.steps, plan.signals, channels, pass_size)
   wait = least_silence(plan.steps, plan.signals[last].timing.lag, default_effort)
   silence = wait.round_down(channels)
+  proof counts.whole_frames_are_enough(plan.steps, plan.signals, channels, pass_size, wait, silence)
   plan.output = plan.add_tap(last, silence, backlog: silence)
   plan
 }
@@ -222,6 +226,16 @@ fn checked_samples(count: Int) -> Size fails Problem {
 
   if count > max_samples { fail :too_large }
   count
+}
+
+// After any number of whole frames, the output has as many for the host, and its ring still has
+// those that the host hasn't taken.
+pub spec fn Plan.never_runs_short(self) -> Bool {
+  last = @signals[@output.signal]
+  @output.signal == @steps.size
+    and is_multiple(@output.silence, @channels)
+    and last.history >= @output.silence + last.timing.burst
+    and counts.is_enough_for_frames(@steps, @output.silence, @channels)
 }
 
 spec fn Plan.extends(self, earlier: Plan<Id>) -> Bool {

@@ -4,7 +4,9 @@
 // 256 samples at a time never waits for one that gives it 512. So this rehearses the steps with
 // counts in place of samples, until their pattern repeats, and finds the longest wait that happens.
 
+import ./counts { finished, is_enough, is_enough_before, is_in_order, is_period }
 import ./plan { Step, Tap }
+import ./wiring { is_multiple }
 
 // How many steps a rehearsal may run, which takes some tens of milliseconds. The pattern is only
 // longer than this if many hops have few factors in common.
@@ -12,33 +14,63 @@ pub const default_effort = 1 << 22
 
 // The least silence that works for any deliveries, or `enough` if that takes too long to find.
 pub fn least_silence<Id: Plain>(steps: [Step<Id>], enough: Size, effort: Size) -> Size {
+  proved require is_in_order(steps)
   claim result <= enough
+  claim if is_enough(steps, enough) { is_enough(steps, result) }
+  claim terminates
 
   period = period_of(steps) else return enough
-  var rehearsal = Rehearsal { counts: List.filled(steps.size + 1, 0) }
+  var rehearsal = Rehearsal { counts: List.filled(steps.size + 1, 0), effort_left: effort }
   var silence: Size = 0, supplied = 0
   while supplied < period and silence < enough {
-    if rehearsal.effort > effort { return enough }
-    finished = rehearsal.finished(steps, supplied)
-    if supplied > finished + silence {
+    invariant rehearsal.counts.size == steps.size + 1 and 0 <= supplied and silence <= enough
+    invariant silence == enough or is_enough_before(steps, silence, supplied)
+    decreases if silence < enough { max(period - supplied, 0) + 1 } else { 0 }
+
+    if rehearsal.effort_left == 0 { return enough }
+    done = rehearsal.run(steps, supplied)
+    if supplied > done + silence {
       // The host would run short here, so find how long it has to wait for the next sample.
-      silence =
-        enough.partition_point(wait => rehearsal.finished(steps, finished + wait + 1) <= finished)
+      silence = rehearsal.wait_after(steps, done, at_least: silence + 1, at_most: enough)
+      prove if silence < enough { supplied <= done + silence } by {
+        if done + silence + 1 <= supplied {
+          counts.never_falls(steps, steps.size, done + silence + 1, supplied)
+        }
+      }
     }
 
     // What's finished, and the silence, last until then.
-    supplied = finished + silence + 1
+    prove every later in supplied..done + silence + 1 {
+      finished(steps, steps.size, later) >= done
+    } by {
+      counts.never_falls(steps, steps.size, supplied, later)
+    }
+
+    supplied = done + silence + 1
   }
 
+  proof if silence < enough { counts.one_period_decides(steps, silence, period) }
   silence
 }
 
 // After this many samples, every stage is between two blocks, as it was at the start.
 fn period_of<Id: Plain>(steps: [Step<Id>]) -> Size? {
+  claim if result is some(period) { is_period(steps, period) }
+
   var period: Size = 1
-  for step in steps {
+  for at, step in steps {
+    invariant is_period(steps[..at], period)
+
     if step is :stage(stage) {
-      period = try Size.of(try period.checked_mul(stage.hop / period.gcd(stage.hop)))
+      spec before = period
+      common = period.gcd(stage.hop)
+      period = try Size.of(try period.checked_mul(stage.hop / common))
+      proof counts.common_multiple(before, stage.hop, common)
+      prove every earlier in steps[..at] {
+        if earlier is :stage(other) { is_multiple(period, other.hop) }
+      } by {
+        if earlier is :stage(other) { counts.multiple_of_multiple(period, before, other.hop) }
+      }
     }
   }
 
@@ -46,20 +78,58 @@ fn period_of<Id: Plain>(steps: [Step<Id>]) -> Size? {
 }
 
 // There's a count for each signal.
-type Rehearsal { counts: List<Int>, effort: Int = 0 }
+type Rehearsal { counts: List<Int>, effort_left: Size }
+
+// The least wait in a range after which the last step has finished more than `done` samples, or
+// else the end of that range.
+fn Rehearsal.wait_after<Id: Plain>(
+  edit self,
+  steps: [Step<Id>],
+  done: Size,
+  at_least: Size,
+  at_most: Size,
+) -> Size {
+  proved require is_in_order(steps), @counts.size == steps.size + 1, at_least <= at_most
+  claim at_least <= result <= at_most and @counts.size == steps.size + 1
+  claim result == at_most or finished(steps, steps.size, done + result + 1) > done
+
+  var low = at_least, high = at_most
+  while low < high {
+    invariant at_least <= low <= high <= at_most and @counts.size == steps.size + 1
+    invariant high == at_most or finished(steps, steps.size, done + high + 1) > done
+
+    wait = (low + high) / 2
+    if @run(steps, done + wait + 1) > done { high = wait } else { low = wait + 1 }
+  }
+
+  high
+}
 
 // How many samples the last step has finished once the host has supplied this many.
-fn Rehearsal.finished<Id: Plain>(edit self, steps: [Step<Id>], supplied: Int) -> Int {
+fn Rehearsal.run<Id: Plain>(edit self, steps: [Step<Id>], supplied: Int) -> Int {
+  proved require is_in_order(steps), @counts.size == steps.size + 1, 0 <= supplied <= 1 << 60
+  claim result == finished(steps, steps.size, supplied) and 0 <= result <= supplied
+  claim @counts.size == steps.size + 1
+
   @counts[0] = supplied
   for at, step in steps {
+    invariant @counts.size == steps.size + 1
+    invariant every signal in 0..at + 1 {
+      @counts[signal] == finished(steps, signal, supplied) and 0 <= @counts[signal] <= supplied
+    }
+
     @counts[at + 1] = match step {
       :stage(stage) => @counts[stage.from.signal].round_down(stage.hop)
       :join(join) => min(@count_at(join.first), @count_at(join.second))
     }
   }
 
-  @effort += steps.size
+  @effort_left = max(@effort_left - steps.size, 0)
   @counts[steps.size]
 }
 
-fn Rehearsal.count_at(self, tap: Tap) -> Int { tap.silence + @counts[tap.signal] }
+fn Rehearsal.count_at(self, tap: Tap) -> Int {
+  require tap.signal < @counts.size, @counts[tap.signal] <= 1 << 60
+
+  tap.silence + @counts[tap.signal]
+}

@@ -69,6 +69,7 @@ spec fn join_fits(join: Join, first: Signal, second: Signal, out: Signal, channe
     and side_fits(join.second, second, out, channels)
     and out.timing.covers_join(first.timing, join.first.silence, second.timing, join.second.silence)
     and out.draft_size == 0
+    and min(join.first.silence, join.second.silence) == 0
 }
 
 // The silence lines this side up with the join, and its ring can hold it until the other is ready.

@@ -1,0 +1,211 @@
+// How many samples each signal has finished, for any number that the host has supplied. It doesn't
+// depend on the deliveries. This is only for proofs, and none of it is compiled.
+
+import ./plan { Signal, Step }
+import ./timing { whole_hops }
+import ./wiring { is_multiple, is_wired, reads_before }
+
+pub spec fn finished<Id: Plain>(steps: [Step<Id>], signal: Int, supplied: Int) -> Int {
+  decreases max(signal, 0)
+
+  if not 0 < signal <= steps.size or not reads_before(steps[signal - 1], signal) { return supplied }
+  match steps[signal - 1] {
+    :stage(stage) => whole_hops(finished(steps, stage.from.signal, supplied), stage.hop)
+    :join(join) => min(
+      finished(steps, join.first.signal, supplied) + join.first.silence,
+      finished(steps, join.second.signal, supplied) + join.second.silence,
+    )
+  }
+}
+
+// Each step reads only earlier signals, and a join delays only one of its sides.
+pub spec fn is_in_order<Id: Plain>(steps: [Step<Id>]) -> Bool {
+  every at, step in steps {
+    reads_before(step, at + 1)
+      and if step is :join(join) { min(join.first.silence, join.second.silence) == 0 } else { true }
+  }
+}
+
+// Whether the host never runs short if this much silence is loaded.
+pub spec fn is_enough<Id: Plain>(steps: [Step<Id>], silence: Int) -> Bool {
+  every supplied: Int {
+    if supplied >= 0 { finished(steps, steps.size, supplied) + silence >= supplied }
+  }
+}
+
+// The same, until the host has supplied `end` samples.
+pub spec fn is_enough_before<Id: Plain>(steps: [Step<Id>], silence: Int, end: Int) -> Bool {
+  every supplied in 0..end { finished(steps, steps.size, supplied) + silence >= supplied }
+}
+
+// The same, for a host that only delivers whole frames.
+pub spec fn is_enough_for_frames<Id: Plain>(
+  steps: [Step<Id>],
+  silence: Int,
+  channels: Int,
+) -> Bool {
+  every supplied: Int {
+    if is_multiple(supplied, channels) {
+      finished(steps, steps.size, supplied) + silence >= supplied
+    }
+  }
+}
+
+// Whether every stage is between two blocks after this many samples.
+pub spec fn is_period<Id: Plain>(steps: [Step<Id>], period: Int) -> Bool {
+  period > 0 and every step in steps {
+    if step is :stage(stage) { is_multiple(period, stage.hop) }
+  }
+}
+
+pub proof fn never_falls<Id: Plain>(steps: [Step<Id>], signal: Int, before: Int, after: Int) {
+  require 0 <= before <= after
+  claim 0 <= finished(steps, signal, before) <= finished(steps, signal, after)
+  decreases max(signal, 0)
+
+  if 0 < signal <= steps.size and reads_before(steps[signal - 1], signal) {
+    if steps[signal - 1] is :stage(stage) { never_falls(steps, stage.from.signal, before, after) }
+    if steps[signal - 1] is :join(join) {
+      never_falls(steps, join.first.signal, before, after)
+      never_falls(steps, join.second.signal, before, after)
+    }
+  }
+}
+
+// Each count is the same after a period, apart from the period itself.
+proof fn repeats<Id: Plain>(steps: [Step<Id>], signal: Int, supplied: Int, period: Int) {
+  require supplied >= 0, is_period(steps, period)
+  claim finished(steps, signal, supplied + period) == finished(steps, signal, supplied) + period
+  decreases max(signal, 0)
+
+  if 0 < signal <= steps.size and reads_before(steps[signal - 1], signal) {
+    if steps[signal - 1] is :stage(stage) {
+      repeats(steps, stage.from.signal, supplied, period)
+      never_falls(steps, stage.from.signal, 0, supplied)
+      whole_hops_repeat(finished(steps, stage.from.signal, supplied), period, stage.hop)
+    }
+
+    if steps[signal - 1] is :join(join) {
+      repeats(steps, join.first.signal, supplied, period)
+      repeats(steps, join.second.signal, supplied, period)
+    }
+  }
+}
+
+// So silence that lasts through the first period lasts forever.
+pub proof fn one_period_decides<Id: Plain>(steps: [Step<Id>], silence: Int, period: Int) {
+  require is_period(steps, period), is_enough_before(steps, silence, period)
+  claim is_enough(steps, silence)
+
+  prove every supplied: Int {
+    if supplied >= 0 { finished(steps, steps.size, supplied) + silence >= supplied }
+  } by {
+    lasts_until(steps, silence, period, supplied)
+  }
+}
+
+proof fn lasts_until<Id: Plain>(steps: [Step<Id>], silence: Int, period: Int, supplied: Int) {
+  require is_period(steps, period), is_enough_before(steps, silence, period), supplied >= 0
+  claim finished(steps, steps.size, supplied) + silence >= supplied
+  decreases supplied
+
+  if supplied >= period {
+    lasts_until(steps, silence, period, supplied - period)
+    repeats(steps, steps.size, supplied - period, period)
+  }
+}
+
+// A signal keeps to its timing, and finishes only whole frames if it's given whole frames.
+pub proof fn keeps_time<Id: Plain>(
+  steps: [Step<Id>],
+  signals: [Signal],
+  channels: Int,
+  pass_size: Int,
+  signal: Int,
+  supplied: Int,
+) {
+  require is_wired(steps, signals, channels, pass_size)
+  require 0 <= signal <= steps.size, 0 <= supplied <= Int.max_value()
+  claim signals[signal].timing.allows(supplied, finished(steps, signal, supplied))
+  claim if is_multiple(supplied, channels) {
+    is_multiple(finished(steps, signal, supplied), channels)
+  }
+
+  decreases signal
+
+  if signal > 0 {
+    if steps[signal - 1] is :stage(stage) {
+      keeps_time(steps, signals, channels, pass_size, stage.from.signal, supplied)
+      multiple_of_multiple(finished(steps, signal, supplied), stage.hop, channels)
+    }
+
+    if steps[signal - 1] is :join(join) {
+      keeps_time(steps, signals, channels, pass_size, join.first.signal, supplied)
+      keeps_time(steps, signals, channels, pass_size, join.second.signal, supplied)
+    }
+  }
+}
+
+// Adding up the longest waits along a whole route always gives enough silence.
+pub proof fn lag_is_enough<Id: Plain>(
+  steps: [Step<Id>],
+  signals: [Signal],
+  channels: Int,
+  pass_size: Int,
+) {
+  require is_wired(steps, signals, channels, pass_size)
+  claim is_in_order(steps) and is_enough(steps, signals[steps.size].timing.lag)
+
+  prove every supplied: Int {
+    if supplied >= 0 {
+      finished(steps, steps.size, supplied) + signals[steps.size].timing.lag >= supplied
+    }
+  } by {
+    keeps_time(steps, signals, channels, pass_size, steps.size, supplied)
+  }
+}
+
+// The part of a frame at the end of the silence is never needed.
+pub proof fn whole_frames_are_enough<Id: Plain>(
+  steps: [Step<Id>],
+  signals: [Signal],
+  channels: Int,
+  pass_size: Int,
+  wait: Int,
+  silence: Int,
+) {
+  require is_wired(steps, signals, channels, pass_size), is_enough(steps, wait)
+  require is_multiple(silence, channels), wait < silence + channels
+  claim is_enough_for_frames(steps, silence, channels)
+
+  prove every supplied: Int {
+    if is_multiple(supplied, channels) {
+      finished(steps, steps.size, supplied) + silence >= supplied
+    }
+  } by {
+    keeps_time(steps, signals, channels, pass_size, steps.size, supplied)
+    multiples_are_apart(finished(steps, steps.size, supplied), silence, supplied, channels)
+  }
+}
+
+proof fn multiples_are_apart(a: Int, b: Int, total: Int, unit: Int) {
+  require is_multiple(a, unit), is_multiple(b, unit), is_multiple(total, unit)
+  claim a + b >= total or a + b + unit <= total
+}
+
+proof fn whole_hops_repeat(count: Int, period: Int, hop: Int) {
+  require count >= 0, is_multiple(period, hop)
+  claim whole_hops(count + period, hop) == whole_hops(count, hop) + period
+}
+
+pub proof fn multiple_of_multiple(count: Int, large: Int, small: Int) {
+  require is_multiple(count, large), is_multiple(large, small)
+  claim is_multiple(count, small)
+}
+
+pub proof fn common_multiple(a: Int, b: Int, common: Int) {
+  require a > 0, b > 0, is_multiple(a, common), is_multiple(b, common)
+  claim a * (b / common) > 0
+    and is_multiple(a * (b / common), a)
+    and is_multiple(a * (b / common), b)
+}
