@@ -2,10 +2,16 @@
 
 pub module
 
+// A host relies on its audio callback finishing, so each guard and loop has to be proved.
+must only panic explicitly
+must terminate
+
+import ./src/flow
 import ./src/plan { Plan }
-import ./src/ring { Ring }
+import ./src/ring { Ring, max_position }
 import ./src/route as routes
 import ./src/steps
+import ./src/wiring { is_multiple }
 
 pub type Route<Id: Plain> = routes.Route<Id>
 pub type Blocks = routes.Blocks
@@ -20,18 +26,27 @@ pub type Adapter<Id: Plain> {
   plan: Plan<Id>,
   rings: List<Ring>,   // One for each of the plan's signals.
   scratch: List<F32>,  // Holds an overlapping block while an effect works on it.
-}
+} where rings.size == plan.steps.size + 1 and plan.output.signal < rings.size
+  claim @plan.never_runs_short() and @plan.fits_scratch(@scratch.size)
+  claim flow.are_rings_for(@plan, @rings) and is_multiple(@rings[0].written, @plan.channels)
+  claim flow.have_caught_up(@plan, @rings, 0, @rings.size, @rings[0].written)
 
 // Works out the delay, and allocates all the memory that the adapter will ever use.
 pub fn Adapter.new(route: Route<Id>, channels: Int = 1) -> Adapter<Id> fails Problem {
+  claim never panics except ["deep recursion"]
+  claim terminates
+
   Adapter.with_passes(route, default_pass_frames, channels)
 }
 
 fn Adapter.with_passes(route: Route<Id>, pass_frames: Size, channels: Int = 1) -> Adapter<Id>
     fails Problem {
+  require pass_frames > 0
+
   plan = Plan.new(route, channels, pass_frames)
   rings = plan.signals.map(signal => Ring.new(signal.history, signal.draft_size))
   scratch = List.filled(plan.scratch_size(), F32(0))
+  proof flow.start_caught_up(plan, rings)
   Adapter { plan, rings, scratch }
 }
 
@@ -47,30 +62,54 @@ pub fn Adapter.process(edit self, edit samples: [F32], effects: fn(Id, edit [F32
   require samples.size % @channels() == 0
   claim never allocates
   claim never frees
+  claim never panics except [stream_is_too_long]
+  claim before stream_is_too_long() { old @rings[0].written + old samples.size > 1 << 62 }
+  claim terminates
 
+  if samples.size > max_position - @rings[0].written { stream_is_too_long() }
   var done: Size = 0
   while done < samples.size {
+    invariant @channels() == (old self).channels() and is_multiple(done, @channels())
+    invariant done <= samples.size and @rings[0].written == old @rings[0].written + done
+
     end = min(done + @plan.pass_size, samples.size)
     @run_pass(edit samples[done..end], effects)
     done = end
   }
 }
 
+fn stream_is_too_long() -> never { panic("an adapter needs a reset after 2^62 samples") }
+
 // Forgets the sound that's held, as a host needs after a seek. The effects' own state is left to
 // the caller.
 pub fn Adapter.reset(edit self) {
   claim never allocates
   claim never frees
+  claim never panics
+  claim terminates
 
   for edit ring in @rings { ring.clear() }
+  proof flow.start_caught_up(@plan, @rings)
 }
 
 fn Adapter.run_pass(edit self, edit samples: [F32], effects: fn(Id, edit [F32])) {
+  proved require samples.size <= @plan.pass_size, is_multiple(samples.size, @plan.channels)
+  proved require @rings[0].written + samples.size <= max_position
+  claim identical(@plan, old @plan) and @rings[0].written == old @rings[0].written + samples.size
+
+  spec before = @rings[0].written
+  spec after = before + samples.size
   position = @rings[0].written - @plan.output.silence
   @rings[0].write(samples)
   for at, step in @plan.steps {
+    invariant flow.are_rings_for(@plan, @rings) and @plan.fits_scratch(@scratch.size)
+    invariant flow.have_caught_up(@plan, @rings, 0, at + 1, after)
+    invariant flow.have_caught_up(@plan, @rings, at + 1, @rings.size, before)
+
+    proof flow.step_can_run(@plan, @rings, @scratch.size, at, before, after)
     steps.run(step, @rings[..at + 1], edit @rings[at + 1], edit @scratch, effects)
   }
 
+  proof flow.output_is_ready(@plan, @rings, before, after)
   @rings[@plan.output.signal].read(position, edit samples)
 }

@@ -146,6 +146,38 @@ pub proof fn keeps_time<Id: Plain>(
   }
 }
 
+// No pass adds more to a signal than its burst.
+pub proof fn keeps_to_burst<Id: Plain>(
+  steps: [Step<Id>],
+  signals: [Signal],
+  channels: Int,
+  pass_size: Int,
+  signal: Int,
+  before: Int,
+  after: Int,
+) {
+  require is_wired(steps, signals, channels, pass_size)
+  require 0 <= signal <= steps.size,
+    0 <= before <= after <= min(before + pass_size, Int.max_value())
+  claim signals[signal].timing.allows_pass(
+    finished(steps, signal, before),
+    finished(steps, signal, after),
+  )
+  decreases signal
+
+  if signal > 0 {
+    if steps[signal - 1] is :stage(stage) {
+      keeps_to_burst(steps, signals, channels, pass_size, stage.from.signal, before, after)
+      keeps_time(steps, signals, channels, pass_size, stage.from.signal, after)
+    }
+
+    if steps[signal - 1] is :join(join) {
+      keeps_to_burst(steps, signals, channels, pass_size, join.first.signal, before, after)
+      keeps_to_burst(steps, signals, channels, pass_size, join.second.signal, before, after)
+    }
+  }
+}
+
 // Adding up the longest waits along a whole route always gives enough silence.
 pub proof fn lag_is_enough<Id: Plain>(
   steps: [Step<Id>],

@@ -75,6 +75,8 @@ pub fn Plan.delay(self) -> Size {
 
 // Only blocks that overlap need room outside the rings.
 pub fn Plan.scratch_size(self) -> Size {
+  claim @fits_scratch(result)
+
   @steps.map(step => if step is :stage(stage) and stage.overlaps() { stage.size } else { 0 }).max()
     else 0
 }
@@ -236,6 +238,12 @@ pub spec fn Plan.never_runs_short(self) -> Bool {
     and is_multiple(@output.silence, @channels)
     and last.history >= @output.silence + last.timing.burst
     and counts.is_enough_for_frames(@steps, @output.silence, @channels)
+}
+
+pub spec fn Plan.fits_scratch(self, size: Int) -> Bool {
+  every step in @steps {
+    if step is :stage(stage) { stage.hop == stage.size or stage.size <= size }
+  }
 }
 
 spec fn Plan.extends(self, earlier: Plan<Id>) -> Bool {

@@ -6,12 +6,23 @@
 
 // The sample at position `written` will go in `samples[head]`. Readers may look at the `history`
 // samples before it. The rest of the ring holds a draft, which later results are still added to.
-pub type Ring { samples: List<F32>, history: Size, head: Size, pub readonly written: Int }
-  where head < samples.size and history <= samples.size
+pub type Ring {
+  samples: List<F32>,
+  pub readonly history: Size,
+  pub readonly head: Size,
+  pub readonly written: Position,
+} where head < samples.size and history <= samples.size
+
+// A stream ends here, so that sums of positions can't overflow. With 64 channels at 192 kHz, that
+// takes over 10,000 years.
+pub const max_position = 1 << 62
+
+type Position = Int where 0 <= it <= max_position
 
 // Makes a ring whose readers may be up to `history` samples behind its writer.
 pub fn Ring.new(history: Size, draft_size: Size = 0) -> Ring {
   require history > 0
+  claim result.has_room(history, draft_size) and result.is_at_start()
   claim every position in -history..0 { identical(result.sample_at(position), 0.0) }
 
   Ring { samples: List.filled(history + draft_size, F32(0)), history, head: 0, written: 0 }
@@ -19,6 +30,8 @@ pub fn Ring.new(history: Size, draft_size: Size = 0) -> Ring {
 
 // Starts the stream again, with nothing but silence behind it.
 pub fn Ring.clear(edit self) {
+  claim @is_sized_like(old self) and @is_at_start()
+
   @samples.fill(0.0)
   @head = 0
   @written = 0
@@ -28,6 +41,7 @@ pub fn Ring.clear(edit self) {
 pub fn Ring.piece(self, position: Int, count: Size) -> [F32] {
   require position + count <= @written     // Otherwise too little silence was loaded.
   require @written - position <= @history  // Otherwise the ring is too small.
+  claim result.size <= count and (result.size > 0 or count == 0)
 
   behind = @written - position
   start = if behind <= @head { @head - behind } else { @head - behind + @samples.size }
@@ -36,6 +50,7 @@ pub fn Ring.piece(self, position: Int, count: Size) -> [F32] {
 
 // Fills `out` with the samples from `position` on.
 pub fn Ring.read(self, position: Int, edit out: [F32]) {
+  proved require @written - @history <= position <= @written - out.size
   claim every i in 0..out.size { identical(out[i], @sample_at(position + i)) }
 
   first = @piece(position, out.size)
@@ -47,7 +62,8 @@ pub fn Ring.read(self, position: Int, edit out: [F32]) {
 
 // Appends samples to the stream.
 pub fn Ring.write(edit self, samples: [F32]) {
-  claim @written == old @written + samples.size
+  proved require samples.size <= @history, @written + samples.size <= max_position
+  claim @has_moved_on(old self, samples.size)
   claim every i in 0..samples.size { identical(@sample_at(old @written + i), samples[i]) }
   claim every position in @written - @history..old @written {
     identical(@sample_at(position), (old self).sample_at(position))
@@ -59,7 +75,7 @@ pub fn Ring.write(edit self, samples: [F32]) {
 
 // Lends the samples from `start` to `end`, counted from the end of the stream. They come in one or
 // two pieces, each with its own start.
-pub fn Ring.edit_draft(edit self, start: Size, end: Size, change: fn(edit [F32], Size)) {
+pub inline fn Ring.edit_draft(edit self, start: Size, end: Size, change: fn(edit [F32], Size)) {
   require start <= end <= @samples.size
 
   index = @index_ahead(start)
@@ -70,15 +86,12 @@ pub fn Ring.edit_draft(edit self, start: Size, end: Size, change: fn(edit [F32],
 
 // Lends the next `count` samples in one piece. A writer whose blocks all have this size never meets
 // the wrap, if the ring's size is a multiple of it.
-pub fn Ring.next_block(self, count: Size) -> edit [F32] {
-  require @head + count <= @samples.size
-
-  @samples[@head..@head + count]
-}
+pub fn Ring.next_block(self, count: Size) -> edit [F32] { @samples[@head..].first_items(count) }
 
 // Makes the first `count` samples of the draft part of the stream.
 pub fn Ring.advance(edit self, count: Size) {
-  require count <= @history
+  proved require count <= @history, @written + count <= max_position
+  claim @written == old @written + count
 
   @head = @index_ahead(count)
   @written += count
@@ -88,6 +101,23 @@ fn Ring.index_ahead(self, offset: Size) -> Size {
   require offset <= @samples.size
 
   if @head + offset < @samples.size { @head + offset } else { @head + offset - @samples.size }
+}
+
+pub spec fn Ring.has_room(self, history: Int, draft_size: Int) -> Bool {
+  @history == history and @samples.size == history + draft_size
+}
+
+pub spec fn Ring.draft_size(self) -> Int { @samples.size - @history }
+
+pub spec fn Ring.is_sized_like(self, other: Ring) -> Bool {
+  @has_room(other.history, other.draft_size())
+}
+
+pub spec fn Ring.is_at_start(self) -> Bool { @head == 0 and @written == 0 }
+
+// Whether the stream has grown by `count` samples, in a ring of the same size.
+pub spec fn Ring.has_moved_on(self, earlier: Ring, count: Int) -> Bool {
+  @is_sized_like(earlier) and @written == earlier.written + count
 }
 
 // The sample at a position in the history.
