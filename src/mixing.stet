@@ -10,7 +10,7 @@ import ./timing { max_samples }
 
 // The mean of two samples, in which `newer` has the given share, from 0 to 1.
 fn blend(older: F32, newer: F32, share: F32) -> F32 {
-  claim if older == newer { identical(result, newer) }
+  claim if older == newer or identical(older, newer) { identical(result, newer) }
 
   mean = older * (1.0 - share) + newer * share
   if older == newer { newer } else { mean }
@@ -18,6 +18,9 @@ fn blend(older: F32, newer: F32, share: F32) -> F32 {
 
 pub simd fn fade_into(edit mean: [F32], newer: [F32], shares: [F32]) {
   require newer.size == mean.size, shares.size == mean.size
+  claim every i in 0..mean.size {
+    if identical((old mean)[i], newer[i]) { identical(mean[i], newer[i]) }
+  }
 
   for i in 0..mean.size { mean[i] = blend(mean[i], newer[i], shares[i]) }
 }
@@ -30,6 +33,9 @@ pub simd fn add_into(edit total: [F32], newer: [F32]) {
 
 pub simd fn blend_pair(edit out: [F32], first: [F32], second: [F32], share: F32) {
   require first.size == out.size, second.size == out.size
+  claim every i in 0..out.size {
+    if identical(first[i], second[i]) { identical(out[i], second[i]) }
+  }
 
   for i in 0..out.size { out[i] = blend(first[i], second[i], share) }
 }

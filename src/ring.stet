@@ -23,7 +23,6 @@ type Position = Int where 0 <= it <= max_position
 pub fn Ring.new(history: Size, draft_size: Size = 0) -> Ring {
   require history > 0
   claim result.has_room(history, draft_size) and result.is_at_start()
-  claim every position in -history..0 { identical(result.sample_at(position), 0.0) }
 
   Ring { samples: List.filled(history + draft_size, F32(0)), history, head: 0, written: 0 }
 }
@@ -42,6 +41,7 @@ pub fn Ring.piece(self, position: Int, count: Size) -> [F32] {
   require position + count <= @written     // Otherwise too little silence was loaded.
   require @written - position <= @history  // Otherwise the ring is too small.
   claim result.size <= count and (result.size > 0 or count == 0)
+  claim every i in 0..result.size { identical(result[i], @sample_at(position + i)) }
 
   behind = @written - position
   start = if behind <= @head { @head - behind } else { @head - behind + @samples.size }
@@ -113,15 +113,22 @@ pub spec fn Ring.is_sized_like(self, other: Ring) -> Bool {
   @has_room(other.history, other.draft_size())
 }
 
-pub spec fn Ring.is_at_start(self) -> Bool { @head == 0 and @written == 0 }
+// Nothing has been written, and the history and the draft are silent.
+pub spec fn Ring.is_at_start(self) -> Bool {
+  @head == 0
+    and @written == 0
+    and every position in -@history..@draft_size() { identical(@sample_at(position), 0.0) }
+}
 
 // Whether the stream has grown by `count` samples, in a ring of the same size.
 pub spec fn Ring.has_moved_on(self, earlier: Ring, count: Int) -> Bool {
   @is_sized_like(earlier) and @written == earlier.written + count
 }
 
-// The sample at a position in the history.
-spec fn Ring.sample_at(self, position: Int) -> F32 {
-  index = @head - (@written - position)
-  @samples.get(if index < 0 { index + @samples.size } else { index }) else F32.nan()
+// The sample at a position in the history or the draft.
+pub spec fn Ring.sample_at(self, position: Int) -> F32 {
+  index = @head + (position - @written)
+  size = @samples.size
+  @samples.get(if index < 0 { index + size } else if index < size { index } else { index - size })
+    else F32.nan()
 }

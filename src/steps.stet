@@ -22,6 +22,9 @@ pub fn run<Id: Plain>(
   proved require can_run(step, rings, out, scratch.size)
   claim out.is_sized_like(old out) and out.written == ready_count(step, rings)
   claim is_between_blocks(step, out)
+  claim if changes_nothing(effects) and can_pass_on(step, rings, old out) {
+    has_passed_on(out, old out, rings[last_tap(step).signal], last_tap(step).silence)
+  }
 
   match step {
     :stage(stage) if stage.overlaps() =>
@@ -40,8 +43,12 @@ fn ring_at(tap: Tap, rings: [Ring]) -> read Ring {
 // Every block reaches its effect through here.
 fn hand_over<Id: Plain>(stage: Stage<Id>, edit block: [F32], effects: fn(Id, edit [F32])) {
   proved require block.size == stage.size
+  claim if changes_nothing(effects) { identical(block, old block) }
 
+  prove if changes_nothing(effects) { identical(result_of(effects, stage.id, block), block) }
+  spec given = block
   effects(stage.id, edit block)
+  prove identical(result_of(effects, stage.id, given), block)
 }
 
 // With nothing to merge, the effect can work directly in the next ring, which saves a copy.
@@ -54,9 +61,12 @@ fn run_in_place<Id: Plain>(
   proved require stage.hop == stage.size, can_run_stage(stage, source, out)
   claim out.is_sized_like(old out) and out.written == whole_hops(source.written, stage.hop)
   claim stage_is_between_blocks(stage, out)
+  claim if changes_nothing(effects) { has_passed_on(out, old out, source, 0) }
 
   while source.written - out.written >= stage.size {
     invariant out.is_sized_like(old out) and can_run_stage(stage, source, out)
+    invariant out.written >= old out.written
+    invariant if changes_nothing(effects) { has_passed_on(out, old out, source, 0) }
     decreases source.written - out.written
 
     position = out.written
@@ -76,11 +86,17 @@ fn run_overlapping<Id: Plain>(
 ) {
   proved require stage.hop < stage.size, can_run_stage(stage, source, out)
   proved require stage.size <= scratch.size
+
+  spec is_plain = changes_nothing(effects) and stage_can_pass_on(stage, source, old out)
+
+  claim if is_plain { has_passed_on(out, old out, source, stage.from.silence) }
   claim out.is_sized_like(old out) and out.written == whole_hops(source.written, stage.hop)
 
   edit block = scratch.first_items(stage.size)
   while source.written - out.written >= stage.hop {
     invariant out.is_sized_like(old out) and can_run_stage(stage, source, out)
+    invariant out.written >= old out.written
+    invariant if is_plain { has_passed_on(out, old out, source, stage.from.silence) }
     decreases source.written - out.written
 
     source.read(out.written - stage.from.silence, edit block)
@@ -95,6 +111,18 @@ fn overlap_add(block: [F32], hop: Size, merge: Merge, shares: [F32], edit out: R
   proved require out.written + hop <= max_position
   claim out.is_sized_like(old out)
   claim out.written == old out.written + hop
+  claim if merge is :crossfade and draft_is(old out, block[..block.size - hop]) {
+    every position in out.written - out.history..out.written + out.draft_size() {
+      identical(
+        out.sample_at(position),
+        if position < old out.written {
+          (old out).sample_at(position)
+        } else {
+          block[position - old out.written]
+        },
+      )
+    }
+  }
 
   overlap = block.size - hop
   match merge {
@@ -114,6 +142,12 @@ fn overlap_add(block: [F32], hop: Size, merge: Merge, shares: [F32], edit out: R
 fn fade_into_draft(newer: [F32], shares: [F32], edit out: Ring) {
   require shares.size == newer.size
   proved require newer.size <= out.draft_size()
+  claim out.has_moved_on(old out, 0)
+  claim if draft_is(old out, newer) {
+    every position in out.written - out.history..out.written + out.draft_size() {
+      identical(out.sample_at(position), (old out).sample_at(position))
+    }
+  }
 
   out.edit_draft(0, newer.size, (edit draft, start) => {
     end = start + draft.size
@@ -124,10 +158,18 @@ fn fade_into_draft(newer: [F32], shares: [F32], edit out: Ring) {
 fn run_join(join: Join, first: Ring, second: Ring, edit out: Ring) {
   proved require can_run_join(join, first, second, out)
   claim out.is_sized_like(old out) and out.written == joined_count(join, first, second)
+  claim if join_can_pass_on(join, first, second, old out) {
+    has_passed_on(out, old out, second, join.second.silence)
+  }
 
   ready = min(first.written + join.first.silence, second.written + join.second.silence)
   while out.written < ready {
     invariant out.is_sized_like(old out) and can_run_join(join, first, second, out)
+    invariant out.written >= old out.written
+    invariant if join_can_pass_on(join, first, second, old out) {
+      has_passed_on(out, old out, second, join.second.silence)
+    }
+
     decreases ready - out.written
 
     // Each round goes as far as it can before either ring wraps.
@@ -182,7 +224,8 @@ spec fn can_run_stage<Id: Plain>(stage: Stage<Id>, source: Ring, out: Ring) -> B
 }
 
 spec fn can_run_join(join: Join, first: Ring, second: Ring, out: Ring) -> Bool {
-  still_holds(first, join.first, out)
+  out.draft_size() == 0
+    and still_holds(first, join.first, out)
     and still_holds(second, join.second, out)
     and out.written
       <= joined_count(join, first, second)
@@ -208,4 +251,62 @@ spec fn stage_is_between_blocks<Id: Plain>(stage: Stage<Id>, out: Ring) -> Bool 
   is_multiple(out.written, stage.hop)
     and (stage.hop < stage.size
       or (is_multiple(out.head, stage.size) and is_multiple(out.history, stage.size)))
+}
+
+// Whether every effect leaves every block as it was.
+pub spec fn changes_nothing<Id: Plain>(effects: fn(Id, edit [F32])) -> Bool {
+  every id: Id, block: List<F32> { identical(result_of(effects, id, block), block) }
+}
+
+fn result_of<Id: Plain>(effects: fn(Id, edit [F32]), id: Id, block: [F32]) -> List<F32> {
+  var samples = copy block
+  effects(id, edit samples)
+  samples
+}
+
+// Whether `out` has kept its history, and all that's newer is a copy of the source, after silence.
+pub spec fn has_passed_on(out: Ring, earlier: Ring, source: Ring, silence: Int) -> Bool {
+  every position in out.written - out.history..out.written + out.draft_size() {
+    identical(
+      out.sample_at(position),
+      if position < earlier.written {
+        earlier.sample_at(position)
+      } else {
+        source.sample_at(position - silence)
+      },
+    )
+  }
+}
+
+pub spec fn last_tap<Id: Plain>(step: Step<Id>) -> Tap {
+  match step {
+    :stage(stage) => stage.from
+    :join(join) => join.second
+  }
+}
+
+// Whether the step would only take means of samples that are the same.
+pub spec fn can_pass_on<Id: Plain>(step: Step<Id>, rings: [Ring], out: Ring) -> Bool {
+  reads_before(step, rings.size) and match step {
+    :stage(stage) =>
+      stage.hop == stage.size or stage_can_pass_on(stage, rings[stage.from.signal], out)
+    :join(join) => join_can_pass_on(join, rings[join.first.signal], rings[join.second.signal], out)
+  }
+}
+
+spec fn stage_can_pass_on<Id: Plain>(stage: Stage<Id>, source: Ring, out: Ring) -> Bool {
+  stage.merge is :crossfade and has_passed_on(out, out, source, stage.from.silence)
+}
+
+spec fn join_can_pass_on(join: Join, first: Ring, second: Ring, out: Ring) -> Bool {
+  join.share is not none and every position in out.written..joined_count(join, first, second) {
+    identical(
+      first.sample_at(position - join.first.silence),
+      second.sample_at(position - join.second.silence),
+    )
+  }
+}
+
+spec fn draft_is(ring: Ring, samples: [F32]) -> Bool {
+  every i in 0..samples.size { identical(ring.sample_at(ring.written + i), samples[i]) }
 }
