@@ -7,10 +7,11 @@ must only panic explicitly
 must terminate
 
 import ./src/flow
+import ./src/sound { all_carry, heard_at }
 import ./src/plan { Plan }
 import ./src/ring { Ring, max_position }
 import ./src/route as routes
-import ./src/steps
+import ./src/steps { changes_nothing }
 import ./src/wiring { is_multiple }
 
 pub type Route<Id: Plain> = routes.Route<Id>
@@ -24,15 +25,19 @@ const default_pass_frames = 1024
 
 pub type Adapter<Id: Plain> {
   plan: Plan<Id>,
-  rings: List<Ring>,   // One for each of the plan's signals.
-  scratch: List<F32>,  // Holds an overlapping block while an effect works on it.
+  rings: List<Ring>,            // One for each of the plan's signals.
+  scratch: List<F32>,           // Holds an overlapping block while an effect works on it.
+  input: ProofOnly<List<F32>>,  // All that has been delivered since the start or the last reset.
 } where rings.size == plan.steps.size + 1 and plan.output.signal < rings.size
   claim @plan.never_runs_short() and @plan.fits_scratch(@scratch.size)
   claim flow.are_rings_for(@plan, @rings) and is_multiple(@rings[0].written, @plan.channels)
   claim flow.have_caught_up(@plan, @rings, 0, @rings.size, @rings[0].written)
+  claim @input.size == @rings[0].written
 
 // Works out the delay, and allocates all the memory that the adapter will ever use.
 pub fn Adapter.new(route: Route<Id>, channels: Int = 1) -> Adapter<Id> fails Problem {
+  claim if succeeds { result.channels() == channels and result.heard().is_empty() }
+  claim if succeeds and routes.is_transparent(route) { result.is_delay_line() }
   claim never panics except ["deep recursion"]
   claim terminates
 
@@ -42,12 +47,14 @@ pub fn Adapter.new(route: Route<Id>, channels: Int = 1) -> Adapter<Id> fails Pro
 fn Adapter.with_passes(route: Route<Id>, pass_frames: Size, channels: Int = 1) -> Adapter<Id>
     fails Problem {
   require pass_frames > 0
+  claim if succeeds { result.channels() == channels and result.heard().is_empty() }
+  claim if succeeds and routes.is_transparent(route) { result.is_delay_line() }
 
   plan = Plan.new(route, channels, pass_frames)
   rings = plan.signals.map(signal => Ring.new(signal.history, signal.draft_size))
   scratch = List.filled(plan.scratch_size(), F32(0))
   proof flow.start_caught_up(plan, rings)
-  Adapter { plan, rings, scratch }
+  Adapter { plan, rings, scratch, input: proof_only([]) }
 }
 
 // The number of samples in a frame. Deliveries and blocks have them interleaved.
@@ -60,6 +67,19 @@ pub fn Adapter.delay(self) -> Size { @plan.delay() }
 // with each block that becomes ready and the id of its effect, and changes the block in place.
 pub fn Adapter.process(edit self, edit samples: [F32], effects: fn(Id, edit [F32])) {
   require samples.size % @channels() == 0
+  claim @delay() == (old self).delay() and @channels() == (old self).channels()
+
+  // Unchanged blocks give the input, late by exactly the delay.
+  claim identical(@heard(), (old self).heard() + old samples)
+  claim if (old self).is_delay_line() and changes_nothing(effects) {
+    @is_delay_line() and every at in 0..samples.size {
+      identical(
+        samples[at],
+        heard_at(@heard(), (old self).heard().size + at - @delay() * @channels()),
+      )
+    }
+  }
+
   claim never allocates
   claim never frees
   claim never panics except [stream_is_too_long]
@@ -69,8 +89,18 @@ pub fn Adapter.process(edit self, edit samples: [F32], effects: fn(Id, edit [F32
   if samples.size > max_position - @rings[0].written { stream_is_too_long() }
   var done: Size = 0
   while done < samples.size {
-    invariant @channels() == (old self).channels() and is_multiple(done, @channels())
+    invariant identical(@plan, old @plan) and is_multiple(done, @channels())
     invariant done <= samples.size and @rings[0].written == old @rings[0].written + done
+    invariant identical(@input, old @input + (old samples)[..done])
+    invariant identical(samples[done..], (old samples)[done..])
+    invariant if (old self).is_delay_line() and changes_nothing(effects) {
+      @is_delay_line() and every at in 0..done {
+        identical(
+          samples[at],
+          heard_at(old @input + old samples, old @input.size + at - @plan.lateness()),
+        )
+      }
+    }
 
     end = min(done + @plan.pass_size, samples.size)
     @run_pass(edit samples[done..end], effects)
@@ -83,12 +113,15 @@ fn stream_is_too_long() -> never { panic("an adapter needs a reset after 2^62 sa
 // Forgets the sound that's held, as a host needs after a seek. The effects' own state is left to
 // the caller.
 pub fn Adapter.reset(edit self) {
+  claim @delay() == (old self).delay() and @channels() == (old self).channels()
+  claim @heard().is_empty() and if (old self).is_delay_line() { @is_delay_line() } else { true }
   claim never allocates
   claim never frees
   claim never panics
   claim terminates
 
   for edit ring in @rings { ring.clear() }
+  @input = proof_only([])
   proof flow.start_caught_up(@plan, @rings)
 }
 
@@ -96,20 +129,51 @@ fn Adapter.run_pass(edit self, edit samples: [F32], effects: fn(Id, edit [F32]))
   proved require samples.size <= @plan.pass_size, is_multiple(samples.size, @plan.channels)
   proved require @rings[0].written + samples.size <= max_position
   claim identical(@plan, old @plan) and @rings[0].written == old @rings[0].written + samples.size
+  claim identical(@input, old @input + old samples)
+
+  spec is_plain = (old self).is_delay_line() and changes_nothing(effects)
+
+  claim if is_plain {
+    @is_delay_line() and every at in 0..samples.size {
+      identical(samples[at], heard_at(@input, old @input.size + at - @plan.lateness()))
+    }
+  }
 
   spec before = @rings[0].written
   spec after = before + samples.size
   position = @rings[0].written - @plan.output.silence
   @rings[0].write(samples)
+  @input = proof_only(@input + samples)
+  proof if is_plain {
+    sound.input_is_carried(@plan, old @rings, @rings, old @input, samples)
+  }
+
   for at, step in @plan.steps {
     invariant flow.are_rings_for(@plan, @rings) and @plan.fits_scratch(@scratch.size)
     invariant flow.have_caught_up(@plan, @rings, 0, at + 1, after)
     invariant flow.have_caught_up(@plan, @rings, at + 1, @rings.size, before)
+    invariant if is_plain { all_carry(@plan, @rings, @input) }
 
     proof flow.step_can_run(@plan, @rings, @scratch.size, at, before, after)
+    proof if is_plain {
+      sound.step_can_pass_on(@plan, @rings, @scratch.size, at, @input)
+    }
+
+    spec earlier = @rings
     steps.run(step, @rings[..at + 1], edit @rings[at + 1], edit @scratch, effects)
+    proof if is_plain {
+      sound.step_has_passed_on(@plan, earlier, @rings[at + 1], @scratch.size, at, @input)
+    }
   }
 
   proof flow.output_is_ready(@plan, @rings, before, after)
   @rings[@plan.output.signal].read(position, edit samples)
+}
+
+// All that has been delivered since the start or the last reset.
+pub spec fn Adapter.heard(self) -> [F32] { @input }
+
+// Whether the steps do nothing but delay, and the rings hold nothing but the input.
+pub spec fn Adapter.is_delay_line(self) -> Bool {
+  @plan.only_delays() and all_carry(@plan, @rings, @input)
 }

@@ -3,7 +3,7 @@
 
 import ./counts
 import ./mixing
-import ./route { Blocks, Merge, Problem, Route, check_weights }
+import ./route { Blocks, Merge, Problem, Route, check_weights, is_transparent }
 import ./silence { default_effort, least_silence }
 import ./timing { Timing, max_samples }
 import ./wiring { is_multiple, is_wired }
@@ -46,7 +46,8 @@ pub type Plan<Id: Plain> {
 
 pub fn Plan.new(route: Route<Id>, channels: Int, pass_frames: Size) -> Plan<Id> fails Problem {
   require pass_frames > 0
-  claim if succeeds { result.never_runs_short() }
+  claim if succeeds { result.never_runs_short() and result.channels == channels }
+  claim if succeeds and is_transparent(route) { result.only_delays() }
 
   if channels < 1 { fail :bad_channels(channels) }
 
@@ -70,6 +71,8 @@ pub fn Plan.new(route: Route<Id>, channels: Int, pass_frames: Size) -> Plan<Id> 
 
 // How many frames late the host's output is.
 pub fn Plan.delay(self) -> Size {
+  claim if @never_runs_short() { result * @channels == @lateness() }
+
   (@signals[@output.signal].timing.shift + @output.silence) / @channels
 }
 
@@ -85,6 +88,7 @@ pub fn Plan.scratch_size(self) -> Size {
 fn Plan.add_route(edit self, route: Route<Id>, from: Size) -> Size fails Problem {
   proved require from < @signals.size
   claim if succeeds { @has_led_on(old self, from, result) }
+  claim if succeeds and (old self).only_delays() and is_transparent(route) { @only_delays() }
 
   match route {
     :dry => from
@@ -93,6 +97,7 @@ fn Plan.add_route(edit self, route: Route<Id>, from: Size) -> Size fails Problem
       var last = from
       for part in parts {
         invariant @has_led_on(old self, from, last)
+        invariant if (old self).only_delays() and is_transparent(route) { @only_delays() }
 
         last = @add_route(part, last)
       }
@@ -107,6 +112,9 @@ fn Plan.add_route(edit self, route: Route<Id>, from: Size) -> Size fails Problem
 fn Plan.add_stage(edit self, id: Id, blocks: Blocks, from: Size) -> Size fails Problem {
   proved require from < @signals.size
   claim if succeeds { @has_led_on(old self, from, result) }
+  claim if succeeds and (old self).only_delays() and is_transparent(Route<Id>.effect(id, blocks)) {
+    @only_delays()
+  }
 
   blocks.check()
   size = @samples_in(blocks.size)
@@ -135,6 +143,11 @@ fn Plan.add_stage(edit self, id: Id, blocks: Blocks, from: Size) -> Size fails P
 fn Plan.add_mix(edit self, paths: [(Route<Id>, F32)], from: Size) -> Size fails Problem {
   proved require from < @signals.size
   claim if succeeds { @has_led_on(old self, from, result) }
+  claim if succeeds
+      and (old self).only_delays()
+      and (every path in paths { is_transparent(path.0) }) {
+    @only_delays()
+  }
 
   if paths.is_empty() { fail :no_paths }
   weights = paths.map(((_, weight)) => weight)
@@ -144,6 +157,9 @@ fn Plan.add_mix(edit self, paths: [(Route<Id>, F32)], from: Size) -> Size fails 
   var mean = @add_route(paths[0].0, from)
   for at in 1..paths.size {
     invariant @has_led_on(old self, from, mean)
+    invariant if (old self).only_delays() and (every path in paths { is_transparent(path.0) }) {
+      @only_delays()
+    }
 
     next = @add_route(paths[at].0, from)
     mean = @add_join(mean, next, shares[at])
@@ -175,6 +191,8 @@ fn Plan.add_join(edit self, first: Size, second: Size, share: F32?) -> Size fail
     @extends(old self) and result == @steps.size > old @steps.size
   }
 
+  claim if succeeds and (old self).only_delays() and share is not none { @only_delays() }
+
   timing = @signals[first].timing.joined(@signals[second].timing)
   join = Join {
     first: @add_matched_tap(first, timing),
@@ -187,7 +205,7 @@ fn Plan.add_join(edit self, first: Size, second: Size, share: F32?) -> Size fail
 
 // Taps one side of a join. Its samples wait there for as long as the other side is behind.
 fn Plan.add_matched_tap(edit self, from: Size, joined: Timing) -> Tap fails Problem {
-  proved require from < @signals.size, joined.is_in_range()
+  proved require from < @signals.size, joined.shift + joined.lag <= max_samples
 
   silence = @signals[from].timing.silence_to_match(joined)
   @add_tap(from, silence, backlog: silence + joined.lag)
@@ -244,6 +262,13 @@ pub spec fn Plan.fits_scratch(self, size: Int) -> Bool {
   every step in @steps {
     if step is :stage(stage) { stage.hop == stage.size or stage.size <= size }
   }
+}
+
+// How many samples late the host's output is.
+pub spec fn Plan.lateness(self) -> Int { @signals[@output.signal].timing.shift + @output.silence }
+
+pub spec fn Plan.only_delays(self) -> Bool {
+  every at, step in @steps { wiring.only_delays(step, @signals, @signals[at + 1]) }
 }
 
 spec fn Plan.extends(self, earlier: Plan<Id>) -> Bool {

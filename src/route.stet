@@ -9,6 +9,19 @@ pub type Route<Id: Plain> =
   | mix(List<(Route<Id>, F32)>)  // Parallel paths and their weights, which are scaled to total one.
   | sum(List<Route<Id>>)  // Parallel paths that are added as they are, such as frequency bands.
 
+// Whether the route gives back its input if its effects leave their blocks alone. A plain sum is
+// louder, and an effect with a latency has promised to change its blocks.
+pub spec fn is_transparent<Id: Plain>(route: Route<Id>) -> Bool {
+  match route {
+    :dry => true
+    :effect(_, blocks) =>
+      blocks.latency == 0 and (blocks.overlap == 0 or blocks.merge is :crossfade)
+    :series(parts) => every part in parts { is_transparent(part) }
+    :mix(paths) => every path in paths { is_transparent(path.0) }
+    :sum(_) => false
+  }
+}
+
 // The blocks that an effect wants. The numbers count frames, which have one sample for each
 // channel.
 pub data Blocks {

@@ -79,6 +79,15 @@ spec fn side_fits(tap: Tap, source: Signal, out: Signal, channels: Int) -> Bool 
     and source.history >= tap.silence + out.timing.lag + source.timing.burst
 }
 
+// Whether a step only takes means, and moves the sound on by no more than its tap's silence.
+pub spec fn only_delays<Id: Plain>(step: Step<Id>, signals: [Signal], out: Signal) -> Bool {
+  reads_before(step, signals.size) and match step {
+    :stage(stage) => (stage.hop == stage.size or stage.merge is :crossfade)
+      and out.timing.shift == signals[stage.from.signal].timing.shift + stage.from.silence
+    :join(join) => join.share is not none
+  }
+}
+
 pub spec fn is_multiple(count: Int, unit: Int) -> Bool {
   unit > 0 and count >= 0 and count % unit == 0
 }

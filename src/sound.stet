@@ -1,0 +1,94 @@
+// Why each ring holds the input, moved on by its signal's shift, if the effects change nothing.
+// This is only for proofs, and none of it is compiled.
+
+import ./flow { are_rings_for }
+import ./plan { Plan }
+import ./ring { Ring }
+import ./steps { can_pass_on, can_run, has_passed_on, last_tap, ready_count }
+
+// The input's sample at a position. There's silence before its start.
+pub spec fn heard_at(input: [F32], position: Int) -> F32 {
+  if 0 <= position < input.size { input[position] } else { 0.0 }
+}
+
+// Whether the ring's history and draft are both the input, `shift` samples later.
+pub spec fn carries(ring: Ring, input: [F32], shift: Int) -> Bool {
+  ring.written + ring.draft_size() - shift <= input.size
+    and every position in ring.written - ring.history..ring.written + ring.draft_size() {
+      identical(ring.sample_at(position), heard_at(input, position - shift))
+    }
+}
+
+pub spec fn all_carry<Id: Plain>(plan: Plan<Id>, rings: [Ring], input: [F32]) -> Bool {
+  rings.size == plan.signals.size
+    and every at, ring in rings { carries(ring, input, plan.signals[at].timing.shift) }
+}
+
+// Writing a delivery to the first ring leaves them all carrying the longer input.
+pub proof fn input_is_carried<Id: Plain>(
+  plan: Plan<Id>,
+  earlier: [Ring],
+  rings: [Ring],
+  input: [F32],
+  samples: [F32],
+) {
+  require all_carry(plan, earlier, input), are_rings_for(plan, earlier), rings.size == earlier.size
+  require every at in 1..rings.size { identical(rings[at], earlier[at]) }
+  require earlier[0].written == input.size, rings[0].has_moved_on(earlier[0], samples.size)
+  require every at in 0..samples.size {
+    identical(rings[0].sample_at(input.size + at), samples[at])
+  }
+
+  require every position in rings[0].written - rings[0].history..input.size {
+    identical(rings[0].sample_at(position), earlier[0].sample_at(position))
+  }
+
+  claim all_carry(plan, rings, input + samples)
+
+  prove every position in rings[0].written - rings[0].history..rings[0].written {
+    identical(rings[0].sample_at(position), heard_at(input + samples, position))
+  } by {
+    if position >= input.size {
+      prove identical(
+        rings[0].sample_at(input.size + (position - input.size)),
+        samples[position - input.size],
+      )
+    }
+  }
+}
+
+// Parallel paths arrive together, and so do overlapping blocks.
+pub proof fn step_can_pass_on<Id: Plain>(
+  plan: Plan<Id>,
+  rings: [Ring],
+  scratch_size: Int,
+  at: Int,
+  input: [F32],
+) {
+  require plan.only_delays(), all_carry(plan, rings, input), 0 <= at < plan.steps.size
+  require can_run(plan.steps[at], rings[..at + 1], rings[at + 1], scratch_size)
+  claim can_pass_on(plan.steps[at], rings[..at + 1], rings[at + 1])
+}
+
+// So the step's own ring still carries the input afterward.
+pub proof fn step_has_passed_on<Id: Plain>(
+  plan: Plan<Id>,
+  rings: [Ring],
+  out: Ring,
+  scratch_size: Int,
+  at: Int,
+  input: [F32],
+) {
+  require plan.only_delays(), all_carry(plan, rings, input), 0 <= at < plan.steps.size
+  require can_run(plan.steps[at], rings[..at + 1], rings[at + 1], scratch_size)
+  require out.is_sized_like(rings[at + 1])
+  require rings[at + 1].written <= out.written,
+    out.written == ready_count(plan.steps[at], rings[..at + 1])
+  require has_passed_on(
+    out,
+    rings[at + 1],
+    rings[last_tap(plan.steps[at]).signal],
+    last_tap(plan.steps[at]).silence,
+  )
+  claim carries(out, input, plan.signals[at + 1].timing.shift)
+}
