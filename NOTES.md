@@ -14,6 +14,7 @@
 4. My effect only ever gets whole blocks of its own size, in order, with the overlap it asked for.
 5. Parallel paths arrive together.
 6. Nothing is allocated or freed once sound is flowing.
+7. If I deliver whole frames, my audio callback finishes, and the adapter doesn't panic in it.
 
 ## Other rules
 - An effect's first block overlaps silence. Its blocks then follow at every hop (its size less its
@@ -27,5 +28,7 @@
 - A path whose weight is 0 still runs, and still counts toward the delay.
 - Samples aren't clipped or cleaned. A NaN from an effect spoils only the frames of its own block,
   and whatever later effects make of them.
+- After 2^62 samples with no reset, `process` panics, which is the one exception to rule 7. With 64
+  channels at 192 kHz, that takes over 10,000 years.
 - A route is refused as too large only if it needs more than 2^48 samples in one ring or of delay.
   One that's smaller, but more than the machine has, runs out of memory like any other list.

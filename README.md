@@ -49,7 +49,7 @@ Samples are `F32`. Sizes and delays count *frames*, which have one sample for ea
 - `merge` says how overlapping results are added. With `:crossfade`, the default, they get Hann weights that total one, for any overlap. With `:add` they're added as they are, for an effect that applies its own window, as a spectral one does.
 - `latency` is how much the effect itself delays the sound. It's counted in `delay()`, and other paths wait for it.
 
-With effects that change nothing, the output is the input bit for bit, `delay()` frames later. Only `:sum` and `merge: :add` make it louder.
+With effects that change nothing, the output is the input bit for bit, `delay()` frames later. Only `:sum` and `merge: :add` make it louder. A NaN stays a NaN, though its payload may change.
 
 One effect's delay is `size - 1 + latency`, and parallel paths cost only as much as the slowest. A series often costs less than its parts: blocks of 512, 64 and 512 have a delay of 511.
 
@@ -68,18 +68,31 @@ bench/main.stet plays an hour of 48 kHz stereo, and can be built with `stet buil
 ## What's proved, and what's only tested
 The host gets back as many samples as it supplied, because `process` works in place.
 
-**Proved**
-- `process` and `reset` never allocate or free memory, as long as your effects don't. To cover those too, put `claim never allocates` on your callback, as the demo does.
-- The formula for merging two paths lines them up, and gives the delay of the slower one.
-- The formulas for the longest wait after a stage or a merge never give too little. Applying them to a whole route, and cutting the silence down to the least that works, are only tested.
-- A ring starts silent. Writing to it keeps its history, and reading gives back what was written. Putting an effect's or a merge's results into a ring is only tested.
-- Blending two equal samples gives that same sample.
+**Proved,** for any route, count of channels and division into deliveries:
+- **Unchanged blocks give the input, bit for bit, late by exactly `delay()`,** with silence before it. That holds again after a `reset`, and `delay()` never changes. It covers every route with no `:sum`, no `latency` and no overlap with `merge: :add`, and effects that keep no state. proved.stet states it for a whole sound.
+- **`process` and `reset` finish, and don't panic,** as long as your effects do the same. So the silence is always enough, and no ring is too short. `process` has two exceptions: a delivery that ends partway through a frame, and more than 2^62 samples without a `reset`.
+- **`process` and `reset` never allocate or free memory,** as long as your effects don't. To cover those too, put `claim never allocates` on your callback, as the demo does.
+- **An effect only gets whole blocks,** of the size that's in the adapter's plan for it. That this is the size that it asked for is only tested.
+- **The formula for merging two paths lines them up,** and gives the delay of the slower one.
+- **`Adapter.new` finishes, and doesn't panic.** It can still run out of memory, or out of stack if a route is nested thousands deep.
 
-**Checked on every call.** A read panics if it asks for samples that aren't finished, or that are older than the ring's history. That's what would happen if too little silence were loaded, or a ring's history were too short.
+The proofs are checked with the ids and effects that this package passes. To prove that your own callback finishes, effects and all, start it with these lines:
+
+```stet
+require samples.size % adapter.channels() == 0
+claim never panics except [reblock.stream_is_too_long]
+claim terminates
+```
+
+`stet add` still reports 1 call of `panic`, 3 guards and 1 loop. The call is the limit of 2^62 samples, and the guards are on the stack in `Adapter.new`. Its count of loops doesn't use the claims, which prove that each one ends.
+
+**Checked on every call.** A delivery has to be whole frames.
 
 **Only tested,** on random routes and deliveries:
-- Unchanged blocks give exactly the input, late by the reported delay.
-- Each effect gets whole blocks, in order, with the overlap that it asked for.
-- The way that deliveries are divided doesn't change the output.
-- The output matches a plain model that uses no rings, and each channel sounds as it would alone.
+- A sensible route is accepted, and each of its effects is run, in order, with the size and overlap that it asked for. The proofs say nothing about what effects that *do* change their blocks sound like.
+- That sound matches a plain model that uses no rings, including the weights, the crossfades and the plain sums. The way that deliveries are divided doesn't change a bit of it.
+- Effects that delay the sound by their `latency` give the input, late by the reported delay.
+- Each channel sounds as it would alone, and `reset` forgets sound that effects have changed.
 - With any less silence, some delivery would run short. NOTES.md has the one exception.
+
+The first three use both tiny blocks and real ones, with hops of up to 4,096 frames. The last two use tiny blocks, and a few fixed series check the least delay at real sizes.
