@@ -74,7 +74,7 @@ The host gets back as many samples as it supplied, because `process` works in pl
 - **`process` and `reset` never allocate or free memory,** as long as your effects don't. To cover those too, put `claim never allocates` on your callback, as the demo does.
 - **An effect only gets whole blocks,** of the size that's in the adapter's plan for it. That this is the size that it asked for is only tested.
 - **The formula for merging two paths lines them up,** and gives the delay of the slower one.
-- **`Adapter.new` finishes, and doesn't panic.** It can still run out of memory, or out of stack if a route is nested thousands deep.
+- **`Adapter.new` finishes, and doesn't panic.** It can still run out of memory, or out of stack if a route is nested very deeply.
 
 The proofs are checked with the ids and effects that this package passes. To prove that your own callback finishes, effects and all, start it with these lines:
 

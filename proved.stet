@@ -21,8 +21,6 @@ pub fn play_unchanged(
   var adapter = Adapter.new(route, channels), done: Size = 0
   delay = adapter.delay()
   for at in 0..deliveries.size + 1 {
-    invariant adapter.delay() == delay and adapter.channels() == channels
-    invariant done <= sound.size and is_multiple(done, channels)
     invariant at <= deliveries.size or done == sound.size
     invariant identical(adapter.heard(), (old sound)[..done])
     invariant identical(sound[done..], (old sound)[done..])

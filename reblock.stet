@@ -89,6 +89,7 @@ pub fn Adapter.process(edit self, edit samples: [F32], effects: fn(Id, edit [F32
   if samples.size > max_position - @rings[0].written { stream_is_too_long() }
   var done: Size = 0
   while done < samples.size {
+    // Each pass is whole frames.
     invariant identical(@plan, old @plan) and is_multiple(done, @channels())
     invariant done <= samples.size and @rings[0].written == old @rings[0].written + done
     invariant identical(@input, old @input + (old samples)[..done])
@@ -144,11 +145,9 @@ fn Adapter.run_pass(edit self, edit samples: [F32], effects: fn(Id, edit [F32]))
   position = @rings[0].written - @plan.output.silence
   @rings[0].write(samples)
   @input = proof_only(@input + samples)
-  proof if is_plain {
-    sound.input_is_carried(@plan, old @rings, @rings, old @input, samples)
-  }
 
   for at, step in @plan.steps {
+    // The rings up to this step's sources have taken in this pass, and the others haven't yet.
     invariant flow.are_rings_for(@plan, @rings) and @plan.fits_scratch(@scratch.size)
     invariant flow.have_caught_up(@plan, @rings, 0, at + 1, after)
     invariant flow.have_caught_up(@plan, @rings, at + 1, @rings.size, before)

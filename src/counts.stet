@@ -136,7 +136,6 @@ pub proof fn keeps_time<Id: Plain>(
   if signal > 0 {
     if steps[signal - 1] is :stage(stage) {
       keeps_time(steps, signals, channels, pass_size, stage.from.signal, supplied)
-      multiple_of_multiple(finished(steps, signal, supplied), stage.hop, channels)
     }
 
     if steps[signal - 1] is :join(join) {
@@ -228,16 +227,4 @@ proof fn multiples_are_apart(a: Int, b: Int, total: Int, unit: Int) {
 proof fn whole_hops_repeat(count: Int, period: Int, hop: Int) {
   require count >= 0, is_multiple(period, hop)
   claim whole_hops(count + period, hop) == whole_hops(count, hop) + period
-}
-
-pub proof fn multiple_of_multiple(count: Int, large: Int, small: Int) {
-  require is_multiple(count, large), is_multiple(large, small)
-  claim is_multiple(count, small)
-}
-
-pub proof fn common_multiple(a: Int, b: Int, common: Int) {
-  require a > 0, b > 0, is_multiple(a, common), is_multiple(b, common)
-  claim a * (b / common) > 0
-    and is_multiple(a * (b / common), a)
-    and is_multiple(a * (b / common), b)
 }

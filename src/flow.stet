@@ -30,9 +30,7 @@ pub proof fn start_caught_up<Id: Plain>(plan: Plan<Id>, rings: [Ring]) {
   require rings.size == plan.signals.size, every ring in rings { ring.is_at_start() }
   claim have_caught_up(plan, rings, 0, rings.size, 0)
 
-  prove every at in 0..rings.size { finished(plan.steps, at, 0) == 0 } by {
-    counts.keeps_time(plan.steps, plan.signals, plan.channels, plan.pass_size, at, 0)
-  }
+  prove every at in 0..rings.size { finished(plan.steps, at, 0) == 0 }
 }
 
 // A pass takes the host's count from `before` to `after`.
@@ -87,8 +85,6 @@ proof fn keeps_pace<Id: Plain>(plan: Plan<Id>, signal: Int, before: Int, after: 
 
   claim timing.allows(before, had) and timing.allows(after, has) and timing.allows_pass(had, has)
 
-  counts.keeps_time(plan.steps, plan.signals, plan.channels, plan.pass_size, signal, before)
-  counts.keeps_time(plan.steps, plan.signals, plan.channels, plan.pass_size, signal, after)
   counts.keeps_to_burst(
     plan.steps, plan.signals, plan.channels, plan.pass_size, signal, before, after,
   )

@@ -95,12 +95,7 @@ fn Plan.add_route(edit self, route: Route<Id>, from: Size) -> Size fails Problem
     :effect(id, blocks) => @add_stage(id, blocks, from)
     :series(parts) => {
       var last = from
-      for part in parts {
-        invariant @has_led_on(old self, from, last)
-        invariant if (old self).only_delays() and is_transparent(route) { @only_delays() }
-
-        last = @add_route(part, last)
-      }
+      for part in parts { last = @add_route(part, last) }
 
       last
     }
@@ -156,11 +151,6 @@ fn Plan.add_mix(edit self, paths: [(Route<Id>, F32)], from: Size) -> Size fails 
   shares = mixing.path_shares(weights)
   var mean = @add_route(paths[0].0, from)
   for at in 1..paths.size {
-    invariant @has_led_on(old self, from, mean)
-    invariant if (old self).only_delays() and (every path in paths { is_transparent(path.0) }) {
-      @only_delays()
-    }
-
     next = @add_route(paths[at].0, from)
     mean = @add_join(mean, next, shares[at])
   }
@@ -176,8 +166,6 @@ fn Plan.add_sum(edit self, paths: [Route<Id>], from: Size) -> Size fails Problem
 
   var total = @add_route(paths[0], from)
   for path in paths[1..] {
-    invariant @has_led_on(old self, from, total)
-
     next = @add_route(path, from)
     total = @add_join(total, next, none)
   }

@@ -6,7 +6,6 @@
 
 import ./counts { finished, is_enough, is_enough_before, is_in_order, is_period }
 import ./plan { Step, Tap }
-import ./wiring { is_multiple }
 
 // How many steps a rehearsal may run, which takes some tens of milliseconds. The pattern is only
 // longer than this if many hops have few factors in common.
@@ -23,7 +22,7 @@ pub fn least_silence<Id: Plain>(steps: [Step<Id>], enough: Size, effort: Size) -
   var rehearsal = Rehearsal { counts: List.filled(steps.size + 1, 0), effort_left: effort }
   var silence: Size = 0, supplied = 0
   while supplied < period and silence < enough {
-    invariant rehearsal.counts.size == steps.size + 1 and 0 <= supplied and silence <= enough
+    // The host hasn't run short so far.
     invariant silence == enough or is_enough_before(steps, silence, supplied)
     decreases if silence < enough { max(period - supplied, 0) + 1 } else { 0 }
 
@@ -62,15 +61,8 @@ fn period_of<Id: Plain>(steps: [Step<Id>]) -> Size? {
     invariant is_period(steps[..at], period)
 
     if step is :stage(stage) {
-      spec before = period
       common = period.gcd(stage.hop)
       period = try Size.of(try period.checked_mul(stage.hop / common))
-      proof counts.common_multiple(before, stage.hop, common)
-      prove every earlier in steps[..at] {
-        if earlier is :stage(other) { is_multiple(period, other.hop) }
-      } by {
-        if earlier is :stage(other) { counts.multiple_of_multiple(period, before, other.hop) }
-      }
     }
   }
 
@@ -95,9 +87,6 @@ fn Rehearsal.wait_after<Id: Plain>(
 
   var low = at_least, high = at_most
   while low < high {
-    invariant at_least <= low <= high <= at_most and @counts.size == steps.size + 1
-    invariant high == at_most or finished(steps, steps.size, done + high + 1) > done
-
     wait = (low + high) / 2
     if @run(steps, done + wait + 1) > done { high = wait } else { low = wait + 1 }
   }
@@ -113,7 +102,6 @@ fn Rehearsal.run<Id: Plain>(edit self, steps: [Step<Id>], supplied: Int) -> Int 
 
   @counts[0] = supplied
   for at, step in steps {
-    invariant @counts.size == steps.size + 1
     invariant every signal in 0..at + 1 {
       @counts[signal] == finished(steps, signal, supplied) and 0 <= @counts[signal] <= supplied
     }

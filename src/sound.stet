@@ -1,7 +1,6 @@
 // Why each ring holds the input, moved on by its signal's shift, if the effects change nothing.
 // This is only for proofs, and none of it is compiled.
 
-import ./flow { are_rings_for }
 import ./plan { Plan }
 import ./ring { Ring }
 import ./steps { can_pass_on, can_run, has_passed_on, last_tap, ready_count }
@@ -22,39 +21,6 @@ pub spec fn carries(ring: Ring, input: [F32], shift: Int) -> Bool {
 pub spec fn all_carry<Id: Plain>(plan: Plan<Id>, rings: [Ring], input: [F32]) -> Bool {
   rings.size == plan.signals.size
     and every at, ring in rings { carries(ring, input, plan.signals[at].timing.shift) }
-}
-
-// Writing a delivery to the first ring leaves them all carrying the longer input.
-pub proof fn input_is_carried<Id: Plain>(
-  plan: Plan<Id>,
-  earlier: [Ring],
-  rings: [Ring],
-  input: [F32],
-  samples: [F32],
-) {
-  require all_carry(plan, earlier, input), are_rings_for(plan, earlier), rings.size == earlier.size
-  require every at in 1..rings.size { identical(rings[at], earlier[at]) }
-  require earlier[0].written == input.size, rings[0].has_moved_on(earlier[0], samples.size)
-  require every at in 0..samples.size {
-    identical(rings[0].sample_at(input.size + at), samples[at])
-  }
-
-  require every position in rings[0].written - rings[0].history..input.size {
-    identical(rings[0].sample_at(position), earlier[0].sample_at(position))
-  }
-
-  claim all_carry(plan, rings, input + samples)
-
-  prove every position in rings[0].written - rings[0].history..rings[0].written {
-    identical(rings[0].sample_at(position), heard_at(input + samples, position))
-  } by {
-    if position >= input.size {
-      prove identical(
-        rings[0].sample_at(input.size + (position - input.size)),
-        samples[position - input.size],
-      )
-    }
-  }
 }
 
 // Parallel paths arrive together, and so do overlapping blocks.

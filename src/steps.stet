@@ -45,6 +45,7 @@ fn hand_over<Id: Plain>(stage: Stage<Id>, edit block: [F32], effects: fn(Id, edi
   proved require block.size == stage.size
   claim if changes_nothing(effects) { identical(block, old block) }
 
+  // `changes_nothing` speaks of a call on a copy, which does the same as this one.
   prove if changes_nothing(effects) { identical(result_of(effects, stage.id, block), block) }
   spec given = block
   effects(stage.id, edit block)
@@ -64,6 +65,7 @@ fn run_in_place<Id: Plain>(
   claim if changes_nothing(effects) { has_passed_on(out, old out, source, 0) }
 
   while source.written - out.written >= stage.size {
+    // Each block leaves the rings fit for the next.
     invariant out.is_sized_like(old out) and can_run_stage(stage, source, out)
     invariant out.written >= old out.written
     invariant if changes_nothing(effects) { has_passed_on(out, old out, source, 0) }
@@ -94,6 +96,7 @@ fn run_overlapping<Id: Plain>(
 
   edit block = scratch.first_items(stage.size)
   while source.written - out.written >= stage.hop {
+    // Each block leaves the rings fit for the next.
     invariant out.is_sized_like(old out) and can_run_stage(stage, source, out)
     invariant out.written >= old out.written
     invariant if is_plain { has_passed_on(out, old out, source, stage.from.silence) }
@@ -164,6 +167,7 @@ fn run_join(join: Join, first: Ring, second: Ring, edit out: Ring) {
 
   ready = min(first.written + join.first.silence, second.written + join.second.silence)
   while out.written < ready {
+    // Each round leaves the rings fit for the next.
     invariant out.is_sized_like(old out) and can_run_join(join, first, second, out)
     invariant out.written >= old out.written
     invariant if join_can_pass_on(join, first, second, old out) {
