@@ -2,6 +2,7 @@
 // can't see that, so this counts the page faults of a built program while sound is flowing.
 
 import io
+import random { Rng }
 import reblock { Adapter, Blocks, Route }
 
 const stat_file = "/proc/self/stat"
@@ -30,6 +31,22 @@ fn surround(size: Int) -> Adapter<Int> {
   Adapter<Int>.new(:mix([(:dry, 1.0), (spectral, 1.0)]), channels: 8)
 }
 
+// Sizes run from a few frames to some seconds, since the allocator treats large lists differently.
+fn random_route(edit rng: Rng, depth: Int) -> Route<Int> {
+  if depth == 0 {
+    hop = rng.below(1 << (rng.below(14) + 4)) + 1
+    overlap = rng.below(2) * rng.below(3 * hop)
+    return :effect(0, Blocks { size: hop + overlap, overlap, latency: rng.below(2 * hop) })
+  }
+
+  parts = List.filled_by(rng.below(2) + 1, _ => random_route(edit rng, depth - 1))
+  match rng.below(3) {
+    0 => :series(parts)
+    1 => :sum(parts)
+    else => :mix(parts.map(part => (part, F32(1))))
+  }
+}
+
 fn main() -> u8 {
   if not io.exists(stat_file) {
     io.save("{Env.get("SKIP_FILE") else return 1}", "this system doesn't count page faults")
@@ -40,8 +57,21 @@ fn main() -> u8 {
   var first = surround(64)
   _ = faults_while_playing(edit first)
 
-  var adapter = surround(65_536)
-  faults = faults_while_playing(edit adapter)
-  if faults > 0 { Log.line("{faults} page faults while sound was flowing") }
-  if faults > 0 { 1 } else { 0 }
+  // All are kept, so that none is given memory that an earlier one has already written.
+  var adapters: List<Adapter<Int>> = [surround(65_536)], rng = random.new(1)
+  for at in 0..40 {
+    route = random_route(edit rng, depth: at % 3)
+    adapters.push(Adapter.new(route, channels: rng.below(4) + 1))
+  }
+
+  var failures = 0
+  for at, edit adapter in adapters {
+    faults = faults_while_playing(edit adapter)
+    if faults > 0 {
+      Log.line("route {at} had {faults} page faults while sound was flowing")
+      failures += 1
+    }
+  }
+
+  if failures > 0 { 1 } else { 0 }
 }
