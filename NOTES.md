@@ -13,7 +13,7 @@
 3. How the sound card divides its deliveries never changes what I hear.
 4. My effect only ever gets whole blocks of its own size, in order, with the overlap it asked for.
 5. Parallel paths arrive together.
-6. Nothing is allocated or freed once sound is flowing.
+6. Nothing is allocated or freed once sound is flowing, not even a page that the system had put off.
 7. If I deliver whole frames, my audio callback finishes, and the adapter doesn't panic in it.
 
 ## Other rules
@@ -31,4 +31,4 @@
 - After 2^62 samples with no reset, `process` panics, which is the one exception to rule 7. With 64
   channels at 192 kHz, that takes over 10,000 years.
 - A route is refused as too large only if it needs more than 2^48 samples in one ring or of delay.
-  One that's smaller, but more than the machine has, runs out of memory like any other list.
+  One that's smaller, but more than the machine has, runs out of memory in `Adapter.new`.

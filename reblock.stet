@@ -9,7 +9,7 @@ must terminate
 import ./src/flow
 import ./src/sound { all_carry, heard_at }
 import ./src/plan { Plan }
-import ./src/ring { Ring, max_position }
+import ./src/ring { Ring, max_position, new_buffer }
 import ./src/route as routes
 import ./src/steps { changes_nothing }
 import ./src/wiring { is_multiple }
@@ -52,7 +52,7 @@ fn Adapter.with_passes(route: Route<Id>, pass_frames: Size, channels: Int = 1) -
 
   plan = Plan.new(route, channels, pass_frames)
   rings = plan.signals.map(signal => Ring.new(signal.history, signal.draft_size))
-  scratch = List.filled(plan.scratch_size(), F32(0))
+  scratch = new_buffer(plan.scratch_size())
   proof flow.start_caught_up(plan, rings)
   Adapter { plan, rings, scratch, input: proof_only([]) }
 }

@@ -24,7 +24,16 @@ pub fn Ring.new(history: Size, draft_size: Size = 0) -> Ring {
   require history > 0
   claim result.has_room(history, draft_size) and result.is_at_start()
 
-  Ring { samples: List.filled(history + draft_size, F32(0)), history, head: 0, written: 0 }
+  Ring { samples: new_buffer(history + draft_size), history, head: 0, written: 0 }
+}
+
+// Makes silent samples for the audio callback to work in. Each one is written here, because
+// `List.filled` only reserves a long list of zeros, and the system would then allocate its pages
+// while sound is flowing.
+pub fn new_buffer(size: Int) -> List<F32> {
+  require size >= 0
+
+  List.filled_by(size, _ => F32(0))
 }
 
 // Starts the stream again, with nothing but silence behind it.
