@@ -162,6 +162,15 @@ test "a path with no weight isn't heard, but still sets the delay" {
   expect play(edit adapter, ramp(9), [], (_, edit block) => block.fill(1e9)) == delayed(ramp(9), 3)
 }
 
+test "a path with no weight isn't heard even if its effect blows up" {
+  muted: (Route<Int>, F32) = (effect(0, 4), 0.0)
+  heard: (Route<Int>, F32) = (:dry, 1.0)
+  var adapter = Adapter.new(:mix(each([muted, heard], [heard, muted])))
+  noise = each(F32.infinity(), F32.nan())
+  expect play(edit adapter, ramp(9), [], (_, edit block) => block.fill(noise))
+    == delayed(ramp(9), 3)
+}
+
 test "a mix needs a path, and weights that can total one" {
   expect Adapter<Int>.new(each(Route<Int>.mix([]), :sum([]))) fails :no_paths
   expect Adapter<Int>.new(:mix([(:dry, 0.0), (:dry, 0.0)])) fails :bad_weights
