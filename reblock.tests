@@ -237,6 +237,28 @@ test "the deliveries never change the output" (seed: u64) {
   expect bits(play(edit divided, input, deliveries, scramble)) == bits(expected)
 }
 
+test "paths with no weight never change a bit of a mix, whatever they carry" (seed: u64) {
+  var rng = random.new(seed)
+  heard = List.filled_by(rng.below(3) + 1, _ => {
+    (rigs.random_rig(edit rng, has_plain_sums: true).route, F32(rng.float() + 0.01))
+  })
+
+  // Blocks of one frame add no delay.
+  muted_id = -1
+  var paths = copy heard
+  for _ in 0..=rng.below(3) {
+    paths.insert(rng.below(paths.size + 1), (effect(muted_id, 1), 0.0))
+  }
+
+  var with_muted = Adapter.new(:mix(paths)), without = Adapter.new(:mix(heard))
+  input = rigs.odd_noise(edit rng, without.delay() + 100)
+  output = play(edit with_muted, input, [], (id, edit block) => {
+    if id == muted_id { block.copy_from(rigs.odd_noise(edit rng, 1)) }
+  })
+
+  expect bits(output) == bits(play(edit without, input, [], (_, _) => {}))
+}
+
 test "any route sounds like the plain model" (seed: u64) {
   var rng = random.new(seed)
   route = rigs.random_rig(edit rng, has_plain_sums: true).route

@@ -37,6 +37,10 @@ pub simd fn blend_pair(edit out: [F32], first: [F32], second: [F32], share: F32)
     if identical(first[i], second[i]) { identical(out[i], second[i]) }
   }
 
+  // A side with no share isn't heard, whatever it holds.
+  claim if share == 0.0 { identical(out, first) }
+  claim if share == 1.0 { identical(out, second) }
+
   for i in 0..out.size { out[i] = blend(first[i], second[i], share) }
 }
 
