@@ -25,7 +25,8 @@
 - The order of calls between *different* effects can depend on the deliveries, so rule 3 only covers
   effects that don't share state.
 - If two effects in a route have the same id, the caller can't tell their blocks apart.
-- A path whose weight is 0 still runs, and still counts toward the delay.
+- A path whose weight is 0 is never heard, even if it carries NaNs. It still runs, and still counts
+  toward the delay.
 - Samples aren't clipped or cleaned. A NaN from an effect spoils only the frames of its own block,
   and whatever later effects make of them.
 - After 2^62 samples with no reset, `process` panics, which is the one exception to rule 7. With 64

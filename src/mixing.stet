@@ -37,11 +37,17 @@ pub simd fn blend_pair(edit out: [F32], first: [F32], second: [F32], share: F32)
     if identical(first[i], second[i]) { identical(out[i], second[i]) }
   }
 
-  // A side with no share isn't heard, whatever it holds.
+  // A side with no share isn't heard, even if it holds an infinity, which times 0 is a NaN.
   claim if share == 0.0 { identical(out, first) }
   claim if share == 1.0 { identical(out, second) }
 
-  for i in 0..out.size { out[i] = blend(first[i], second[i], share) }
+  if share == 0.0 {
+    out.copy_from(first)
+  } else if share == 1.0 {
+    out.copy_from(second)
+  } else {
+    for i in 0..out.size { out[i] = blend(first[i], second[i], share) }
+  }
 }
 
 pub simd fn add_pair(edit out: [F32], first: [F32], second: [F32]) {
