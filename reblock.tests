@@ -394,12 +394,31 @@ test "any route of real sizes sounds like the plain model, however it's delivere
   expect bits(play(edit adapter, input, [], scramble)) == bits(output)
 }
 
+// A series with this in it has a pattern that's too long to rehearse.
+fn nine_primes() -> Route<Int> {
+  :series([101, 103, 107, 109, 113, 127, 131, 137, 139].map(size => effect(0, size)))
+}
+
 test "a route whose pattern is too long to rehearse still keeps its delay" {
-  route: Route<Int> =
-    :series([101, 103, 107, 109, 113, 127, 131, 137, 139].map(size => effect(0, size)))
-  var adapter = Adapter.new(route, channels: 2)
+  var adapter = Adapter.new(nine_primes(), channels: 2)
   input = ramp(2 * 5000)
   expect play(edit adapter, input, [1, 999], (_, _) => {}) == delayed(input, 2 * adapter.delay())
+}
+
+test "fast paths with odd sizes don't add to the delay of a slow one" {
+  slow: Route<Int> = :series([effect(0, 4096), effect(1, 4096)])
+  sizes: List<Int> = each([441, 1000, 1023], [1009, 1013])
+  expect Adapter.new(slow).delay() == 4095
+  expect Adapter.new(:sum([slow] + sizes.map(size => effect(2, size)))).delay() == 4095
+}
+
+test "blocks that line up don't wait for each other, even after odd sizes" {
+  expect delay_of_series([441, 1000, 1023, 4096, 4096, 4096, 4096])
+    == delay_of_series([441, 1000, 1023, 4096])
+}
+
+test "more channels don't add to the delay of odd sizes" {
+  expect Adapter.new(nine_primes(), channels: each(1, 2, 8)).delay() == 1058
 }
 
 test "a refusal says what's wrong" {
