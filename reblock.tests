@@ -421,6 +421,25 @@ test "more channels don't add to the delay of odd sizes" {
   expect Adapter.new(nine_primes(), channels: each(1, 2, 8)).delay() == 1058
 }
 
+test "without a rehearsal, any route has the same delay for any count of channels" (seed: u64) {
+  var rng = random.new(seed)
+  rig = rigs.random_rig(edit rng, has_plain_sums: true)
+  route: Route<Int> = :series([nine_primes(), rig.route])
+  expect Adapter.new(route, channels: rng.below(7) + 2).delay() == Adapter.new(route).delay()
+}
+
+test "without a rehearsal, no series waits for samples that always come together" (seed: u64) {
+  var rng = random.new(seed)
+  effects = rigs.random_rig(edit rng, has_plain_sums: true).effects
+  chain: Route<Int> = :series(effects.map(blocks => Route.effect(0, blocks)))
+
+  // Every hop from 1 to 6 divides 60.
+  feeder: Route<Int> = :series([nine_primes(), effect(0, 60)])
+  paths: Route<Int> = :sum([:dry, effect(0, rng.below(6) + 1)])
+  expect Adapter<Int>.new(:series([feeder, paths, chain])).delay()
+    == Adapter.new(feeder).delay() + model.shift(chain)
+}
+
 test "a refusal says what's wrong" {
   problem = each(
     (Problem.bad_size(0), "size"),
