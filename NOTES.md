@@ -20,8 +20,9 @@
 - An effect's first block overlaps silence. Its blocks then follow at every hop (its size less its
   overlap), and it gets each one during the delivery that completes it.
 - The search for the least silence stops after some tens of milliseconds, which takes several hops
-  with few common factors, such as four primes near 1,000. The adapter then loads the sum of each
-  stage's longest wait. That's always enough, and `delay()` is still exact.
+  with few common factors, such as 441, 1,000, 1,023 and 4,096. The adapter then loads the sum of
+  each stage's longest wait, where a stage that lines up with the one before it waits for nothing.
+  That's always enough, and `delay()` is still exact, but it may not be the least.
 - The order of calls between *different* effects can depend on the deliveries, so rule 3 only covers
   effects that don't share state.
 - If two effects in a route have the same id, the caller can't tell their blocks apart.

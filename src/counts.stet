@@ -1,6 +1,7 @@
 // How many samples each signal has finished, for any number that the host has supplied. It doesn't
 // depend on the deliveries. This is only for proofs, and none of it is compiled.
 
+import ./multiples
 import ./plan { Signal, Step }
 import ./timing { whole_hops }
 import ./wiring { is_multiple, is_wired, reads_before }
@@ -125,22 +126,22 @@ pub proof fn keeps_time<Id: Plain>(
   supplied: Int,
 ) {
   require is_wired(steps, signals, channels, pass_size)
-  require 0 <= signal <= steps.size, 0 <= supplied <= Int.max_value()
+  require 0 <= signal <= steps.size, is_multiple(supplied, channels), supplied <= Int.max_value()
   claim signals[signal].timing.allows(supplied, finished(steps, signal, supplied))
-  claim if is_multiple(supplied, channels) {
-    is_multiple(finished(steps, signal, supplied), channels)
-  }
-
+  claim is_multiple(finished(steps, signal, supplied), channels)
   decreases signal
 
   if signal > 0 {
     if steps[signal - 1] is :stage(stage) {
       keeps_time(steps, signals, channels, pass_size, stage.from.signal, supplied)
+      multiples.pass_on(finished(steps, signal, supplied), stage.hop, channels)
     }
 
     if steps[signal - 1] is :join(join) {
       keeps_time(steps, signals, channels, pass_size, join.first.signal, supplied)
       keeps_time(steps, signals, channels, pass_size, join.second.signal, supplied)
+      multiples.add_up(finished(steps, join.first.signal, supplied), join.first.silence, channels)
+      multiples.add_up(finished(steps, join.second.signal, supplied), join.second.silence, channels)
     }
   }
 }
@@ -158,6 +159,7 @@ pub proof fn keeps_to_burst<Id: Plain>(
   require is_wired(steps, signals, channels, pass_size)
   require 0 <= signal <= steps.size,
     0 <= before <= after <= min(before + pass_size, Int.max_value())
+  require is_multiple(after, channels)
   claim signals[signal].timing.allows_pass(
     finished(steps, signal, before),
     finished(steps, signal, after),
@@ -185,10 +187,10 @@ pub proof fn lag_is_enough<Id: Plain>(
   pass_size: Int,
 ) {
   require is_wired(steps, signals, channels, pass_size)
-  claim is_in_order(steps) and is_enough(steps, signals[steps.size].timing.lag)
+  claim is_in_order(steps) and is_enough_for_frames(steps, signals[steps.size].timing.lag, channels)
 
   prove every supplied: Int {
-    if supplied >= 0 {
+    if is_multiple(supplied, channels) {
       finished(steps, steps.size, supplied) + signals[steps.size].timing.lag >= supplied
     }
   } by {
@@ -205,7 +207,7 @@ pub proof fn whole_frames_are_enough<Id: Plain>(
   wait: Int,
   silence: Int,
 ) {
-  require is_wired(steps, signals, channels, pass_size), is_enough(steps, wait)
+  require is_wired(steps, signals, channels, pass_size), is_enough_for_frames(steps, wait, channels)
   require is_multiple(silence, channels), wait < silence + channels
   claim is_enough_for_frames(steps, silence, channels)
 
@@ -215,13 +217,8 @@ pub proof fn whole_frames_are_enough<Id: Plain>(
     }
   } by {
     keeps_time(steps, signals, channels, pass_size, steps.size, supplied)
-    multiples_are_apart(finished(steps, steps.size, supplied), silence, supplied, channels)
+    multiples.are_apart(finished(steps, steps.size, supplied), silence, supplied, channels)
   }
-}
-
-proof fn multiples_are_apart(a: Int, b: Int, total: Int, unit: Int) {
-  require is_multiple(a, unit), is_multiple(b, unit), is_multiple(total, unit)
-  claim a + b >= total or a + b + unit <= total
 }
 
 proof fn whole_hops_repeat(count: Int, period: Int, hop: Int) {

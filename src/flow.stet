@@ -36,6 +36,8 @@ pub proof fn start_caught_up<Id: Plain>(plan: Plan<Id>, rings: [Ring]) {
 // A pass takes the host's count from `before` to `after`.
 spec fn is_pass<Id: Plain>(plan: Plan<Id>, before: Int, after: Int) -> Bool {
   0 <= before <= after <= min(before + plan.pass_size, max_position)
+    and is_multiple(before, plan.channels)
+    and is_multiple(after, plan.channels)
 }
 
 // Partway through a pass, the next step has what it needs.

@@ -55,7 +55,7 @@ pub fn Plan.new(route: Route<Id>, channels: Int, pass_frames: Size) -> Plan<Id> 
   var plan = Plan<Id> {
     channels,
     pass_size,
-    signals: [Signal { timing: Timing.of_input(pass_size), history: pass_size }],
+    signals: [Signal { timing: Timing.of_input(pass_size, channels), history: pass_size }],
   }
 
   last = plan.add_route(route, 0)

@@ -1,7 +1,7 @@
 // Works out how much silence has to be loaded so that the host never runs short.
 //
-// Adding up each stage's longest wait is always enough, but it's often too much. A stage that takes
-// 256 samples at a time never waits for one that gives it 512. So this rehearses the steps with
+// Adding up each stage's longest wait is always enough, but it's often too much. With blocks of
+// 480, 512 and 480, the three longest waits never come together. So this rehearses the steps with
 // counts in place of samples, until their pattern repeats, and finds the longest wait that happens.
 
 import ./counts { finished, is_enough, is_enough_before, is_in_order, is_period }
@@ -15,7 +15,7 @@ pub const default_effort = 1 << 22
 pub fn least_silence<Id: Plain>(steps: [Step<Id>], enough: Size, effort: Size) -> Size {
   proved require is_in_order(steps)
   claim result <= enough
-  claim if is_enough(steps, enough) { is_enough(steps, result) }
+  claim result == enough or is_enough(steps, result)
   claim terminates
 
   period = period_of(steps) else return enough

@@ -1,5 +1,8 @@
 // How a signal inside the adapter keeps time with the host.
 
+import ./multiples
+import ./wiring { is_multiple }
+
 // No list can be longer than this. Staying below it also keeps the sums here from overflowing.
 pub const max_samples = 1 << 48
 
@@ -7,17 +10,38 @@ pub data Timing {
   shift: Size,  // How many samples further on a sound is in this signal than in the input.
   lag: Size,    // The most that its count of finished samples can trail the host's count.
   burst: Size,  // The most that it can grow in one pass.
-}
+  grain: Size,  // Its count of finished samples is always a multiple of this.
+} where grain > 0
 
 // The host's own signal, which is taken in passes of at most `pass_size` samples.
-pub fn Timing.of_input(pass_size: Size) -> Timing { Timing { shift: 0, lag: 0, burst: pass_size } }
+pub fn Timing.of_input(pass_size: Size, channels: Size) -> Timing {
+  require channels > 0
+
+  Timing { shift: 0, lag: 0, burst: pass_size, grain: channels }
+}
 
 // The output of a stage that takes this signal `hop` samples at a time, and moves it on by `shift`.
 pub fn Timing.after_stage(self, hop: Size, shift: Size) -> Timing {
   require 0 < hop <= max_samples, shift <= 2 * max_samples, @is_in_range()
   claim result.covers_stage(self, hop)
 
-  Timing { shift: @shift + shift, lag: @lag + hop - 1, burst: @burst.round_up(hop) }
+  // What's left over after whole hops is a multiple of this.
+  common = @grain.gcd(hop)
+  prove every count: Int {
+    if is_multiple(count, @grain) {
+      0 <= count - whole_hops(count, hop) <= hop - common
+        and is_multiple(whole_hops(count, hop), hop)
+    }
+  } by {
+    multiples.leave_less(count, @grain, hop, common)
+  }
+
+  Timing {
+    shift: @shift + shift,
+    lag: @lag + hop - common,
+    burst: @burst.round_up(hop),
+    grain: if common == hop { @grain } else { hop },
+  }
 }
 
 // How late this signal could be played with no gaps.
@@ -42,12 +66,52 @@ pub fn Timing.joined(self, other: Timing) -> Timing {
   claim result.covers_join(self, mine, other, theirs)
 
   shift = max(@shift, other.shift)
-  Timing { shift, lag: max(@delay(), other.delay()) - shift, burst: max(@burst, other.burst) }
+  Timing {
+    shift,
+    lag: max(@delay(), other.delay()) - shift,
+    burst: max(@burst, other.burst),
+    grain: shared_grain(@grain, shift - @shift, other.grain, shift - other.shift),
+  }
+}
+
+// The grain that two signals have in common, once each has some silence in front.
+fn shared_grain(first: Size, first_silence: Size, second: Size, second_silence: Size) -> Size {
+  require first > 0, second > 0
+  claim result > 0
+  claim keeps_grain(first, first_silence, result) and keeps_grain(second, second_silence, result)
+
+  firsts = first.gcd(first_silence)
+  seconds = second.gcd(second_silence)
+  grain = firsts.gcd(seconds)
+  proof factors_keep_grain(first, first_silence, firsts, grain)
+  proof factors_keep_grain(second, second_silence, seconds, grain)
+  grain
+}
+
+spec fn keeps_grain(source: Int, silence: Int, grain: Int) -> Bool {
+  opaque
+
+  every count: Int {
+    if is_multiple(count, source) { is_multiple(count + silence, grain) }
+  }
+}
+
+proof fn factors_keep_grain(source: Int, silence: Int, common: Int, grain: Int) {
+  require is_multiple(source, common), is_multiple(silence, common), is_multiple(common, grain)
+  claim keeps_grain(source, silence, grain)
+
+  prove every count: Int {
+    if is_multiple(count, source) { is_multiple(count + silence, grain) }
+  } by {
+    multiples.pass_on(count, source, common)
+    multiples.add_up(count, silence, common)
+    multiples.pass_on(count + silence, common, grain)
+  }
 }
 
 // Whether the signal may have finished `count` samples when the host has supplied so many.
 pub spec fn Timing.allows(self, supplied: Int, count: Int) -> Bool {
-  0 <= count and supplied - @lag <= count <= supplied
+  is_multiple(count, @grain) and supplied - @lag <= count <= supplied
 }
 
 // Whether one pass may take the signal's count from `before` to `after`.

@@ -14,6 +14,7 @@ pub spec fn is_wired<Id: Plain>(
     and is_multiple(pass_size, channels)
     and signals[0].timing.shift == 0
     and signals[0].timing.burst == pass_size
+    and signals[0].timing.grain == channels
     and signals[0].draft_size == 0
     and (every signal in signals { is_sized(signal, channels) and signal.timing.is_in_range() })
     and every at, step in steps {
