@@ -15,10 +15,21 @@ fn page_faults() -> Int {
   fields.words().get(7)?.to_int() else panic("the count is a number")
 }
 
+// Reading the count takes memory too, and may fault just after the count was taken. So this reads
+// until a reading has cost nothing.
+fn settled_page_faults() -> Int {
+  for _ in 0..100 {
+    count = page_faults()
+    if page_faults() == count { return count }
+  }
+
+  panic("reading the count reuses its memory")
+}
+
 // Plays enough to go around each ring.
 fn faults_while_playing(edit adapter: Adapter<Int>) -> Int {
   var samples = List.filled(512 * adapter.channels(), F32(1))
-  before = page_faults()
+  before = settled_page_faults()
   for _ in 0..adapter.delay() / 128 + 16 {
     adapter.process(edit samples, (_, _) => {})
   }
@@ -33,7 +44,9 @@ fn surround(size: Int) -> Adapter<Int> {
 
 // Sizes run from a few frames to some seconds, since the allocator treats large lists differently.
 fn random_route(edit rng: Rng, depth: Int) -> Route<Int> {
-  if depth == 0 {
+  claim terminates
+
+  if depth <= 0 {
     hop = rng.below(1 << (rng.below(14) + 4)) + 1
     overlap = rng.below(2) * rng.below(3 * hop)
     return :effect(0, Blocks { size: hop + overlap, overlap, latency: rng.below(2 * hop) })
