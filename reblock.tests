@@ -440,6 +440,34 @@ test "without a rehearsal, no series waits for samples that always come together
     == Adapter.new(feeder).delay() + model.shift(chain)
 }
 
+// The claims on `Adapter.new` would let it refuse any route, and the random ones are all modest.
+test "routes far larger than the random ones are accepted, and give the input" {
+  var nested = effect(0, 3)
+  for _ in 0..200 {
+    nested = :mix([(:series([nested, effect(0, 3)]), 1.0), (:dry, 1.0)])
+  }
+
+  (route, channels, delay) = each(
+    (effect(0, 64, overlap: 48), 128, 63),
+    (effect(0, 512, overlap: 511), 1, 511),
+    (:mix(List.filled_by(300, at => (effect(at, at + 1), F32(1)))), 1, 299),
+    (:series(List.filled(300, effect(0, 32))), 2, 31),
+    (nested, 1, 2),
+  )
+
+  var adapter = Adapter.new(route, channels)
+  input = ramp(1500 * channels)
+  expect adapter.delay() == delay
+  expect play(edit adapter, input, [1, 70], (_, _) => {}) == delayed(input, delay * channels)
+}
+
+test "only the ratios of a mix's weights matter, however large or small they are" {
+  // With the largest unit, the total is more than an F32 can hold.
+  unit = F32(2.0.powi(each(-149, -20, 20, 126)))
+  var adapter = Adapter.new(:mix([(effect(8, 1), 3.0 * unit), (effect(16, 1), unit)]))
+  expect play(edit adapter, ramp(2), [], (id, edit block) => block.fill(F32(id))) == [10.0, 10.0]
+}
+
 test "a refusal says what's wrong" {
   problem = each(
     (Problem.bad_size(0), "size"),
