@@ -468,6 +468,21 @@ test "only the ratios of a mix's weights matter, however large or small they are
   expect play(edit adapter, ramp(2), [], (id, edit block) => block.fill(F32(id))) == [10.0, 10.0]
 }
 
+// The claims only say that each buffer is large enough.
+test "no buffer is much larger than a pass and all of the route's blocks" (seed: u64) {
+  var rng = random.new(seed)
+  rig = rigs.random_rig(edit rng, has_plain_sums: true, scale: each(rigs.Scale.all))
+  adapter = Adapter.new(rig.route)
+
+  // A ring holds what's waiting and what a pass sets free, and has room for one more block.
+  held = rig.effects.sum(blocks => blocks.size + blocks.latency)
+  for signal in adapter.plan.signals {
+    expect signal.history + signal.draft_size <= default_pass_frames + 3 * held
+  }
+
+  expect adapter.scratch.size <= (rig.effects.map(blocks => blocks.size).max() else 0)
+}
+
 test "a refusal says what's wrong" {
   problem = each(
     (Problem.bad_size(0), "size"),
