@@ -6,6 +6,13 @@
   are added with weights that total one. A plain sum is there for those who ask for it, such as an
   effect that applies its own window, or paths that each carry one band. Rule 2 doesn't cover that.
 - **What's a sample?** A 32-bit float. "Precisely" is taken to mean the same bits, and not just close.
+- **Does the delay always have to be the least?** It's taken to be enough that it's exact, and nearly
+  always the least. Blocks of 4,096, 441, 1,000, 960, 1,023 and 2,048 in series are 9,521 frames
+  late, where 8,191 would do. A longer search, or one for each parallel path, would close more of
+  these gaps, but `Adapter.new` could then take seconds.
+- **Can a delivery end partway through a frame?** It's taken to be the host's bug, and panics, since
+  the channels would be swapped from then on. If a real host does split frames, the adapter could
+  carry the part over, for up to one more frame of delay.
 
 ## What must always hold
 1. I get back exactly as many samples as I supplied, whatever the size of the delivery.

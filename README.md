@@ -1,5 +1,5 @@
 # reblock
-A sound card delivers any number of samples at a time, while each effect wants blocks of its own size, which may overlap. This package sits between them. You describe the route, and it sizes the rings, loads the least silence that works, adds overlapping results together and lines up parallel paths. Nothing is allocated once sound is flowing.
+A sound card delivers any number of samples at a time, while each effect wants blocks of its own size, which may overlap. This package sits between them. You describe the route, and it sizes the rings, works out how much silence to load, adds overlapping results together and lines up parallel paths. Nothing is allocated once sound is flowing.
 
 ## Using it
 Add it to your program with `stet add DIR audio/reblock`, where DIR is this folder.
@@ -51,7 +51,7 @@ Samples are `F32`. Sizes and delays count *frames*, which have one sample for ea
 
 With effects that change nothing, the output is the input bit for bit, `delay()` frames later. Only `:sum` and `merge: :add` make it louder. A NaN stays a NaN, though its payload may change.
 
-One effect's delay is `size - 1 + latency`, and parallel paths cost only as much as the slowest. A series often costs less than its parts: blocks of 512, 64 and 512 have a delay of 511.
+One effect's delay is `size - 1 + latency`, and parallel paths cost only as much as the slowest. A series often costs less than its parts: blocks of 512, 64 and 512 have a delay of 511. The exception is a route with several hops that have few common factors, such as 441, 1,000, 1,023 and 4,096. Its delay is still exact, but may be longer than it has to be, and longer than that of its slowest path alone.
 
 demo/main.stet is a stereo program to start from, with a callback that's proved not to allocate.
 
@@ -68,12 +68,13 @@ bench/main.stet plays an hour of 48 kHz stereo, and can be built with `stet buil
 ## What's proved, and what's only tested
 The host gets back as many samples as it supplied, because `process` works in place.
 
-**Proved,** for any route, count of channels and division into deliveries:
+**Proved,** for any route that's accepted, and any count of channels and division into deliveries:
 - **Unchanged blocks give the input, bit for bit, late by exactly `delay()`,** with silence before it. That holds again after a `reset`, and `delay()` never changes. It covers every route with no `:sum`, no `latency` and no overlap with `merge: :add`, and effects that keep no state. proved.stet states it for a whole sound.
 - **`process` and `reset` finish, and don't panic,** as long as your effects do the same. So the silence is always enough, and no ring is too short. `process` has two exceptions: a delivery that ends partway through a frame, and more than 2^62 samples without a `reset`.
 - **`process` and `reset` never allocate or free memory,** as long as your effects don't. To cover those too, put `claim never allocates` on your callback, as the demo does.
 - **An effect only gets whole blocks,** of the size that's in the adapter's plan for it. That this is the size that it asked for is only tested.
-- **The formula for merging two paths lines them up,** and gives the delay of the slower one.
+- **The formula for merging two paths lines them up,** and gives the delay of the slower one. That `delay()` is no longer than it has to be is only tested.
+- **When two paths are merged, one with no share isn't heard,** even if it carries NaNs. That a weight of 0 gives a path no share is only tested.
 - **`Adapter.new` finishes, and doesn't panic.** It can still run out of memory, or out of stack if a route is nested very deeply.
 
 The proofs are checked with the ids and effects that this package passes. To prove that your own callback finishes, effects and all, start it with these lines:
@@ -93,6 +94,9 @@ claim terminates
 - That sound matches a plain model that uses no rings, including the weights, the crossfades and the plain sums. The way that deliveries are divided doesn't change a bit of it.
 - Effects that delay the sound by their `latency` give the input, late by the reported delay.
 - Each channel sounds as it would alone, and `reset` forgets sound that effects have changed.
-- With any less silence, some delivery would run short. NOTES.md has the one exception.
+- With any less silence, some delivery would run short. NOTES.md has the one exception, and even there no stage waits for samples that always come together.
+- A path with a weight of 0 doesn't change a bit of a mix.
+- No ring is much larger than 1,024 frames and all of the route's blocks and latencies.
+- The system doesn't have to find any pages of memory while sound is flowing. test/page_faults.stet counts them in a built program, on Linux.
 
-The first three use both tiny blocks and real ones, with hops of up to 4,096 frames. The last two use tiny blocks, and a few fixed series check the least delay at real sizes.
+The first three use both tiny blocks and real ones, with hops of up to 4,096 frames. The next three use tiny blocks, and a few fixed series check the least delay at real sizes. Fixed routes also try 128 channels, 300 paths and a hop of 1.
