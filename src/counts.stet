@@ -134,12 +134,13 @@ pub proof fn keeps_time<Id: Plain>(
   if signal > 0 {
     if steps[signal - 1] is :stage(stage) {
       keeps_time(steps, signals, channels, pass_size, stage.from.signal, supplied)
-      multiples.pass_on(finished(steps, signal, supplied), stage.hop, channels)
     }
 
     if steps[signal - 1] is :join(join) {
       keeps_time(steps, signals, channels, pass_size, join.first.signal, supplied)
       keeps_time(steps, signals, channels, pass_size, join.second.signal, supplied)
+
+      // Each side is still whole frames with its silence in front.
       multiples.add_up(finished(steps, join.first.signal, supplied), join.first.silence, channels)
       multiples.add_up(finished(steps, join.second.signal, supplied), join.second.silence, channels)
     }

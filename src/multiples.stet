@@ -24,6 +24,7 @@ pub proof fn leave_less(count: Int, grain: Int, hop: Int, common: Int) {
   claim 0 <= count - whole_hops(count, hop) <= hop - common
   claim is_multiple(whole_hops(count, hop), hop)
 
+  // The count and the end of the next hop are different multiples of `common`.
   pass_on(count, grain, common)
   pass_on(whole_hops(count, hop), hop, common)
   add_up(whole_hops(count, hop), hop, common)

@@ -80,12 +80,7 @@ fn shared_grain(first: Size, first_silence: Size, second: Size, second_silence: 
   claim result > 0
   claim keeps_grain(first, first_silence, result) and keeps_grain(second, second_silence, result)
 
-  firsts = first.gcd(first_silence)
-  seconds = second.gcd(second_silence)
-  grain = firsts.gcd(seconds)
-  proof factors_keep_grain(first, first_silence, firsts, grain)
-  proof factors_keep_grain(second, second_silence, seconds, grain)
-  grain
+  first.gcd(first_silence).gcd(second.gcd(second_silence))
 }
 
 spec fn keeps_grain(source: Int, silence: Int, grain: Int) -> Bool {
@@ -93,19 +88,6 @@ spec fn keeps_grain(source: Int, silence: Int, grain: Int) -> Bool {
 
   every count: Int {
     if is_multiple(count, source) { is_multiple(count + silence, grain) }
-  }
-}
-
-proof fn factors_keep_grain(source: Int, silence: Int, common: Int, grain: Int) {
-  require is_multiple(source, common), is_multiple(silence, common), is_multiple(common, grain)
-  claim keeps_grain(source, silence, grain)
-
-  prove every count: Int {
-    if is_multiple(count, source) { is_multiple(count + silence, grain) }
-  } by {
-    multiples.pass_on(count, source, common)
-    multiples.add_up(count, silence, common)
-    multiples.pass_on(count + silence, common, grain)
   }
 }
 
