@@ -52,6 +52,7 @@ fn random_route(edit rng: Rng, depth: Int) -> Route<Int> {
     return :effect(0, Blocks { size: hop + overlap, overlap, latency: rng.below(2 * hop) })
   }
 
+  // allow(deep-input): main asks for a depth of at most 2.
   parts = List.filled_by(rng.below(2) + 1, _ => random_route(edit rng, depth - 1))
   match rng.below(3) {
     0 => :series(parts)
