@@ -1,29 +1,32 @@
 # Notes
 
 ## Open questions about the spec
-- **How are results "added together" if unchanged effects have to give back the input?** A plain sum
-  of overlapping blocks, or of parallel paths, is louder than the input. So by default the results
-  are added with weights that total one. A plain sum is there for those who ask for it, such as an
-  effect that applies its own window, or paths that each carry one band. Rule 2 doesn't cover that.
-- **What's a sample?** A 32-bit float. "Precisely" is taken to mean the same bits, and not just close.
-- **Does the delay always have to be the least?** It's taken to be enough that it's exact, and nearly
-  always the least. Blocks of 4,096, 441, 1,000, 960, 1,023 and 2,048 in series are 9,521 frames
-  late, where 8,191 would do. A longer search, or one for each parallel path, would close more of
-  these gaps, but `Adapter.new` could then take seconds.
-- **Can a delivery end partway through a frame?** It's taken to be the host's bug, and panics, since
-  the channels would be swapped from then on. If a real host does split frames, the adapter could
-  carry the part over, for up to one more frame of delay.
+- **Can a control's name be of any plain type?** It's taken to have the type of the route's ids, since
+  it may equal one. Names are compared, so that type now has to have `==`, even in a route with no
+  controls. Numbers, cases and your own records do. Another package's record with private fields may
+  not, and generic code has to ask for `Plain + Equal`. A second type for names would lift that, but
+  a route with controls would then have to spell out both.
 
 ## What must always hold
 1. I get back exactly as many samples as I supplied, whatever the size of the delivery.
-2. If my effects change nothing, I hear my input, late by exactly the reported delay.
+2. If my effects change nothing, I hear my input bit for bit, late by exactly the reported delay,
+   whatever I do to the controls.
 3. How the sound card divides its deliveries never changes what I hear.
 4. My effect only ever gets whole blocks of its own size, in order, with the overlap it asked for.
 5. Parallel paths arrive together.
 6. Nothing is allocated or freed once sound is flowing, not even a page that the system had put off.
+   That includes making a change, even a refused one, and playing it.
 7. If I deliver whole frames, my audio callback finishes, and the adapter doesn't panic in it.
+8. A change lands on exactly its frame, however the deliveries around it are divided. None is lost.
+9. The delay never changes, and is what the route would report with fixed mixes and no bypasses.
 
 ## Other rules
+- Overlapping results and parallel paths are added with weights that total one, unless a plain sum
+  is asked for. A plain sum is louder than the input, so rule 2 doesn't cover it.
+- A sample is a 32-bit float.
+- The delay is exact, but needn't always be the least. Blocks of 4,096, 441, 1,000, 960, 1,023 and
+  2,048 in series are 9,521 frames late, where 8,191 would do.
+- A delivery that ends partway through a frame is the host's bug, and panics.
 - An effect's first block overlaps silence. Its blocks then follow at every hop (its size less its
   overlap), and it gets each one during the delivery that completes it.
 - The search for the least silence stops after some tens of milliseconds, which takes several hops
@@ -41,3 +44,20 @@
   channels at 192 kHz, that takes over 10,000 years.
 - A route is refused as too large only if it needs more than 2^48 samples in one ring or of delay.
   One that's smaller, but more than the machine has, runs out of memory in `Adapter.new`.
+
+### Controls
+- A named mix or a bypass may stand anywhere in a route. Two can't share a name, but a name may equal
+  an effect's id. Names are compared with `==`, so a NaN names nothing.
+- A bypass mixes its part with the part's own input, lined up. Its effects get all their blocks, at
+  the same times, even when they aren't heard.
+- A change belongs to the next frame that's delivered, and starts on that frame as it passes the
+  control. Earlier sound passes as if there had been no change. So does what an earlier effect spreads
+  ahead of the very first frame, which gets the setting from the route or the last reset.
+- On frame k of a ramp of R, a path's share is old + (new − old) × k / R, within rounding. A ramp of 0
+  sets the shares at once. "Old" is the shares of the last frame delivered, or those set since by a
+  ramp of 0.
+- Outside a ramp, a named mix gives bit for bit what a fixed one would, and a bypass gives exactly
+  one of its paths. On any frame where a path's share is 0, it isn't heard, even if it carries NaNs.
+- An unknown name, a setting for the other kind of control, the wrong count of weights, weights that
+  a mix would refuse, or a negative ramp is refused with a reason, and changes nothing.
+- A reset keeps each control's latest setting, and ends its ramp.
