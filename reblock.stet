@@ -35,7 +35,8 @@ pub type Adapter<Id: Plain> {
   claim @input.size == @rings[0].written
 
 // Works out the delay, and allocates all the memory that the adapter will ever use.
-pub fn Adapter.new(route: Route<Id>, channels: Int = 1) -> Adapter<Id> fails Problem {
+pub fn Adapter.new<Id: Plain + Equal>(route: Route<Id>, channels: Int = 1) -> Adapter<Id>
+    fails Problem {
   claim if succeeds { result.channels() == channels and result.heard().is_empty() }
   claim if succeeds and routes.is_transparent(route) { result.is_delay_line() }
   claim never panics except ["deep recursion"]
@@ -44,8 +45,11 @@ pub fn Adapter.new(route: Route<Id>, channels: Int = 1) -> Adapter<Id> fails Pro
   Adapter.with_passes(route, default_pass_frames, channels)
 }
 
-fn Adapter.with_passes(route: Route<Id>, pass_frames: Size, channels: Int = 1) -> Adapter<Id>
-    fails Problem {
+fn Adapter.with_passes<Id: Plain + Equal>(
+  route: Route<Id>,
+  pass_frames: Size,
+  channels: Int = 1,
+) -> Adapter<Id> fails Problem {
   require pass_frames > 0
   claim if succeeds { result.channels() == channels and result.heard().is_empty() }
   claim if succeeds and routes.is_transparent(route) { result.is_delay_line() }

@@ -2,23 +2,9 @@ import random
 import sim
 import tasks
 
+import ./tests/helpers { bits, delayed, effect, ramp }
 import ./tests/model
 import ./tests/rigs { Rig }
-
-fn effect(id: Int, size: Int, overlap: Int = 0) -> Route<Int> {
-  :effect(id, Blocks { size, overlap })
-}
-
-// The samples 1, 2, 3 and so on, which can be told from each other and from silence.
-fn ramp(size: Size) -> List<F32> { List.filled_by(size, i => F32(i + 1)) }
-
-fn delayed(samples: [F32], delay: Size) -> List<F32> {
-  List.filled_by(samples.size, i => if i < delay { 0.0 } else { samples[i - delay] })
-}
-
-// Comparing these tells -0.0 from 0.0, and finds a NaN equal to a NaN, which `==` on floats
-// doesn't.
-fn bits(samples: [F32]) -> List<u32> { samples.map(sample => sample.bits()) }
 
 // Plays the input in deliveries of so many frames, and then delivers whatever is left.
 fn play(
@@ -491,6 +477,7 @@ test "a refusal says what's wrong" {
     (:bad_channels(0), "channel"),
     (:no_paths, "path"),
     (:bad_weights, "weights"),
+    (:duplicate_name, "name"),
     (:too_large, "memory"),
   )
 

@@ -32,6 +32,9 @@ pub data Join { first: Tap, second: Tap, share: F32? }
 
 pub type Step<Id: Plain> = stage(Stage<Id>) | join(Join)
 
+// A part of the route that the host can change by name, and the weights that its paths start with.
+pub data Control<Id: Plain> { name: Id, weights: List<F32> }
+
 // Signal 0 is the host's input. Step n writes signal n + 1, and reads only earlier ones. The last
 // signal goes back to the host.
 pub type Plan<Id: Plain> {
@@ -39,12 +42,14 @@ pub type Plan<Id: Plain> {
   pub readonly pass_size: Size,
   pub readonly signals: List<Signal>,
   pub readonly steps: List<Step<Id>> = [],
+  pub readonly controls: List<Control<Id>> = [],
   pub readonly output: Tap = Tap { signal: 0, silence: 0 },
 } where channels > 0 and pass_size > 0
   claim is_wired(@steps, @signals, @channels, @pass_size)
   claim @output.signal < @signals.size and @output.silence <= max_samples
 
-pub fn Plan.new(route: Route<Id>, channels: Int, pass_frames: Size) -> Plan<Id> fails Problem {
+pub fn Plan.new<Id: Plain + Equal>(route: Route<Id>, channels: Int, pass_frames: Size) -> Plan<Id>
+    fails Problem {
   require pass_frames > 0
   claim if succeeds { result.never_runs_short() and result.channels == channels }
   claim if succeeds and is_transparent(route) { result.only_delays() }
@@ -59,6 +64,9 @@ pub fn Plan.new(route: Route<Id>, channels: Int, pass_frames: Size) -> Plan<Id> 
   }
 
   last = plan.add_route(route, 0)
+  for at, control in plan.controls {
+    if plan.controls[..at].any(other => other.name == control.name) { fail :duplicate_name }
+  }
 
   // The host and the steps both move in whole frames, so nobody waits for part of one.
   proof counts.lag_is_enough(plan.steps, plan.signals, channels, pass_size)
@@ -99,7 +107,8 @@ fn Plan.add_route(edit self, route: Route<Id>, from: Size) -> Size fails Problem
 
       last
     }
-    :mix(paths) => @add_mix(paths, from)
+    :mix(paths) => @add_mix(none, paths, from)
+    :named_mix(name, paths) => @add_mix(name, paths, from)
     :sum(paths) => @add_sum(paths, from)
   }
 }
@@ -135,7 +144,7 @@ fn Plan.add_stage(edit self, id: Id, blocks: Blocks, from: Size) -> Size fails P
   })
 }
 
-fn Plan.add_mix(edit self, paths: [(Route<Id>, F32)], from: Size) -> Size fails Problem {
+fn Plan.add_mix(edit self, name: Id?, paths: [(Route<Id>, F32)], from: Size) -> Size fails Problem {
   proved require from < @signals.size
   claim if succeeds { @has_led_on(old self, from, result) }
   claim if succeeds
@@ -147,6 +156,7 @@ fn Plan.add_mix(edit self, paths: [(Route<Id>, F32)], from: Size) -> Size fails 
   if paths.is_empty() { fail :no_paths }
   weights = paths.map(((_, weight)) => weight)
   check_weights(weights)
+  if name is some(id) { @controls.push(Control { name: id, weights }) }
 
   shares = mixing.path_shares(weights)
   var mean = @add_route(paths[0].0, from)

@@ -1,13 +1,14 @@
 // What the user asks for: which effects there are, how they're connected, and the blocks they want.
 
 // The way that sound takes from the host's input to its output. Id is the user's own type for
-// telling effects apart.
+// telling effects apart, and also for naming controls.
 pub type Route<Id: Plain> =
   | dry  // Passes the sound on as it is.
   | effect(Id, Blocks)
   | series(List<Route<Id>>)  // Each part feeds the next.
   | mix(List<(Route<Id>, F32)>)  // Parallel paths and their weights, which are scaled to total one.
   | sum(List<Route<Id>>)  // Parallel paths that are added as they are, such as frequency bands.
+  | named_mix(Id, List<(Route<Id>, F32)>)  // A mix whose weights can be changed.
 
 // Whether the route gives back its input if its effects leave their blocks alone. A plain sum is
 // louder, and an effect with a latency has promised to change its blocks.
@@ -17,7 +18,7 @@ pub spec fn is_transparent<Id: Plain>(route: Route<Id>) -> Bool {
     :effect(_, blocks) =>
       blocks.latency == 0 and (blocks.overlap == 0 or blocks.merge is :crossfade)
     :series(parts) => every part in parts { is_transparent(part) }
-    :mix(paths) => every path in paths { is_transparent(path.0) }
+    :mix(paths) | :named_mix(_, paths) => every path in paths { is_transparent(path.0) }
     :sum(_) => false
   }
 }
@@ -44,6 +45,7 @@ pub type Problem =
   | bad_channels(Int)
   | no_paths
   | bad_weights
+  | duplicate_name
   | too_large
 
 Problem is Shown {
@@ -55,6 +57,7 @@ Problem is Shown {
       :bad_channels(count) => "there has to be at least 1 channel, and not {count}"
       :no_paths => "a mix or a sum needs at least one path"
       :bad_weights => "a mix's weights have to be finite, with none below 0 and some above"
+      :duplicate_name => "two controls can't have the same name"
       :too_large => "the route has to hold back more samples than any memory could"
     }
   }

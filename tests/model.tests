@@ -9,7 +9,7 @@ pub fn shift(route: Route<Int>) -> Int {
     :dry => 0
     :effect(_, blocks) => blocks.overlap + blocks.latency
     :series(parts) => parts.sum(part => shift(part))
-    :mix(paths) => shift(:sum(paths.map(((path, _)) => path)))
+    :mix(paths) | :named_mix(_, paths) => shift(:sum(paths.map(((path, _)) => path)))
     :sum(paths) => paths.map(path => shift(path)).max() else panic("a sum has a path")
   }
 }
@@ -24,7 +24,7 @@ pub fn finished(route: Route<Int>, supplied: Int) -> Int {
       for part in parts { count = finished(part, count) }
       count
     }
-    :mix(paths) => finished(:sum(paths.map(((path, _)) => path)), supplied)
+    :mix(paths) | :named_mix(_, paths) => finished(:sum(paths.map(((path, _)) => path)), supplied)
     :sum(paths) => {
       counts = paths.map(path => shift(route) - shift(path) + finished(path, supplied))
       counts.min() else panic("a sum has a path")
@@ -42,7 +42,7 @@ pub fn render(route: Route<Int>, input: [F64], effects: fn(Int, edit [F32])) -> 
       for part in parts { sound = render(part, sound, effects) }
       sound
     }
-    :mix(paths) => {
+    :mix(paths) | :named_mix(_, paths) => {
       total = paths.sum(((_, weight)) => F64(weight))
       render_paths(paths, input, effects).map(sample => sample / total)
     }
