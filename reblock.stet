@@ -17,6 +17,7 @@ import ./src/wiring { is_multiple }
 pub type Route<Id: Plain> = routes.Route<Id>
 pub type Blocks = routes.Blocks
 pub type Merge = routes.Merge
+pub type Switch = routes.Switch
 pub type Problem = routes.Problem
 
 // A longer delivery is taken in several passes, so the rings don't depend on the host's sizes, and

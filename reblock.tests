@@ -483,3 +483,12 @@ test "a refusal says what's wrong" {
 
   expect "{problem.0}".contains(problem.1)
 }
+
+test "controls never change a route's delay" (seed: u64) {
+  var rng = random.new(seed)
+  rig = rigs.random_rig(edit rng, has_plain_sums: true, scale: each(rigs.Scale.all))
+  fixed = each(rig.route, :series([nine_primes(), rig.route, effect(0, 60)]))
+  channels = rng.below(2) + 1
+  expect Adapter.new(rigs.random_panel(edit rng, fixed).route, channels).delay()
+    == Adapter.new(fixed, channels).delay()
+}

@@ -3,7 +3,7 @@
 
 import ./counts
 import ./mixing
-import ./route { Blocks, Merge, Problem, Route, check_weights, is_transparent }
+import ./route { Blocks, Merge, Problem, Route, Switch, check_weights, is_transparent }
 import ./silence { default_effort, least_silence }
 import ./timing { Timing, max_samples }
 import ./wiring { is_multiple, is_wired }
@@ -28,12 +28,17 @@ pub data Stage<Id: Plain> {
 pub fn Stage.overlaps(self) -> Bool { @hop < @size }
 
 // Merges two paths. The second gets `share` of their mean, and with no share they're simply added.
-pub data Join { first: Tap, second: Tap, share: F32? }
+pub data Join {
+  first: Tap,
+  second: Tap,
+  share: F32?,
+  is_bypass: Bool,  // The second path is made from the first, so it never waits for the first.
+}
 
 pub type Step<Id: Plain> = stage(Stage<Id>) | join(Join)
 
 // A part of the route that the host can change by name, and the weights that its paths start with.
-pub data Control<Id: Plain> { name: Id, weights: List<F32> }
+pub data Control<Id: Plain> { name: Id, is_bypass: Bool, weights: List<F32> }
 
 // Signal 0 is the host's input. Step n writes signal n + 1, and reads only earlier ones. The last
 // signal goes back to the host.
@@ -110,6 +115,7 @@ fn Plan.add_route(edit self, route: Route<Id>, from: Size) -> Size fails Problem
     :mix(paths) => @add_mix(none, paths, from)
     :named_mix(name, paths) => @add_mix(name, paths, from)
     :sum(paths) => @add_sum(paths, from)
+    :bypass(name, switch, part) => @add_bypass(name, switch, part, from)
   }
 }
 
@@ -156,7 +162,9 @@ fn Plan.add_mix(edit self, name: Id?, paths: [(Route<Id>, F32)], from: Size) -> 
   if paths.is_empty() { fail :no_paths }
   weights = paths.map(((_, weight)) => weight)
   check_weights(weights)
-  if name is some(id) { @controls.push(Control { name: id, weights }) }
+  if name is some(id) {
+    @controls.push(Control { name: id, is_bypass: false, weights })
+  }
 
   shares = mixing.path_shares(weights)
   var mean = @add_route(paths[0].0, from)
@@ -183,7 +191,20 @@ fn Plan.add_sum(edit self, paths: [Route<Id>], from: Size) -> Size fails Problem
   total
 }
 
-fn Plan.add_join(edit self, first: Size, second: Size, share: F32?) -> Size fails Problem {
+fn Plan.add_bypass(edit self, name: Id, switch: Switch, part: Route<Id>, from: Size) -> Size
+    fails Problem {
+  proved require from < @signals.size
+  claim if succeeds { @has_led_on(old self, from, result) }
+  claim if succeeds and (old self).only_delays() and is_transparent(part) { @only_delays() }
+
+  weights = switch.weights()
+  @controls.push(Control { name, is_bypass: true, weights: weights.list() })
+  last = @add_route(part, from)
+  @add_join(from, last, weights[1], is_bypass: true)
+}
+
+fn Plan.add_join(edit self, first: Size, second: Size, share: F32?, is_bypass: Bool = false) -> Size
+    fails Problem {
   proved require first < @signals.size, second < @signals.size
   claim if succeeds {
     @extends(old self) and result == @steps.size > old @steps.size
@@ -191,11 +212,19 @@ fn Plan.add_join(edit self, first: Size, second: Size, share: F32?) -> Size fail
 
   claim if succeeds and (old self).only_delays() and share is not none { @only_delays() }
 
-  timing = @signals[first].timing.joined(@signals[second].timing)
+  // A bypass keeps its part's timing. `joined` would lose the grain, and later stages would then be
+  // charged for waits that can't happen.
+  timing = if is_bypass {
+    @signals[second].timing
+  } else {
+    @signals[first].timing.joined(@signals[second].timing)
+  }
+
   join = Join {
     first: @add_matched_tap(first, timing),
     second: @add_matched_tap(second, timing),
     share,
+    is_bypass,
   }
 
   @add_step(:join(join), Signal { timing, history: timing.burst })

@@ -9,6 +9,18 @@ pub type Route<Id: Plain> =
   | mix(List<(Route<Id>, F32)>)  // Parallel paths and their weights, which are scaled to total one.
   | sum(List<Route<Id>>)  // Parallel paths that are added as they are, such as frequency bands.
   | named_mix(Id, List<(Route<Id>, F32)>)  // A mix whose weights can be changed.
+  | bypass(Id, Switch, Route<Id>)  // A part that can be swapped for its own input, lined up.
+
+// Whether a bypass lets its part be heard.
+pub type Switch = active | bypassed
+
+// A bypass is a mix of its part's input and its part, in that order.
+pub fn Switch.weights(self) -> [F32; 2] {
+  match self {
+    :active => [0.0, 1.0]
+    :bypassed => [1.0, 0.0]
+  }
+}
 
 // Whether the route gives back its input if its effects leave their blocks alone. A plain sum is
 // louder, and an effect with a latency has promised to change its blocks.
@@ -20,6 +32,7 @@ pub spec fn is_transparent<Id: Plain>(route: Route<Id>) -> Bool {
     :series(parts) => every part in parts { is_transparent(part) }
     :mix(paths) | :named_mix(_, paths) => every path in paths { is_transparent(path.0) }
     :sum(_) => false
+    :bypass(_, _, part) => is_transparent(part)
   }
 }
 

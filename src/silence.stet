@@ -19,7 +19,10 @@ pub fn least_silence<Id: Plain>(steps: [Step<Id>], enough: Size, effort: Size) -
   claim terminates
 
   period = period_of(steps) else return enough
-  var rehearsal = Rehearsal { counts: List.filled(steps.size + 1, 0), effort_left: effort }
+
+  // A bypass costs no effort, or adding one could end the search early, and so change the delay.
+  cost = steps.count(step => not (step is :join(join) and join.is_bypass))
+  var rehearsal = Rehearsal { counts: List.filled(steps.size + 1, 0), cost, effort_left: effort }
   var silence: Size = 0, supplied = 0
   while supplied < period and silence < enough {
     // The host hasn't run short so far.
@@ -69,8 +72,8 @@ fn period_of<Id: Plain>(steps: [Step<Id>]) -> Size? {
   period
 }
 
-// There's a count for each signal.
-type Rehearsal { counts: List<Int>, effort_left: Size }
+// There's a count for each signal. Each run takes `cost` from the effort that's left.
+type Rehearsal { counts: List<Int>, cost: Size, effort_left: Size }
 
 // The least wait in a range after which the last step has finished more than `done` samples, or
 // else the end of that range.
@@ -112,7 +115,7 @@ fn Rehearsal.run<Id: Plain>(edit self, steps: [Step<Id>], supplied: Int) -> Int 
     }
   }
 
-  @effort_left = max(@effort_left - steps.size, 0)
+  @effort_left = max(@effort_left - @cost, 0)
   @counts[steps.size]
 }
 

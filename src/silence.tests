@@ -1,4 +1,6 @@
-import ./plan { Stage }
+import ./plan { Plan, Stage }
+import ./route { Route }
+import /tests/helpers { effect }
 
 fn chain(hops: [Size]) -> List<Step<Int>> {
   List.filled_by(hops.size, at => {
@@ -16,4 +18,13 @@ test "so does one whose pattern is too long to count" {
   hops: List<Size> = [1009, 1013, 1019, 1021, 1031, 1033, 1039]
   expect period_of(chain(hops)) is none
   expect least_silence(chain(hops), enough: 7158, effort: default_effort) == 7158
+}
+
+test "bypasses don't change where a rehearsal runs out of effort" {
+  hops: List<Size> = [480, 512, 480]
+  parts = List.filled_by(hops.size, at => Route<Int>.bypass(at, :active, effect(at, hops[at])))
+  steps = Plan<Int>.new(:series(parts), channels: 1, pass_frames: 64).steps
+  for effort in 0..=1000 {
+    expect least_silence(steps, 1469, effort) == least_silence(chain(hops), 1469, effort)
+  }
 }

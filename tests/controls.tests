@@ -1,8 +1,8 @@
 // Named mixes and bypasses, on fixed routes. reblock.tests tries them on random ones.
 
-import reblock { Adapter, Route }
+import reblock { Adapter, Route, Switch }
 
-import ./helpers { effect, ramp }
+import ./helpers { delayed, effect, ramp }
 
 const knob_name = 100
 
@@ -25,6 +25,8 @@ test "two controls can't share a name, wherever they stand" {
   route = each(
     Route<Int>.series([knob(), :named_mix(1, [(:dry, 1.0)]), knob()]),
     :sum([knob(), knob()]),
+    :bypass(knob_name, :active, knob()),
+    :series([:bypass(1, :active, :dry), :bypass(1, :bypassed, :dry)]),
     :named_mix(knob_name, [(knob(), 1.0)]),
   )
 
@@ -33,4 +35,21 @@ test "two controls can't share a name, wherever they stand" {
 
 test "a name may equal an effect's id" {
   expect Adapter<Int>.new(:named_mix(7, [(effect(7, 4), 1.0)])) succeeds
+  expect Adapter<Int>.new(:bypass(7, :active, effect(7, 4))) succeeds
+}
+
+test "a bypass starts as its part or as that part's input, and is as late either way" {
+  (switch, gain) = each((Switch.active, F32(-1)), (:bypassed, 1.0))
+  var adapter = Adapter<Int>.new(:bypass(1, switch, effect(0, 4))), samples = ramp(9)
+  adapter.process(edit samples, (_, edit block) => {
+    for edit sample in block { sample = -sample }
+  })
+
+  expect adapter.delay() == 3 and samples == delayed(ramp(9).map(sample => gain * sample), 3)
+}
+
+test "a bypass doesn't make later blocks wait, even after odd sizes" {
+  odd: Route<Int> = :series([441, 1000, 1023].map(size => effect(0, size)))
+  large = effect(0, 4096)
+  expect Adapter<Int>.new(:series([odd, :bypass(1, :active, large), large])).delay() == 6556
 }

@@ -11,6 +11,7 @@ pub fn shift(route: Route<Int>) -> Int {
     :series(parts) => parts.sum(part => shift(part))
     :mix(paths) | :named_mix(_, paths) => shift(:sum(paths.map(((path, _)) => path)))
     :sum(paths) => paths.map(path => shift(path)).max() else panic("a sum has a path")
+    :bypass(_, _, part) => shift(part)
   }
 }
 
@@ -29,6 +30,7 @@ pub fn finished(route: Route<Int>, supplied: Int) -> Int {
       counts = paths.map(path => shift(route) - shift(path) + finished(path, supplied))
       counts.min() else panic("a sum has a path")
     }
+    :bypass(_, _, part) => finished(part, supplied)
   }
 }
 
@@ -47,6 +49,10 @@ pub fn render(route: Route<Int>, input: [F64], effects: fn(Int, edit [F32])) -> 
       render_paths(paths, input, effects).map(sample => sample / total)
     }
     :sum(paths) => render_paths(paths.map(path => (path, F32(1))), input, effects)
+    :bypass(_, switch, part) => {
+      wet: F32 = if switch is :active { 1.0 } else { 0.0 }
+      render_paths([(:dry, 1.0 - wet), (part, wet)], input, effects)
+    }
   }
 }
 

@@ -1,7 +1,7 @@
 // Random routes, sounds and deliveries.
 
 import random { Rng }
-import reblock { Blocks, Route }
+import reblock { Blocks, Route, Switch }
 
 // Effect number n of the route wants `effects[n]`.
 pub data Rig { route: Route<Int>, effects: List<Blocks> }
@@ -63,6 +63,43 @@ fn real_sizes(edit rng: Rng) -> (Int, Int, Int) {
   hop = if rng.below(4) == 0 { rng.below(3000) + 1 } else { real_hops[rng.below(real_hops.size)] }
   overlaps = [0, 0, hop, 3 * hop, rng.below(2 * hop)]
   (hop, overlaps[rng.below(overlaps.size)], rng.below(2) * rng.below(2000))
+}
+
+// What a control is set to.
+pub type Setting = weights(List<F32>) | switch(Switch)
+
+// The control named n starts with `settings[n]`.
+pub data Panel { route: Route<Int>, settings: List<Setting> }
+
+// Names most of a route's mixes, and wraps it and some of its parts in bypasses.
+pub fn random_panel(edit rng: Rng, route: Route<Int>) -> Panel {
+  var settings = List<Setting>()
+  inner = with_controls(edit rng, edit settings, route)
+  Panel { route: with_bypass(edit rng, edit settings, inner), settings }
+}
+
+fn with_controls(edit rng: Rng, edit settings: List<Setting>, route: Route<Int>) -> Route<Int> {
+  var part: Route<Int> = match route {
+    :series(parts) => :series(parts.map(part => with_controls(edit rng, edit settings, part)))
+    :sum(paths) => :sum(paths.map(path => with_controls(edit rng, edit settings, path)))
+    :mix(paths) =>
+      :mix(paths.map(((path, weight)) => (with_controls(edit rng, edit settings, path), weight)))
+    else => route
+  }
+
+  if part is :mix(paths) and rng.below(4) > 0 {
+    settings.push(:weights(paths.map(((_, weight)) => weight)))
+    part = :named_mix(settings.size - 1, paths)
+  }
+
+  while rng.below(4) == 0 { part = with_bypass(edit rng, edit settings, part) }
+  part
+}
+
+fn with_bypass(edit rng: Rng, edit settings: List<Setting>, part: Route<Int>) -> Route<Int> {
+  switch: Switch = if rng.below(3) == 0 { :bypassed } else { :active }
+  settings.push(:switch(switch))
+  :bypass(settings.size - 1, switch, part)
 }
 
 pub fn noise(edit rng: Rng, size: Size) -> List<F32> {
