@@ -62,9 +62,15 @@ pub fn path_shares(weights: [F32]) -> List<F32> {
 
   var total = 0.0
   weights.map(weight => {
+    share = share_of(F64(weight), total)
     total += F64(weight)
-    if weight > 0.0 { F32(F64(weight) / total) } else { 0.0 }
+    share
   })
+}
+
+// The share of a path with this weight, if the weights of those before it total `earlier`.
+pub fn share_of(weight: F64, earlier: F64) -> F32 {
+  if weight > 0.0 { F32(weight / (earlier + weight)) } else { 0.0 }
 }
 
 // For each sample at the start of a block that earlier blocks also cover, the share of the mean

@@ -36,11 +36,12 @@ pub fn new_buffer(size: Int) -> List<F32> {
   List.filled_by(size, _ => F32(0))
 }
 
-// Starts the stream again, with nothing but silence behind it.
-pub fn Ring.clear(edit self) {
-  claim @is_sized_like(old self) and @is_at_start()
+// Starts the stream again, with nothing but silence, or some other level, behind it.
+pub fn Ring.clear(edit self, level: F32 = 0.0) {
+  claim @is_sized_like(old self) and @written == 0
+  claim if identical(level, 0.0) { @is_at_start() }
 
-  @samples.fill(0.0)
+  @samples.fill(level)
   @head = 0
   @written = 0
 }
@@ -80,6 +81,15 @@ pub fn Ring.write(edit self, samples: [F32]) {
 
   @edit_draft(0, samples.size, (edit piece, at) => piece.copy_from(samples[at..at + piece.size]))
   @advance(samples.size)
+}
+
+// Appends `count` samples that are all the same.
+pub fn Ring.write_level(edit self, level: F32, count: Size) {
+  proved require count <= @history, @written + count <= max_position
+  claim @has_moved_on(old self, count)
+
+  @edit_draft(0, count, (edit piece, _) => piece.fill(level))
+  @advance(count)
 }
 
 // Lends the samples from `start` to `end`, counted from the end of the stream. They come in one or

@@ -1,0 +1,87 @@
+// Moves a control's shares while sound is flowing.
+//
+// A control is a chain of joins, and each join has a fader. A frame's share is worked out as the
+// frame is delivered, and then waits in a ring until the frame reaches the join. So changes need no
+// queue, however many there are.
+
+import ./mixing
+import ./ring { Ring, max_position }
+
+// How much of a whole control is a join's second path, and how much is all the paths before it.
+// These move evenly in a ramp. The join's own share is a ratio of them, and so it doesn't.
+data Levels { earlier: F64 = 0.0, own: F64 = 0.0 }
+
+pub type Fader {
+  pub readonly shares: Ring,  // The join's share for each sample of the input.
+  from: Levels = Levels {},
+  to: Levels = Levels {},
+  final_share: F32 = 0.0,  // It comes straight from the weights, so it has a fixed mix's bits.
+  ramp_frames: Int = 0,
+  frames_done: Int = 0,
+} where 0 <= frames_done <= ramp_frames
+
+pub fn Fader.new(history: Size) -> Fader {
+  require history > 0
+
+  Fader { shares: Ring.new(history) }
+}
+
+// Starts a ramp to new weights, from wherever the last one had got to. Each of the control's paths
+// but the first has a fader.
+pub fn start_ramp(edit faders: [Fader], weights: [F32], ramp_frames: Int) {
+  require weights.size == faders.size + 1, ramp_frames >= 0
+
+  total = weights.sum(weight => F64(weight))
+  var earlier = 0.0
+  for at, edit fader in faders {
+    earlier += F64(weights[at])
+    own = F64(weights[at + 1])
+    fader.from = fader.levels()
+    fader.to = Levels { earlier: earlier / total, own: own / total }
+    fader.final_share = mixing.share_of(own, earlier)
+    fader.frames_done = 0
+    fader.ramp_frames = ramp_frames
+  }
+}
+
+// Records the shares for the next `count` samples of the input.
+pub fn Fader.advance(edit self, count: Size, channels: Size) {
+  proved require count <= @shares.history, @shares.written + count <= max_position
+  claim @shares.has_moved_on(old @shares, count)
+
+  var left = count
+  while @is_moving() and left >= channels {
+    @frames_done += 1
+    @shares.write_level(@share(), channels)
+    left -= channels
+  }
+
+  @shares.write_level(@share(), left)
+}
+
+// Ends the ramp, and starts again as if the latest weights had always been set.
+pub fn Fader.reset(edit self) {
+  claim @shares.is_sized_like(old @shares) and @shares.written == 0
+
+  @frames_done = @ramp_frames
+  @shares.clear(@final_share)
+}
+
+fn Fader.is_moving(self) -> Bool { @frames_done < @ramp_frames }
+
+fn Fader.levels(self) -> Levels {
+  if not @is_moving() { return @to }
+
+  progress = F64(@frames_done) / F64(@ramp_frames)
+  Levels {
+    earlier: @from.earlier + (@to.earlier - @from.earlier) * progress,
+    own: @from.own + (@to.own - @from.own) * progress,
+  }
+}
+
+fn Fader.share(self) -> F32 {
+  if not @is_moving() { return @final_share }
+
+  levels = @levels()
+  mixing.share_of(levels.own, levels.earlier)
+}
