@@ -6,6 +6,7 @@ pub module
 must only panic explicitly
 must terminate
 
+import ./src/fader { Fader, new_faders, start_ramp }
 import ./src/flow
 import ./src/sound { all_carry, heard_at }
 import ./src/plan { Plan }
@@ -19,6 +20,7 @@ pub type Blocks = routes.Blocks
 pub type Merge = routes.Merge
 pub type Switch = routes.Switch
 pub type Problem = routes.Problem
+pub type Refusal = routes.Refusal
 
 // A longer delivery is taken in several passes, so the rings don't depend on the host's sizes, and
 // stay small enough for the processor's cache.
@@ -27,6 +29,7 @@ const default_pass_frames = 1024
 pub type Adapter<Id: Plain> {
   plan: Plan<Id>,
   rings: List<Ring>,            // One for each of the plan's signals.
+  faders: List<Fader>,          // One for each join of a control.
   scratch: List<F32>,           // Holds an overlapping block while an effect works on it.
   input: ProofOnly<List<F32>>,  // All that has been delivered since the start or the last reset.
 } where rings.size == plan.steps.size + 1 and plan.output.signal < rings.size
@@ -57,9 +60,10 @@ fn Adapter.with_passes<Id: Plain + Equal>(
 
   plan = Plan.new(route, channels, pass_frames)
   rings = plan.signals.map(signal => Ring.new(signal.history, signal.draft_size))
+  faders = new_faders(plan)
   scratch = new_buffer(plan.scratch_size())
   proof flow.start_caught_up(plan, rings)
-  Adapter { plan, rings, scratch, input: proof_only([]) }
+  Adapter { plan, rings, faders, scratch, input: proof_only([]) }
 }
 
 // The number of samples in a frame. Deliveries and blocks have them interleaved.
@@ -116,8 +120,37 @@ pub fn Adapter.process(edit self, edit samples: [F32], effects: fn(Id, edit [F32
 
 fn stream_is_too_long() -> never { panic("an adapter needs a reset after 2^62 samples") }
 
-// Forgets the sound that's held, as a host needs after a seek. The effects' own state is left to
-// the caller.
+// Moves a named mix to new weights, one for each path. The ramp starts with the next frame that's
+// delivered, and lasts for so many frames.
+pub fn Adapter.set_weights<Id: Plain + Equal>(edit self, name: Id, weights: [F32], ramp: Int)
+    fails Refusal {
+  @change(name, is_bypass: false, weights, ramp)
+}
+
+// The same for a bypass.
+pub fn Adapter.set_bypass<Id: Plain + Equal>(edit self, name: Id, switch: Switch, ramp: Int)
+    fails Refusal {
+  @change(name, is_bypass: true, switch.weights(), ramp)
+}
+
+fn Adapter.change<Id: Plain + Equal>(
+  edit self,
+  name: Id,
+  is_bypass: Bool,
+  weights: [F32],
+  ramp: Int,
+) fails Refusal {
+  control = @plan.controls.first_where(control => control.name == name) else fail :unknown_name
+  if control.is_bypass != is_bypass { fail :wrong_kind }
+  if weights.size != control.weights.size { fail :wrong_count(control.weights.size) }
+  if not routes.can_total_one(weights) { fail :bad_weights }
+  if ramp < 0 { fail :bad_ramp(ramp) }
+
+  start_ramp(edit @faders[control.first_fader..control.faders_end()], weights, ramp)
+}
+
+// Forgets the sound that's held, as a host needs after a seek. Each control goes straight to its
+// latest setting. The effects' own state is left to the caller.
 pub fn Adapter.reset(edit self) {
   claim @delay() == (old self).delay() and @channels() == (old self).channels()
   claim @heard().is_empty() and if (old self).is_delay_line() { @is_delay_line() } else { true }
@@ -127,6 +160,7 @@ pub fn Adapter.reset(edit self) {
   claim terminates
 
   for edit ring in @rings { ring.clear() }
+  for edit fader in @faders { fader.reset() }
   @input = proof_only([])
   proof flow.start_caught_up(@plan, @rings)
 }
@@ -150,6 +184,7 @@ fn Adapter.run_pass(edit self, edit samples: [F32], effects: fn(Id, edit [F32]))
   position = @rings[0].written - @plan.output.silence
   @rings[0].write(samples)
   @input = proof_only(@input + samples)
+  for edit fader in @faders { fader.advance(samples.size, @plan.channels) }
 
   for at, step in @plan.steps {
     // The rings up to this step's sources have taken in this pass, and the others haven't yet.
@@ -164,7 +199,7 @@ fn Adapter.run_pass(edit self, edit samples: [F32], effects: fn(Id, edit [F32]))
     }
 
     spec earlier = @rings
-    steps.run(step, @rings[..at + 1], edit @rings[at + 1], edit @scratch, effects)
+    steps.run(step, @rings[..at + 1], @faders, edit @rings[at + 1], edit @scratch, effects)
     proof if is_plain {
       sound.step_has_passed_on(@plan, earlier, @rings[at + 1], @scratch.size, at, @input)
     }

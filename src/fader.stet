@@ -5,6 +5,7 @@
 // queue, however many there are.
 
 import ./mixing
+import ./plan { Plan }
 import ./ring { Ring, max_position }
 
 // How much of a whole control is a join's second path, and how much is all the paths before it.
@@ -20,10 +21,21 @@ pub type Fader {
   frames_done: Int = 0,
 } where 0 <= frames_done <= ramp_frames
 
-pub fn Fader.new(history: Size) -> Fader {
+fn Fader.new(history: Size) -> Fader {
   require history > 0
 
   Fader { shares: Ring.new(history) }
+}
+
+// Makes all of a plan's faders, at the weights that its route starts with.
+pub fn new_faders<Id: Plain>(plan: Plan<Id>) -> List<Fader> {
+  var faders = plan.fader_histories.map(history => Fader.new(history))
+  for control in plan.controls {
+    start_ramp(edit faders[control.first_fader..control.faders_end()], control.weights, 0)
+  }
+
+  for edit fader in faders { fader.reset() }
+  faders
 }
 
 // Starts a ramp to new weights, from wherever the last one had got to. Each of the control's paths

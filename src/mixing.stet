@@ -50,6 +50,28 @@ pub simd fn blend_pair(edit out: [F32], first: [F32], second: [F32], share: F32)
   }
 }
 
+// The same, with a share for each sample. They're passed in `out`, and the results replace them.
+pub simd fn fade_pair(edit out: [F32], first: [F32], second: [F32]) {
+  require first.size == out.size, second.size == out.size
+  claim every i in 0..out.size {
+    if identical(first[i], second[i]) { identical(out[i], second[i]) }
+  }
+
+  claim every i in 0..out.size {
+    if (old out)[i] == 0.0 { identical(out[i], first[i]) }
+  }
+
+  claim every i in 0..out.size {
+    if (old out)[i] == 1.0 { identical(out[i], second[i]) }
+  }
+
+  for i in 0..out.size {
+    share = out[i]
+    mean = blend(first[i], second[i], share)
+    out[i] = if share == 0.0 { first[i] } else if share == 1.0 { second[i] } else { mean }
+  }
+}
+
 pub simd fn add_pair(edit out: [F32], first: [F32], second: [F32]) {
   require first.size == out.size, second.size == out.size
 

@@ -3,7 +3,7 @@
 
 import ./counts
 import ./mixing
-import ./route { Blocks, Merge, Problem, Route, Switch, check_weights, is_transparent }
+import ./route { Blocks, Merge, Problem, Route, Switch, can_total_one, is_transparent }
 import ./silence { default_effort, least_silence }
 import ./timing { Timing, max_samples }
 import ./wiring { is_multiple, is_wired }
@@ -27,18 +27,28 @@ pub data Stage<Id: Plain> {
 
 pub fn Stage.overlaps(self) -> Bool { @hop < @size }
 
-// Merges two paths. The second gets `share` of their mean, and with no share they're simply added.
+// Merges two paths.
 pub data Join {
   first: Tap,
   second: Tap,
-  share: F32?,
+  share: Share,
+  shift: Size,      // That of the signal that it writes.
   is_bypass: Bool,  // The second path is made from the first, so it never waits for the first.
 }
+
+// How much of their mean a join's second path gets.
+pub type Share =
+  | fixed(F32)
+  | fader(Size)  // It's whatever this fader recorded as the sound was delivered.
+  | added        // The paths are added as they are.
 
 pub type Step<Id: Plain> = stage(Stage<Id>) | join(Join)
 
 // A part of the route that the host can change by name, and the weights that its paths start with.
-pub data Control<Id: Plain> { name: Id, is_bypass: Bool, weights: List<F32> }
+// Its joins have a fader each, from `first_fader` on.
+pub data Control<Id: Plain> { name: Id, is_bypass: Bool, weights: List<F32>, first_fader: Size }
+
+pub fn Control.faders_end(self) -> Int { @first_fader + @weights.size - 1 }
 
 // Signal 0 is the host's input. Step n writes signal n + 1, and reads only earlier ones. The last
 // signal goes back to the host.
@@ -48,6 +58,7 @@ pub type Plan<Id: Plain> {
   pub readonly signals: List<Signal>,
   pub readonly steps: List<Step<Id>> = [],
   pub readonly controls: List<Control<Id>> = [],
+  pub readonly fader_histories: List<Size> = [],  // How many shares each fader has to keep.
   pub readonly output: Tap = Tap { signal: 0, silence: 0 },
 } where channels > 0 and pass_size > 0
   claim is_wired(@steps, @signals, @channels, @pass_size)
@@ -161,16 +172,16 @@ fn Plan.add_mix(edit self, name: Id?, paths: [(Route<Id>, F32)], from: Size) -> 
 
   if paths.is_empty() { fail :no_paths }
   weights = paths.map(((_, weight)) => weight)
-  check_weights(weights)
-  if name is some(id) {
-    @controls.push(Control { name: id, is_bypass: false, weights })
-  }
+  if not can_total_one(weights) { fail :bad_weights }
+  first_fader = @fader_histories.size
+  if name is some(id) { @add_control(id, is_bypass: false, weights) }
 
   shares = mixing.path_shares(weights)
   var mean = @add_route(paths[0].0, from)
   for at in 1..paths.size {
     next = @add_route(paths[at].0, from)
-    mean = @add_join(mean, next, shares[at])
+    share: Share = if name is none { :fixed(shares[at]) } else { :fader(first_fader + at - 1) }
+    mean = @add_join(mean, next, share)
   }
 
   mean
@@ -185,7 +196,7 @@ fn Plan.add_sum(edit self, paths: [Route<Id>], from: Size) -> Size fails Problem
   var total = @add_route(paths[0], from)
   for path in paths[1..] {
     next = @add_route(path, from)
-    total = @add_join(total, next, none)
+    total = @add_join(total, next, :added)
   }
 
   total
@@ -197,20 +208,33 @@ fn Plan.add_bypass(edit self, name: Id, switch: Switch, part: Route<Id>, from: S
   claim if succeeds { @has_led_on(old self, from, result) }
   claim if succeeds and (old self).only_delays() and is_transparent(part) { @only_delays() }
 
-  weights = switch.weights()
-  @controls.push(Control { name, is_bypass: true, weights: weights.list() })
+  fader = @fader_histories.size
+  @add_control(name, is_bypass: true, switch.weights())
   last = @add_route(part, from)
-  @add_join(from, last, weights[1], is_bypass: true)
+  @add_join(from, last, :fader(fader), is_bypass: true)
 }
 
-fn Plan.add_join(edit self, first: Size, second: Size, share: F32?, is_bypass: Bool = false) -> Size
-    fails Problem {
+// The faders are set aside before the paths are added, since those may have controls of their own.
+fn Plan.add_control(edit self, name: Id, is_bypass: Bool, weights: [F32]) {
+  require weights.size > 0
+
+  @controls.push(Control { name, is_bypass, weights, first_fader: @fader_histories.size })
+  @fader_histories.grow_by(weights.size - 1, @pass_size)
+}
+
+fn Plan.add_join(
+  edit self,
+  first: Size,
+  second: Size,
+  share: Share,
+  is_bypass: Bool = false,
+) -> Size fails Problem {
   proved require first < @signals.size, second < @signals.size
   claim if succeeds {
     @extends(old self) and result == @steps.size > old @steps.size
   }
 
-  claim if succeeds and (old self).only_delays() and share is not none { @only_delays() }
+  claim if succeeds and (old self).only_delays() and share is not :added { @only_delays() }
 
   // A bypass keeps its part's timing. `joined` would lose the grain, and later stages would then be
   // charged for waits that can't happen.
@@ -220,10 +244,16 @@ fn Plan.add_join(edit self, first: Size, second: Size, share: F32?, is_bypass: B
     @signals[first].timing.joined(@signals[second].timing)
   }
 
+  // A share waits for as long as its sample takes to get here, and a pass may add more first.
+  if share is :fader(at) {
+    @fader_histories[at] = checked_samples(timing.delay() + @pass_size)
+  }
+
   join = Join {
     first: @add_matched_tap(first, timing),
     second: @add_matched_tap(second, timing),
     share,
+    shift: timing.shift,
     is_bypass,
   }
 

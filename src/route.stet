@@ -76,13 +76,33 @@ Problem is Shown {
   }
 }
 
+// Why a change to a control was refused.
+pub type Refusal =
+  | unknown_name
+  | wrong_kind
+  | wrong_count(Int)  // It holds the mix's count of paths.
+  | bad_weights
+  | bad_ramp(Int)
+
+Refusal is Shown {
+  fn text(self) -> Text {
+    match self {
+      :unknown_name => "no control in the route has that name"
+      :wrong_kind => "only a named mix has weights, and only a bypass can be switched"
+      :wrong_count(count) => "the count of weights has to be {count}, which is one for each path"
+      :bad_weights => "{Problem.bad_weights}"
+      :bad_ramp(frames) => "a ramp has to be at least 0 frames, and not {frames}"
+    }
+  }
+}
+
 pub fn Blocks.check(self) fails Problem {
   if @size < 1 { fail :bad_size(@size) }
   if not 0 <= @overlap < @size { fail :bad_overlap(@overlap) }
   if @latency < 0 { fail :bad_latency(@latency) }
 }
 
-pub fn check_weights(weights: [F32]) fails Problem {
-  if not weights.all(weight => weight.is_finite() and weight >= 0.0) { fail :bad_weights }
-  if not weights.any(weight => weight > 0.0) { fail :bad_weights }
+pub fn can_total_one(weights: [F32]) -> Bool {
+  weights.all(weight => weight.is_finite() and weight >= 0.0)
+    and weights.any(weight => weight > 0.0)
 }

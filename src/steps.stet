@@ -4,6 +4,7 @@
 // `must only panic explicitly` can't use claims in a function that takes `effects`. So those leave
 // their indexes to helpers, whose callers prove what's needed.
 
+import ./fader { Fader }
 import ./mixing
 import ./plan { Join, Stage, Step, Tap }
 import ./ring { Ring, max_position }
@@ -15,6 +16,7 @@ import ./wiring { is_multiple, reads_before }
 pub fn run<Id: Plain>(
   step: Step<Id>,
   rings: [Ring],
+  faders: [Fader],
   edit out: Ring,
   edit scratch: [F32],
   effects: fn(Id, edit [F32]),
@@ -30,7 +32,8 @@ pub fn run<Id: Plain>(
     :stage(stage) if stage.overlaps() =>
       run_overlapping(stage, ring_at(stage.from, rings), edit out, edit scratch, effects)
     :stage(stage) => run_in_place(stage, ring_at(stage.from, rings), edit out, effects)
-    :join(join) => run_join(join, ring_at(join.first, rings), ring_at(join.second, rings), edit out)
+    :join(join) =>
+      run_join(join, ring_at(join.first, rings), ring_at(join.second, rings), faders, edit out)
   }
 }
 
@@ -158,7 +161,7 @@ fn fade_into_draft(newer: [F32], shares: [F32], edit out: Ring) {
   })
 }
 
-fn run_join(join: Join, first: Ring, second: Ring, edit out: Ring) {
+fn run_join(join: Join, first: Ring, second: Ring, faders: [Fader], edit out: Ring) {
   proved require can_run_join(join, first, second, out)
   claim out.is_sized_like(old out) and out.written == joined_count(join, first, second)
   claim if join_can_pass_on(join, first, second, old out) {
@@ -179,11 +182,17 @@ fn run_join(join: Join, first: Ring, second: Ring, edit out: Ring) {
     // Each round goes as far as it can before either ring wraps.
     firsts = first.piece(out.written - join.first.silence, ready - out.written)
     seconds = second.piece(out.written - join.second.silence, firsts.size)
+    input_position = out.written - join.shift
     out.edit_draft(0, seconds.size, (edit draft, start) => {
       end = start + draft.size
       match join.share {
-        some(share) => mixing.blend_pair(edit draft, firsts[start..end], seconds[start..end], share)
-        none => mixing.add_pair(edit draft, firsts[start..end], seconds[start..end])
+        :fixed(share) =>
+          mixing.blend_pair(edit draft, firsts[start..end], seconds[start..end], share)
+        :fader(at) => {
+          faders[at].shares.read(input_position + start, edit draft)
+          mixing.fade_pair(edit draft, firsts[start..end], seconds[start..end])
+        }
+        :added => mixing.add_pair(edit draft, firsts[start..end], seconds[start..end])
       }
     })
 
@@ -303,7 +312,7 @@ spec fn stage_can_pass_on<Id: Plain>(stage: Stage<Id>, source: Ring, out: Ring) 
 }
 
 spec fn join_can_pass_on(join: Join, first: Ring, second: Ring, out: Ring) -> Bool {
-  join.share is not none and every position in out.written..joined_count(join, first, second) {
+  join.share is not :added and every position in out.written..joined_count(join, first, second) {
     identical(
       first.sample_at(position - join.first.silence),
       second.sample_at(position - join.second.silence),

@@ -85,7 +85,7 @@ pub spec fn only_delays<Id: Plain>(step: Step<Id>, signals: [Signal], out: Signa
   reads_before(step, signals.size) and match step {
     :stage(stage) => (stage.hop == stage.size or stage.merge is :crossfade)
       and out.timing.shift == signals[stage.from.signal].timing.shift + stage.from.silence
-    :join(join) => join.share is not none
+    :join(join) => join.share is not :added
   }
 }
 

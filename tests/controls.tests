@@ -1,8 +1,10 @@
 // Named mixes and bypasses, on fixed routes. reblock.tests tries them on random ones.
 
-import reblock { Adapter, Route, Switch }
+import random
+import reblock { Adapter, Blocks, Refusal, Route, Switch }
 
-import ./helpers { delayed, effect, ramp }
+import ./helpers { bits, delayed, effect, ramp }
+import ./rigs
 
 const knob_name = 100
 
@@ -52,4 +54,173 @@ test "a bypass doesn't make later blocks wait, even after odd sizes" {
   odd: Route<Int> = :series([441, 1000, 1023].map(size => effect(0, size)))
   large = effect(0, 4096)
   expect Adapter<Int>.new(:series([odd, :bypass(1, :active, large), large])).delay() == 6556
+}
+
+// Plays an input a part at a time, and keeps the output.
+type Host {
+  adapter: Adapter<Int>,
+  input: List<F32>,
+  is_frame_by_frame: Bool,
+  output: List<F32> = [],
+}
+
+// A test that uses this runs twice: with its deliveries whole, and split into single frames.
+fn Host.new(route: Route<Int>, input: [F32], channels: Int = 1) -> Host {
+  Host { adapter: Adapter.new(route, channels), input, is_frame_by_frame: each(false, true) }
+}
+
+fn Host.deliver(edit self, frames: Size, effects: fn(Int, edit [F32])) {
+  size = @adapter.channels() * if @is_frame_by_frame { 1 } else { frames }
+  end = @output.size + frames * @adapter.channels()
+  while @output.size < end {
+    var samples = copy @input[@output.size..@output.size + size]
+    @adapter.process(edit samples, effects)
+    @output.extend(samples)
+  }
+}
+
+fn ones(size: Size) -> List<F32> { List.filled(size, F32(1)) }
+
+// The knob's effect writes zeros, and the others change nothing.
+fn mute(id: Int, edit block: [F32]) {
+  if id == 0 { block.fill(0.0) }
+}
+
+const fade: List<F32> = [0.0, 0.0, 0.0, 1.0, 1.0, 1.0, 1.0, 1.0, 0.75, 0.5, 0.25, 0.0, 0.0, 0.0]
+
+test "a fade starts on the next frame, and is heard one delay later" {
+  var host = Host.new(knob(), ones(14))
+  host.deliver(5, mute)
+  host.adapter.set_weights(knob_name, [0.0, 1.0], ramp: 4)
+  host.deliver(9, mute)
+  expect host.adapter.delay() == 3 and host.output == fade
+}
+
+test "a change takes over from an unfinished ramp, and a reset ends one" {
+  var host = Host.new(knob(), ones(22))
+  host.deliver(5, mute)
+  host.adapter.set_weights(knob_name, [0.0, 1.0], ramp: 4)
+  host.deliver(2, mute)
+  host.adapter.set_weights(knob_name, [3.0, 0.0], ramp: 2)
+  host.deliver(7, mute)
+  expect host.output == [0.0, 0.0, 0.0, 1.0, 1.0, 1.0, 1.0, 1.0, 0.75, 0.5, 0.75, 1.0, 1.0, 1.0]
+
+  host.adapter.set_weights(knob_name, [1.0, 3.0], ramp: 1000)
+  host.deliver(2, mute)
+  host.adapter.reset()
+  host.deliver(6, mute)
+  expect host.output[16..] == [0.0, 0.0, 0.0, 0.25, 0.25, 0.25]
+}
+
+test "three paths ramp evenly, from shares that were set at once" {
+  route: Route<Int> = :named_mix(1, [(:dry, 1.0), (effect(2, 2), 1.0), (effect(4, 1), 1.0)])
+  var host = Host.new(route, ones(6))
+  host.adapter.set_weights(1, [1.0, 0.0, 0.0], ramp: 0)
+  host.adapter.set_weights(1, [0.0, 2.0, 2.0], ramp: 4)
+  host.deliver(6, (gain, edit block) => {
+    for edit sample in block { sample *= F32(gain) }
+  })
+
+  expect host.adapter.delay() == 1
+  for at, expected in [F32(0), 1.5, 2.0, 2.5, 3.0, 3.0] {
+    expect host.output[at].is_near(expected, 1e-6)
+  }
+}
+
+test "a bypass keeps time with an effect that looks ahead, which still gets every block" {
+  var host = Host.new(:bypass(1, :active, :effect(0, Blocks { size: 4, latency: 2 })), ramp(14))
+  var given = List<List<F32>>(), held = [F32(0); 2]
+  for (switch, frames) in [(Switch.active, 3), (:bypassed, 3), (:active, 8)] {
+    host.adapter.set_bypass(1, switch, ramp: 0)
+    host.deliver(frames, (_, edit block) => {
+      given.push(copy block)
+      for at, edit sample in block { sample = replace(edit held[at % 2], -sample) }
+    })
+  }
+
+  expect host.adapter.delay() == 5
+  expect host.output == [0.0, 0.0, 0.0, 0.0, 0.0, -1.0, -2.0, -3.0, 4.0, 5.0, 6.0, -7.0, -8.0, -9.0]
+  expect given == [[1.0, 2.0, 3.0, 4.0], [5.0, 6.0, 7.0, 8.0], [9.0, 10.0, 11.0, 12.0]]
+}
+
+test "a change on every frame is heard, in the middle of a stereo series" {
+  route: Route<Int> = :series([effect(1, 4, overlap: 2), knob(), effect(2, 5)])
+  var host = Host.new(route, ramp(16).flat_map(sample => [sample, -sample].list()), channels: 2)
+  for frame in 1..=16 {
+    dry = F32(frame % 2)
+    host.adapter.set_weights(knob_name, [dry, 1.0 - dry], ramp: 0)
+    host.deliver(1, mute)
+  }
+
+  expect host.adapter.delay() == 9 and host.output[..18].all(sample => sample == 0.0)
+  expect host.output[18..]
+    == [1.0, -1.0, 0.0, 0.0, 3.0, -3.0, 0.0, 0.0, 5.0, -5.0, 0.0, 0.0, 7.0, -7.0]
+}
+
+test "a broken effect is heard only on the frames where it has a share" {
+  nan = F32.nan()
+  var host = Host.new(:bypass(1, :bypassed, effect(0, 2)), ramp(9))
+  host.deliver(3, (_, edit block) => block.fill(nan))
+  host.adapter.set_bypass(1, :active, ramp: 2)
+  host.deliver(2, (_, edit block) => block.fill(nan))
+  host.adapter.set_bypass(1, :bypassed, ramp: 2)
+  host.deliver(4, (_, edit block) => block.fill(nan))
+  expect host.adapter.delay() == 1
+  expect bits(host.output) == bits([0.0, 1.0, 2.0, 3.0, nan, nan, nan, 7.0, 8.0])
+}
+
+test "a real chain keeps its delay and every bit, while its bypasses flip" {
+  set_time_limit(120s)
+  sizes = [441, 1000, 1023, 4096, 4096, 4096, 4096]
+  parts = List.filled_by(sizes.size, at => Route.bypass(at, :active, effect(at, sizes[at])))
+  var rng = random.new(1), is_bypassed = [false; 7]
+  var host = Host.new(:series(parts), rigs.noise(edit rng, 2 * 480_000), channels: 2)
+  while host.output.size < host.input.size {
+    at = rng.below(sizes.size)
+    is_bypassed[at] = not is_bypassed[at]
+    host.adapter.set_bypass(at, if is_bypassed[at] { :bypassed } else { :active }, ramp: 480)
+    host.deliver(min(rng.below(1000) + 1, (host.input.size - host.output.size) / 2), (_, _) => {})
+  }
+
+  expect host.adapter.delay() == 6556 and bits(host.output) == bits(delayed(host.input, 2 * 6556))
+}
+
+test "a change that's refused doesn't disturb a fade" {
+  var host = Host.new(knob(), ones(14))
+  host.deliver(5, mute)
+  host.adapter.set_weights(knob_name, [0.0, 1.0], ramp: 4)
+  host.deliver(2, mute)
+
+  edit adapter = host.adapter
+  expect adapter.set_weights(0, [1.0, 0.0], ramp: 0) fails :unknown_name
+  expect adapter.set_bypass(knob_name, :bypassed, ramp: 0) fails :wrong_kind
+  expect adapter.set_weights(knob_name, [1.0, 0.0, 0.0], ramp: 0) fails :wrong_count(2)
+  expect adapter.set_weights(knob_name, [], ramp: 0) fails :wrong_count(2)
+  expect adapter.set_weights(knob_name, [0.0, 0.0], ramp: 0) fails :bad_weights
+  expect adapter.set_weights(knob_name, [-1.0, 2.0], ramp: 0) fails :bad_weights
+  expect adapter.set_weights(knob_name, [F32.nan(), 1.0], ramp: 0) fails :bad_weights
+  expect adapter.set_weights(knob_name, [F32.infinity(), 1.0], ramp: 0) fails :bad_weights
+  expect adapter.set_weights(knob_name, [1.0, 0.0], ramp: -1) fails :bad_ramp(-1)
+
+  host.deliver(7, mute)
+  expect host.output == fade
+}
+
+test "a bypass refuses weights, and a negative ramp" {
+  var adapter = Adapter<Int>.new(:bypass(1, :active, effect(0, 4)))
+  expect adapter.set_weights(1, [1.0, 0.0], ramp: 0) fails :wrong_kind
+  expect adapter.set_bypass(1, :bypassed, ramp: Int.min_value()) fails :bad_ramp(_)
+  expect adapter.set_bypass(0, :bypassed, ramp: 0) fails :unknown_name
+}
+
+test "a refused change says what's wrong" {
+  (refusal, word) = each(
+    (Refusal.unknown_name, "name"),
+    (:wrong_kind, "bypass"),
+    (:wrong_count(2), "2"),
+    (:bad_weights, "finite"),
+    (:bad_ramp(-1), "ramp"),
+  )
+
+  expect "{refusal}".contains(word)
 }
