@@ -4,7 +4,7 @@ import tasks
 
 import ./tests/helpers { bits, delayed, effect, ramp }
 import ./tests/model
-import ./tests/rigs { Rig }
+import ./tests/rigs { Change, Rig }
 
 // Plays the input in deliveries of so many frames, and then delivers whatever is left.
 fn play(
@@ -256,7 +256,7 @@ test "any route sounds like the plain model" (seed: u64) {
 
 fn expect_like_model(route: Route<Int>, delay: Size, input: [F32], output: [F32]) {
   silence = List.filled(delay - model.shift(route), 0.0)
-  expected = silence + model.render(route, input.map(sample => F64(sample)), scramble)
+  expected = silence + model.render(route, input.map(sample => F64(sample)), scramble, [])
 
   // The model rounds less often, so allow for rounding at the level of the loudest sample.
   var peak = 1.0
@@ -291,6 +291,14 @@ fn one_channel(samples: [F32], channel: Size, channels: Size) -> List<F32> {
   List.filled_by(samples.size / channels, frame => samples[frame * channels + channel])
 }
 
+fn scramble_channels(id: Int, edit block: [F32], channels: Size) {
+  for channel in 0..channels {
+    var part = one_channel(block, channel, channels)
+    scramble(id, edit part)
+    for frame, sample in part { block[frame * channels + channel] = sample }
+  }
+}
+
 test "each channel sounds as it would alone" (seed: u64) {
   var rng = random.new(seed)
   route = rigs.random_rig(edit rng, has_plain_sums: true).route
@@ -298,11 +306,7 @@ test "each channel sounds as it would alone" (seed: u64) {
   var adapter = Adapter.with_passes(route, rng.below(12) + 1, channels)
   input = rigs.noise(edit rng, (adapter.delay() + 100) * channels)
   output = play(edit adapter, input, rigs.random_deliveries(edit rng), (id, edit block) => {
-    for channel in 0..channels {
-      var part = one_channel(block, channel, channels)
-      scramble(id, edit part)
-      for frame, sample in part { block[frame * channels + channel] = sample }
-    }
+    scramble_channels(id, edit block, channels)
   })
 
   for channel in 0..channels {
@@ -491,4 +495,215 @@ test "controls never change a route's delay" (seed: u64) {
   channels = rng.below(2) + 1
   expect Adapter.new(rigs.random_panel(edit rng, fixed).route, channels).delay()
     == Adapter.new(fixed, channels).delay()
+}
+
+// Like `play`, but a delivery is also cut short wherever there's a change to make.
+fn perform(
+  edit adapter: Adapter<Int>,
+  input: [F32],
+  changes: [Change],
+  deliveries: [Size],
+  effects: fn(Int, edit [F32]),
+) -> List<F32> {
+  var output = List<F32>()
+  for at, change in changes {
+    part = input[output.size..change.frame * adapter.channels()]
+    output.extend(play(edit adapter, part, deliveries[min(at, deliveries.size)..], effects))
+    match change.setting {
+      :weights(weights) => adapter.set_weights(change.name, weights, change.ramp)
+      :switch(switch) => adapter.set_bypass(change.name, switch, change.ramp)
+    }
+  }
+
+  output + play(edit adapter, input[output.size..], deliveries, effects)
+}
+
+// A random route with controls, and what the host does to them over a sound of so many frames.
+data Show { rig: Rig, route: Route<Int>, frames: Size, changes: List<Change> }
+
+fn random_show(edit rng: random.Rng, has_plain_sums: Bool, scale: rigs.Scale = :tiny) -> Show {
+  rig = rigs.random_rig(edit rng, has_plain_sums, scale)
+  panel = rigs.random_panel(edit rng, rig.route)
+  frames = Adapter.new(rig.route).delay() + if scale is :tiny { 150 } else { 3000 }
+  Show { rig, route: panel.route, frames, changes: rigs.random_changes(edit rng, panel, frames) }
+}
+
+test "unchanged blocks give the input, whatever is done to the controls" (seed: u64) {
+  var rng = random.new(seed)
+  show = random_show(edit rng, has_plain_sums: false, scale: each(rigs.Scale.all))
+  channels = rng.below(3) + 1
+  var adapter = Adapter.with_passes(show.route, rng.below(show.frames / 8) + 1, channels)
+  input = rigs.odd_noise(edit rng, show.frames * channels)
+
+  // Each effect only delays the sound, by the latency that it declared.
+  effects = show.rig.effects
+  var heard =
+    effects.map(blocks => List.filled((blocks.overlap + blocks.latency) * channels, F32(0)))
+  output = perform(
+    edit adapter,
+    input,
+    show.changes,
+    rigs.random_deliveries(edit rng),
+    (id, edit block) => {
+      heard[id].extend(block[effects[id].overlap * channels..])
+      block.copy_from(
+        heard[id].last_items(block.size + effects[id].latency * channels)[..block.size]
+      )
+    },
+  )
+
+  expect bits(output) == bits(delayed(input, adapter.delay() * channels))
+}
+
+fn expect_show_like_model(
+  edit adapter: Adapter<Int>,
+  show: Show,
+  input: [F32],
+  deliveries: [Size],
+  effects: fn(Int, edit [F32]),
+) {
+  output = perform(edit adapter, input, show.changes, deliveries, effects)
+  sound = model.render(show.route, input.map(sample => F64(sample)), effects, show.changes)
+  expected = List.filled(adapter.delay() - model.shift(show.route), 0.0) + sound
+  peak = expected.filter(sample => not sample.is_nan()).map(sample => sample.abs()).max() else 0.0
+  for at, sample in output {
+    expect sample.is_nan() == expected[at].is_nan()
+    expect sample.is_nan() or F64(sample).is_near(expected[at], 1e-5 * max(peak, 1.0))
+  }
+}
+
+test "any changes sound like the plain model, down to which frames a NaN reaches" (seed: u64) {
+  var rng = random.new(seed)
+  show = random_show(edit rng, has_plain_sums: true)
+  var adapter = Adapter.with_passes(show.route, rng.below(12) + 1)
+  input = rigs.noise(edit rng, show.frames)
+  has_broken_effect = each(false, true)
+  expect_show_like_model(
+    edit adapter,
+    show,
+    input,
+    rigs.random_deliveries(edit rng),
+    (id, edit block) => {
+      if has_broken_effect and id == 1 { block.fill(F32.nan()) } else { scramble(id, edit block) }
+    },
+  )
+}
+
+test "changes on routes of real sizes sound like the plain model" (seed: u64) {
+  set_time_limit(120s)
+  var rng = random.new(seed)
+  show = random_show(edit rng, has_plain_sums: true, scale: :real)
+  var adapter = Adapter.new(show.route)
+  input = rigs.noise(edit rng, show.frames)
+  expect_show_like_model(edit adapter, show, input, rigs.real_deliveries(edit rng), scramble)
+}
+
+test "changes sound the same in every channel, however the deliveries are divided" (seed: u64) {
+  var rng = random.new(seed)
+  show = random_show(edit rng, has_plain_sums: true)
+  channels = rng.below(3) + 1
+  var divided = Adapter.with_passes(show.route, rng.below(12) + 1, channels)
+  input = rigs.noise(edit rng, show.frames * channels)
+  output = perform(
+    edit divided,
+    input,
+    show.changes,
+    rigs.random_deliveries(edit rng),
+    (id, edit block) => { scramble_channels(id, edit block, channels) },
+  )
+
+  for channel in 0..channels {
+    var whole = Adapter.new(show.route)
+    alone = perform(edit whole, one_channel(input, channel, channels), show.changes, [], scramble)
+    expect bits(one_channel(output, channel, channels)) == bits(alone)
+  }
+}
+
+// The route with a fixed mix in place of each control, at its latest setting.
+fn frozen(route: Route<Int>, changes: [Change]) -> Route<Int> {
+  match route {
+    :dry | :effect(_, _) => route
+    :series(parts) => :series(parts.map(part => frozen(part, changes)))
+    :sum(paths) => :sum(paths.map(path => frozen(path, changes)))
+    :mix(paths) => :mix(paths.map(((path, weight)) => (frozen(path, changes), weight)))
+    :named_mix(name, paths) => {
+      :weights(weights) = latest(name, changes) else return frozen(:mix(paths), changes)
+      :mix(List.filled_by(paths.size, at => (frozen(paths[at].0, changes), weights[at])))
+    }
+    :bypass(name, start, part) => {
+      switch = if latest(name, changes) is some(:switch(last)) { last } else { start }
+      wet: F32 = if switch is :active { 1.0 } else { 0.0 }
+      :mix([(frozen(part, changes), wet), (:dry, 1.0 - wet)])
+    }
+  }
+}
+
+fn latest(name: Int, changes: [Change]) -> rigs.Setting? {
+  changes.last_where(change => change.name == name)?.setting
+}
+
+test "after a reset, controls give the bits of fixed mixes with their latest settings" (seed: u64) {
+  var rng = random.new(seed)
+  show = random_show(edit rng, has_plain_sums: true)
+  var used = Adapter.with_passes(show.route, rng.below(12) + 1)
+  var fixed = Adapter.new(frozen(show.route, show.changes))
+  input = rigs.noise(edit rng, show.frames)
+  _ = perform(edit used, input, show.changes, [], scramble)
+  used.reset()
+  expect bits(play(edit used, input, [], scramble)) == bits(play(edit fixed, input, [], scramble))
+}
+
+test "once their ramps have ended, controls give the bits of fixed mixes" (seed: u64) {
+  var rng = random.new(seed)
+  show = random_show(edit rng, has_plain_sums: true)
+  var moved = Adapter.with_passes(show.route, rng.below(12) + 1)
+  var fixed = Adapter.new(frozen(show.route, show.changes))
+
+  // The last ramp has ended by then, and nothing is left of it in any block.
+  settled = 3 * show.frames + moved.delay() + show.rig.effects.sum(blocks => 2 * blocks.size)
+  input = rigs.noise(edit rng, settled + 50)
+  expect bits(perform(edit moved, input, show.changes, [], scramble)[settled..])
+    == bits(play(edit fixed, input, [], scramble)[settled..])
+}
+
+test "effects get their blocks on the same frames, whether or not they're heard" (seed: u64) {
+  var rng = random.new(seed)
+  show = random_show(edit rng, has_plain_sums: true)
+  var with_controls = Adapter.new(show.route), without = Adapter.new(show.rig.route)
+  for frame in 0..show.frames {
+    due = show.changes.filter(change => change.frame == frame)
+    changes = due.map(change => Change { ..change, frame: 0 })
+    var calls = List<(Int, Int)>(), expected = List<(Int, Int)>()
+    _ = perform(
+      edit with_controls,
+      [1.0],
+      changes,
+      [],
+      (id, edit block) => calls.push((id, block.size)),
+    )
+    _ = play(edit without, [1.0], [], (id, edit block) => expected.push((id, block.size)))
+    expect calls == expected
+  }
+}
+
+test "no change is lost, even with one on every frame of a long delay" {
+  late: Route<Int> = :effect(0, Blocks { size: 5000, latency: 7000 })
+  var adapter = Adapter<Int>.new(:series([late, :bypass(1, :active, effect(1, 4096))]))
+  changes = List.filled_by(20_000, frame => {
+    Change { frame, name: 1, setting: :switch(Switch.all[frame % 3 % 2]), ramp: 0 }
+  })
+
+  // The first effect plays a steady 1, and the second mutes it.
+  input = ramp(changes.size + adapter.delay())
+  output = perform(edit adapter, input, changes, [], (id, edit block) => block.fill(F32(1 - id)))
+  expect output[adapter.delay()..] == changes.map(change => F32(change.frame % 3 % 2))
+}
+
+test "a control keeps no more shares than a pass and all of the route's blocks" (seed: u64) {
+  var rng = random.new(seed)
+  rig = rigs.random_rig(edit rng, has_plain_sums: true, scale: each(rigs.Scale.all))
+  held = rig.effects.sum(blocks => blocks.size + blocks.latency)
+  adapter = Adapter.new(rigs.random_panel(edit rng, rig.route).route)
+  expect adapter.faders.all(fader => fader.shares.history <= default_pass_frames + held)
+  expect Adapter.new(rig.route).faders.is_empty()
 }

@@ -3,6 +3,8 @@
 import math { pi }
 import reblock { Blocks, Route }
 
+import ./rigs { Change, Setting }
+
 // How many samples further on a route puts a sound, apart from the silence loaded for the host.
 pub fn shift(route: Route<Int>) -> Int {
   match route {
@@ -34,25 +36,38 @@ pub fn finished(route: Route<Int>, supplied: Int) -> Int {
   }
 }
 
-// All the output that a route can finish from this input.
-pub fn render(route: Route<Int>, input: [F64], effects: fn(Int, edit [F32])) -> List<F64> {
+// All the output that a route can finish from this input, which earlier parts have moved on by
+// `offset`.
+pub fn render(
+  route: Route<Int>,
+  input: [F64],
+  effects: fn(Int, edit [F32]),
+  changes: [Change],
+  offset: Int = 0,
+) -> List<F64> {
   match route {
     :dry => copy input
     :effect(id, blocks) => render_effect(blocks, input, (edit block) => effects(id, edit block))
     :series(parts) => {
-      var sound = copy input
-      for part in parts { sound = render(part, sound, effects) }
+      var sound = copy input, moved = offset
+      for part in parts {
+        sound = render(part, sound, effects, changes, moved)
+        moved += shift(part)
+      }
+
       sound
     }
-    :mix(paths) | :named_mix(_, paths) => {
-      total = paths.sum(((_, weight)) => F64(weight))
-      render_paths(paths, input, effects).map(sample => sample / total)
+    :mix(paths) => {
+      shares = shares_of(:weights(paths.map(((_, weight)) => weight)))
+      render_paths(paths.map(((path, _)) => path), input, effects, changes, offset, _ => shares)
     }
-    :sum(paths) => render_paths(paths.map(path => (path, F32(1))), input, effects)
-    :bypass(_, switch, part) => {
-      wet: F32 = if switch is :active { 1.0 } else { 0.0 }
-      render_paths([(:dry, 1.0 - wet), (part, wet)], input, effects)
+    :sum(paths) => render_paths(paths, input, effects, changes, offset, _ => paths.map(_ => 1.0))
+    :named_mix(name, paths) => {
+      start: Setting = :weights(paths.map(((_, weight)) => weight))
+      render_control(name, start, paths.map(((path, _)) => path), input, effects, changes, offset)
     }
+    :bypass(name, switch, part) =>
+      render_control(name, :switch(switch), [part, :dry], input, effects, changes, offset)
   }
 }
 
@@ -83,18 +98,70 @@ fn weights_of(blocks: Blocks) -> List<F64> {
   List.filled_by(blocks.size, at => window[at] / totals[at % hop])
 }
 
+// `gains` gives each path's gain on a frame of the host's input. A path with none isn't heard.
 fn render_paths(
-  paths: [(Route<Int>, F32)],
+  paths: [Route<Int>],
   input: [F64],
   effects: fn(Int, edit [F32]),
+  changes: [Change],
+  offset: Int,
+  gains: fn(Int) -> List<F64>,
 ) -> List<F64> {
-  slowest = shift(:mix(paths))
+  slowest = shift(:sum(paths))
   var output = List.filled(input.size, 0.0)
-  for (path, gain) in paths {
-    sound = List.filled(slowest - shift(path), 0.0) + render(path, input, effects)
+  for index, path in paths {
+    sound = List.filled(slowest - shift(path), 0.0) + render(path, input, effects, changes, offset)
     output.truncate(sound.size)
-    for at, edit sample in output { sample += F64(gain) * sound[at] }
+    for at, edit sample in output {
+      gain = gains(at - offset - slowest)[index]
+      if gain != 0.0 { sample += gain * sound[at] }
+    }
   }
 
   output
+}
+
+fn render_control(
+  name: Int,
+  start: Setting,
+  paths: [Route<Int>],
+  input: [F64],
+  effects: fn(Int, edit [F32]),
+  changes: [Change],
+  offset: Int,
+) -> List<F64> {
+  shares = shares_by_frame(start, changes.filter(change => change.name == name), input.size)
+  render_paths(paths, input, effects, changes, offset, frame => {
+    if frame < 0 { shares_of(start) } else { shares[frame] }
+  })
+}
+
+// Each path's share on each frame that the host delivers.
+fn shares_by_frame(start: Setting, changes: [Change], frames: Size) -> List<List<F64>> {
+  var now = shares_of(start), from = copy now, to = copy now, k = 0, ramp = 0, next = 0
+  List.filled_by(frames, frame => {
+    while changes.get(next) is some(change) and change.frame == frame {
+      to = shares_of(change.setting)
+      if change.ramp == 0 { now = to }
+      from = now
+      k = 0
+      ramp = change.ramp
+      next += 1
+    }
+
+    k += 1
+    now = List.filled_by(to.size, at => {
+      if k < ramp { from[at] + (to[at] - from[at]) * F64(k) / F64(ramp) } else { to[at] }
+    })
+
+    now
+  })
+}
+
+fn shares_of(setting: Setting) -> List<F64> {
+  match setting {
+    :weights(weights) => weights.map(weight => F64(weight) / weights.sum(each => F64(each)))
+    :switch(:active) => [1.0, 0.0]
+    :switch(:bypassed) => [0.0, 1.0]
+  }
 }

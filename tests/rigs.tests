@@ -102,6 +102,33 @@ fn with_bypass(edit rng: Rng, edit settings: List<Setting>, part: Route<Int>) ->
   :bypass(settings.size - 1, switch, part)
 }
 
+// A change that's made just before this frame is delivered.
+pub data Change { frame: Size, name: Int, setting: Setting, ramp: Size }
+
+// The changes are in order. Some share a frame, some ramps are cut short, and some never end.
+pub fn random_changes(edit rng: Rng, panel: Panel, frames: Size) -> List<Change> {
+  spacing = 2 + rng.below(2) * rng.below(frames / 4 + 1) + frames / 1000
+  var changes = List<Change>(), frame = rng.below(2) * rng.below(spacing)
+  while frame < frames {
+    name = rng.below(panel.settings.size)
+    ramps = [0, 1, rng.below(spacing), rng.below(8 * spacing), rng.below(frames), 2 * frames]
+    setting = random_setting(edit rng, like: panel.settings[name])
+    changes.push(Change { frame, name, setting, ramp: ramps[rng.below(ramps.size)] })
+    frame += rng.below(4).sign() * rng.below(spacing)
+  }
+
+  changes
+}
+
+// About half of a mix's paths are muted.
+fn random_setting(edit rng: Rng, like: Setting) -> Setting {
+  :weights(paths) = like else return :switch(Switch.all[rng.below(2)])
+  heard = rng.below(paths.size)
+  :weights(List.filled_by(paths.size, at => {
+    if at == heard or rng.below(2) == 0 { F32(5.0 * rng.float() + 0.01) } else { 0.0 }
+  }))
+}
+
 pub fn noise(edit rng: Rng, size: Size) -> List<F32> {
   List.filled_by(size, _ => F32(2.0 * rng.float() - 1.0))
 }
