@@ -10,6 +10,10 @@ const hour = 3600
 
 fn effect(size: Int, overlap: Int = 0) -> Route<Int> { :effect(0, Blocks { size, overlap }) }
 
+fn with_bypasses() -> Route<Int> {
+  :series(List.filled_by(8, at => Route.bypass(at, :active, effect(32 << (at % 4)))))
+}
+
 fn routes() -> List<(Text, Route<Int>)> {
   paths: Route<Int> = :mix([(:dry, 1.0), (effect(2048, 1536), 1.0), (effect(441), 1.0)])
   [
@@ -17,6 +21,7 @@ fn routes() -> List<(Text, Route<Int>)> {
     ("1024, overlap 768", effect(1024, 768)),
     ("eight in series", :series(List.filled_by(8, at => effect(32 << (at % 4))))),
     ("three paths and two stages", :series([effect(64), paths, effect(480, 240)])),
+    ("eight with bypasses", with_bypasses()),
   ]
 }
 

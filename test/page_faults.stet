@@ -7,6 +7,9 @@ import reblock { Adapter, Blocks, Route }
 
 const stat_file = "/proc/self/stat"
 
+const knob = 1
+const switch = 2
+
 fn page_faults() -> Int {
   stat = io.read(stat_file)
 
@@ -26,11 +29,17 @@ fn settled_page_faults() -> Int {
   panic("reading the count reuses its memory")
 }
 
-// Plays enough to go around each ring.
+// Plays enough to go around each ring. A route with no such controls refuses the changes.
 fn faults_while_playing(edit adapter: Adapter<Int>) -> Int {
   var samples = List.filled(512 * adapter.channels(), F32(1))
   before = settled_page_faults()
-  for _ in 0..adapter.delay() / 128 + 16 {
+  for round in 0..adapter.delay() / 128 + 16 {
+    adapter.set_weights(knob, [1.0, F32(round % 3)], ramp: 700) catch _ {}
+    adapter.set_bypass(
+      switch,
+      if round % 2 == 0 { :bypassed } else { :active },
+      ramp: 300,
+    ) catch _ {}
     adapter.process(edit samples, (_, _) => {})
   }
 
@@ -40,6 +49,11 @@ fn faults_while_playing(edit adapter: Adapter<Int>) -> Int {
 fn surround(size: Int) -> Adapter<Int> {
   spectral: Route<Int> = :effect(0, Blocks { size, overlap: size / 2 })
   Adapter<Int>.new(:mix([(:dry, 1.0), (spectral, 1.0)]), channels: 8)
+}
+
+fn with_controls(part: Route<Int>, channels: Int) -> Adapter<Int> {
+  paths: Route<Int> = :named_mix(knob, [(:dry, 1.0), (part, 1.0)])
+  Adapter<Int>.new(:bypass(switch, :active, paths), channels)
 }
 
 // Sizes run from a few frames to some seconds, since the allocator treats large lists differently.
@@ -68,14 +82,20 @@ fn main() -> u8 {
   }
 
   // The first sound also brings in the program's code and stack, so it isn't counted.
-  var first = surround(64)
+  var first = surround(64), first_controls = with_controls(:dry, channels: 8)
   _ = faults_while_playing(edit first)
+  _ = faults_while_playing(edit first_controls)
 
   // All are kept, so that none is given memory that an earlier one has already written.
   var adapters: List<Adapter<Int>> = [surround(65_536)], rng = random.new(1)
   for at in 0..40 {
     route = random_route(edit rng, depth: at % 3)
     adapters.push(Adapter.new(route, channels: rng.below(4) + 1))
+  }
+
+  for at in 0..10 {
+    route = random_route(edit rng, depth: at % 3)
+    adapters.push(with_controls(route, channels: rng.below(4) + 1))
   }
 
   var failures = 0
