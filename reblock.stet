@@ -6,7 +6,7 @@ pub module
 must only panic explicitly
 must terminate
 
-import ./src/fader { Fader, new_faders, start_ramp }
+import ./src/fader { Fader, are_faders_for, new_faders, start_ramp }
 import ./src/flow
 import ./src/sound { all_carry, heard_at }
 import ./src/plan { Plan }
@@ -36,6 +36,7 @@ pub type Adapter<Id: Plain> {
   claim @plan.never_runs_short() and @plan.fits_scratch(@scratch.size)
   claim flow.are_rings_for(@plan, @rings) and is_multiple(@rings[0].written, @plan.channels)
   claim flow.have_caught_up(@plan, @rings, 0, @rings.size, @rings[0].written)
+  claim are_faders_for(@plan, @faders, @rings[0].written)
   claim @input.size == @rings[0].written
 
 // Works out the delay, and allocates all the memory that the adapter will ever use.
@@ -193,7 +194,7 @@ fn Adapter.run_pass(edit self, edit samples: [F32], effects: fn(Id, edit [F32]))
     invariant flow.have_caught_up(@plan, @rings, at + 1, @rings.size, before)
     invariant if is_plain { all_carry(@plan, @rings, @input) }
 
-    proof flow.step_can_run(@plan, @rings, @scratch.size, at, before, after)
+    proof flow.step_can_run(@plan, @rings, @faders, @scratch.size, at, before, after)
     proof if is_plain {
       sound.step_can_pass_on(@plan, @rings, @scratch.size, at, @input)
     }

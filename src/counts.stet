@@ -4,7 +4,7 @@
 import ./multiples
 import ./plan { Signal, Step }
 import ./timing { whole_hops }
-import ./wiring { is_multiple, is_wired, reads_before }
+import ./wiring { is_multiple, is_wired, leads_to, reads_before }
 
 pub spec fn finished<Id: Plain>(steps: [Step<Id>], signal: Int, supplied: Int) -> Int {
   decreases max(signal, 0)
@@ -69,6 +69,25 @@ pub proof fn never_falls<Id: Plain>(steps: [Step<Id>], signal: Int, before: Int,
     if steps[signal - 1] is :join(join) {
       never_falls(steps, join.first.signal, before, after)
       never_falls(steps, join.second.signal, before, after)
+    }
+  }
+}
+
+// No signal gets ahead of one that it's made from. So a bypass finishes just what its part does.
+proof fn never_overtakes<Id: Plain>(steps: [Step<Id>], source: Int, signal: Int, supplied: Int) {
+  require is_in_order(steps), leads_to(steps, source, signal), supplied >= 0
+  claim finished(steps, signal, supplied) <= finished(steps, source, supplied)
+  decreases signal
+
+  if signal > source {
+    if steps[signal - 1] is :stage(stage) {
+      never_overtakes(steps, source, stage.from.signal, supplied)
+      never_falls(steps, stage.from.signal, 0, supplied)
+    }
+
+    if steps[signal - 1] is :join(join) {
+      never_overtakes(steps, source, join.first.signal, supplied)
+      never_overtakes(steps, source, join.second.signal, supplied)
     }
   }
 }
@@ -139,6 +158,9 @@ pub proof fn keeps_time<Id: Plain>(
     if steps[signal - 1] is :join(join) {
       keeps_time(steps, signals, channels, pass_size, join.first.signal, supplied)
       keeps_time(steps, signals, channels, pass_size, join.second.signal, supplied)
+      if join.is_bypass {
+        never_overtakes(steps, join.first.signal, join.second.signal, supplied)
+      }
 
       // Each side is still whole frames with its silence in front.
       multiples.add_up(finished(steps, join.first.signal, supplied), join.first.silence, channels)
@@ -176,6 +198,10 @@ pub proof fn keeps_to_burst<Id: Plain>(
     if steps[signal - 1] is :join(join) {
       keeps_to_burst(steps, signals, channels, pass_size, join.first.signal, before, after)
       keeps_to_burst(steps, signals, channels, pass_size, join.second.signal, before, after)
+      if join.is_bypass {
+        never_overtakes(steps, join.first.signal, join.second.signal, before)
+        never_overtakes(steps, join.first.signal, join.second.signal, after)
+      }
     }
   }
 }

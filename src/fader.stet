@@ -29,6 +29,8 @@ fn Fader.new(history: Size) -> Fader {
 
 // Makes all of a plan's faders, at the weights that its route starts with.
 pub fn new_faders<Id: Plain>(plan: Plan<Id>) -> List<Fader> {
+  claim are_faders_for(plan, result, 0)
+
   var faders = plan.fader_histories.map(history => Fader.new(history))
   for control in plan.controls {
     start_ramp(edit faders[control.first_fader..control.faders_end()], control.weights, 0)
@@ -42,6 +44,7 @@ pub fn new_faders<Id: Plain>(plan: Plan<Id>) -> List<Fader> {
 // but the first has a fader.
 pub fn start_ramp(edit faders: [Fader], weights: [F32], ramp_frames: Int) {
   require weights.size == faders.size + 1, ramp_frames >= 0
+  claim every at, fader in faders { identical(fader.shares, (old faders)[at].shares) }
 
   total = weights.sum(weight => F64(weight))
   var earlier = 0.0
@@ -58,6 +61,7 @@ pub fn start_ramp(edit faders: [Fader], weights: [F32], ramp_frames: Int) {
 
 // Records the shares for the next `count` samples of the input.
 pub fn Fader.advance(edit self, count: Size, channels: Size) {
+  require channels > 0
   proved require count <= @shares.history, @shares.written + count <= max_position
   claim @shares.has_moved_on(old @shares, count)
 
@@ -96,4 +100,11 @@ fn Fader.share(self) -> F32 {
 
   levels = @levels()
   mixing.share_of(levels.own, levels.earlier)
+}
+
+// Whether these are the plan's faders, with a share for each sample that the host has supplied.
+pub spec fn are_faders_for<Id: Plain>(plan: Plan<Id>, faders: [Fader], supplied: Int) -> Bool {
+  faders.size == plan.fader_histories.size and every at, fader in faders {
+    fader.shares.history == plan.fader_histories[at] and fader.shares.written == supplied
+  }
 }

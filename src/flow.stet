@@ -2,9 +2,10 @@
 // compiled.
 
 import ./counts { finished }
+import ./fader { Fader, are_faders_for }
 import ./plan { Plan }
 import ./ring { Ring, max_position }
-import ./steps { can_run, is_between_blocks, ready_count }
+import ./steps { can_run, has_shares, is_between_blocks, ready_count }
 import ./wiring { is_multiple }
 
 pub spec fn are_rings_for<Id: Plain>(plan: Plan<Id>, rings: [Ring]) -> Bool {
@@ -44,6 +45,7 @@ spec fn is_pass<Id: Plain>(plan: Plan<Id>, before: Int, after: Int) -> Bool {
 pub proof fn step_can_run<Id: Plain>(
   plan: Plan<Id>,
   rings: [Ring],
+  faders: [Fader],
   scratch_size: Int,
   at: Int,
   before: Int,
@@ -52,8 +54,10 @@ pub proof fn step_can_run<Id: Plain>(
   require are_rings_for(plan, rings), plan.fits_scratch(scratch_size)
   require 0 <= at < plan.steps.size, is_pass(plan, before, after)
   require have_caught_up(plan, rings, 0, at + 1, after)
+  require are_faders_for(plan, faders, after)
   require rings[at + 1].written == finished(plan.steps, at + 1, before)
   claim can_run(plan.steps[at], rings[..at + 1], rings[at + 1], scratch_size)
+  claim has_shares(plan.steps[at], rings[..at + 1], faders, rings[at + 1])
   claim ready_count(plan.steps[at], rings[..at + 1]) == finished(plan.steps, at + 1, after)
 
   keeps_pace(plan, at + 1, before, after)

@@ -63,6 +63,14 @@ pub type Plan<Id: Plain> {
 } where channels > 0 and pass_size > 0
   claim is_wired(@steps, @signals, @channels, @pass_size)
   claim @output.signal < @signals.size and @output.silence <= max_samples
+  claim every at, step in @steps {
+    wiring.fader_fits(step, @signals[at + 1].timing, @fader_histories, @pass_size)
+  }
+
+  claim every history in @fader_histories { @pass_size <= history }
+  claim every control in @controls {
+    control.weights.size > 0 and control.faders_end() <= @fader_histories.size
+  }
 
 pub fn Plan.new<Id: Plain + Equal>(route: Route<Id>, channels: Int, pass_frames: Size) -> Plan<Id>
     fails Problem {
@@ -110,7 +118,7 @@ pub fn Plan.scratch_size(self) -> Size {
 
 // Feeds the signal `from` to a route, and returns the signal that comes out of it.
 fn Plan.add_route(edit self, route: Route<Id>, from: Size) -> Size fails Problem {
-  proved require from < @signals.size
+  proved require @is_fed_by(from)
   claim if succeeds { @has_led_on(old self, from, result) }
   claim if succeeds and (old self).only_delays() and is_transparent(route) { @only_delays() }
 
@@ -131,7 +139,7 @@ fn Plan.add_route(edit self, route: Route<Id>, from: Size) -> Size fails Problem
 }
 
 fn Plan.add_stage(edit self, id: Id, blocks: Blocks, from: Size) -> Size fails Problem {
-  proved require from < @signals.size
+  proved require @is_fed_by(from)
   claim if succeeds { @has_led_on(old self, from, result) }
   claim if succeeds and (old self).only_delays() and is_transparent(Route<Id>.effect(id, blocks)) {
     @only_delays()
@@ -162,7 +170,7 @@ fn Plan.add_stage(edit self, id: Id, blocks: Blocks, from: Size) -> Size fails P
 }
 
 fn Plan.add_mix(edit self, name: Id?, paths: [(Route<Id>, F32)], from: Size) -> Size fails Problem {
-  proved require from < @signals.size
+  proved require @is_fed_by(from)
   claim if succeeds { @has_led_on(old self, from, result) }
   claim if succeeds
       and (old self).only_delays()
@@ -188,7 +196,7 @@ fn Plan.add_mix(edit self, name: Id?, paths: [(Route<Id>, F32)], from: Size) -> 
 }
 
 fn Plan.add_sum(edit self, paths: [Route<Id>], from: Size) -> Size fails Problem {
-  proved require from < @signals.size
+  proved require @is_fed_by(from)
   claim if succeeds { @has_led_on(old self, from, result) }
 
   if paths.is_empty() { fail :no_paths }
@@ -204,7 +212,7 @@ fn Plan.add_sum(edit self, paths: [Route<Id>], from: Size) -> Size fails Problem
 
 fn Plan.add_bypass(edit self, name: Id, switch: Switch, part: Route<Id>, from: Size) -> Size
     fails Problem {
-  proved require from < @signals.size
+  proved require @is_fed_by(from)
   claim if succeeds { @has_led_on(old self, from, result) }
   claim if succeeds and (old self).only_delays() and is_transparent(part) { @only_delays() }
 
@@ -230,8 +238,18 @@ fn Plan.add_join(
   is_bypass: Bool = false,
 ) -> Size fails Problem {
   proved require first < @signals.size, second < @signals.size
+  proved require if share is :fader(at) { at < @fader_histories.size } else { true }
+  proved require if is_bypass {
+    wiring.leads_to(@steps, first, second)
+      and @signals[first].timing.shift <= @signals[second].timing.shift
+  } else {
+    true
+  }
+
   claim if succeeds {
-    @extends(old self) and result == @steps.size > old @steps.size
+    @extends(old self, min(first, second))
+      and result == @steps.size > old @steps.size
+      and @signals[result].timing.shift >= @signals[first].timing.shift
   }
 
   claim if succeeds and (old self).only_delays() and share is not :added { @only_delays() }
@@ -246,7 +264,7 @@ fn Plan.add_join(
 
   // A share waits for as long as its sample takes to get here, and a pass may add more first.
   if share is :fader(at) {
-    @fader_histories[at] = checked_samples(timing.delay() + @pass_size)
+    @fader_histories[at] = max(@fader_histories[at], checked_samples(timing.delay() + @pass_size))
   }
 
   join = Join {
@@ -282,6 +300,12 @@ fn Plan.add_tap(edit self, from: Size, silence: Size, backlog: Size) -> Tap fail
 fn Plan.add_step(edit self, take step: Step<Id>, signal: Signal) -> Size fails Problem {
   proved require wiring.fits(step, @signals, signal, @channels)
   proved require wiring.is_sized(signal, @channels)
+  proved require wiring.fader_fits(step, signal.timing, @fader_histories, @pass_size)
+  proved require if step is :join(join) and join.is_bypass {
+    wiring.leads_to(@steps, join.first.signal, join.second.signal)
+  } else {
+    true
+  }
 
   if not signal.timing.is_in_range() { fail :too_large }
   @steps.push(step)
@@ -328,13 +352,23 @@ pub spec fn Plan.only_delays(self) -> Bool {
   every at, step in @steps { wiring.only_delays(step, @signals, @signals[at + 1]) }
 }
 
-spec fn Plan.extends(self, earlier: Plan<Id>) -> Bool {
+// Whether every signal after this one is made from it.
+spec fn Plan.is_fed_by(self, from: Int) -> Bool { wiring.leads_to(@steps, from, @steps.size) }
+
+// Whether the earlier steps are as they were, and the new ones read no signal before `from`.
+spec fn Plan.extends(self, earlier: Plan<Id>, from: Int) -> Bool {
   @channels == earlier.channels
     and @pass_size == earlier.pass_size
     and @steps.size >= earlier.steps.size
+    and @fader_histories.size >= earlier.fader_histories.size
+    and (every at, step in earlier.steps { identical(@steps[at], step) })
+    and (every at, signal in earlier.signals { @signals[at].timing == signal.timing })
+    and every at in earlier.steps.size..@steps.size { wiring.reads_from(@steps[at], from) }
 }
 
 // Whether `to` is the newest signal, or else no step was added and it's still `from`.
 spec fn Plan.has_led_on(self, earlier: Plan<Id>, from: Int, to: Int) -> Bool {
-  @extends(earlier) and to == if @steps.size == earlier.steps.size { from } else { @steps.size }
+  @extends(earlier, from)
+    and to == (if @steps.size == earlier.steps.size { from } else { @steps.size })
+    and @signals[to].timing.shift >= @signals[from].timing.shift
 }

@@ -21,7 +21,7 @@ pub fn run<Id: Plain>(
   edit scratch: [F32],
   effects: fn(Id, edit [F32]),
 ) {
-  proved require can_run(step, rings, out, scratch.size)
+  proved require can_run(step, rings, out, scratch.size), has_shares(step, rings, faders, out)
   claim out.is_sized_like(old out) and out.written == ready_count(step, rings)
   claim is_between_blocks(step, out)
   claim if changes_nothing(effects) and can_pass_on(step, rings, old out) {
@@ -41,6 +41,12 @@ fn ring_at(tap: Tap, rings: [Ring]) -> read Ring {
   proved require tap.signal < rings.size
 
   rings[tap.signal]
+}
+
+fn shares_at(at: Size, faders: [Fader]) -> read Ring {
+  proved require at < faders.size
+
+  faders[at].shares
 }
 
 // Every block reaches its effect through here.
@@ -163,6 +169,7 @@ fn fade_into_draft(newer: [F32], shares: [F32], edit out: Ring) {
 
 fn run_join(join: Join, first: Ring, second: Ring, faders: [Fader], edit out: Ring) {
   proved require can_run_join(join, first, second, out)
+  proved require join_has_shares(join, first, second, faders, out)
   claim out.is_sized_like(old out) and out.written == joined_count(join, first, second)
   claim if join_can_pass_on(join, first, second, old out) {
     has_passed_on(out, old out, second, join.second.silence)
@@ -189,7 +196,7 @@ fn run_join(join: Join, first: Ring, second: Ring, faders: [Fader], edit out: Ri
         :fixed(share) =>
           mixing.blend_pair(edit draft, firsts[start..end], seconds[start..end], share)
         :fader(at) => {
-          faders[at].shares.read(input_position + start, edit draft)
+          shares_at(at, faders).read(input_position + start, edit draft)
           mixing.fade_pair(edit draft, firsts[start..end], seconds[start..end])
         }
         :added => mixing.add_pair(edit draft, firsts[start..end], seconds[start..end])
@@ -243,6 +250,27 @@ spec fn can_run_join(join: Join, first: Ring, second: Ring, out: Ring) -> Bool {
     and out.written
       <= joined_count(join, first, second)
       <= min(out.written + out.history, max_position)
+}
+
+// Whether the step's fader, if it has one, holds a share for all that the step has yet to write.
+pub spec fn has_shares<Id: Plain>(
+  step: Step<Id>,
+  rings: [Ring],
+  faders: [Fader],
+  out: Ring,
+) -> Bool {
+  reads_before(step, rings.size) and match step {
+    :stage(_) => true
+    :join(join) =>
+      join_has_shares(join, rings[join.first.signal], rings[join.second.signal], faders, out)
+  }
+}
+
+spec fn join_has_shares(join: Join, first: Ring, second: Ring, faders: [Fader], out: Ring) -> Bool {
+  :fader(at) = join.share else return true
+  at < faders.size
+    and faders[at].shares.written - faders[at].shares.history <= out.written - join.shift
+    and joined_count(join, first, second) <= faders[at].shares.written
 }
 
 spec fn still_holds(source: Ring, tap: Tap, out: Ring) -> Bool {

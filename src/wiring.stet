@@ -20,6 +20,42 @@ pub spec fn is_wired<Id: Plain>(
     and every at, step in steps {
       reads_before(step, at + 1) and fits(step, signals, signals[at + 1], channels)
     }
+    and bypasses_wrap(steps)
+}
+
+// Each bypass's second path is made from its first.
+pub spec fn bypasses_wrap<Id: Plain>(steps: [Step<Id>]) -> Bool {
+  every step in steps {
+    if step is :join(join) and join.is_bypass {
+      leads_to(steps, join.first.signal, join.second.signal)
+    }
+  }
+}
+
+// Whether the signals after `source`, up to `last`, are made from nothing but it and each other.
+pub spec fn leads_to<Id: Plain>(steps: [Step<Id>], source: Int, last: Int) -> Bool {
+  0 <= source <= last <= steps.size and every at in source..last { reads_from(steps[at], source) }
+}
+
+pub spec fn reads_from<Id: Plain>(step: Step<Id>, start: Int) -> Bool {
+  match step {
+    :stage(stage) => stage.from.signal >= start
+    :join(join) => join.first.signal >= start and join.second.signal >= start
+  }
+}
+
+// If the step has a fader, that keeps each share until the step has used it.
+pub spec fn fader_fits<Id: Plain>(
+  step: Step<Id>,
+  out: Timing,
+  histories: [Size],
+  pass_size: Int,
+) -> Bool {
+  if step is :join(join) and join.share is :fader(at) {
+    at < histories.size and histories[at] >= out.shift + out.lag + pass_size
+  } else {
+    true
+  }
 }
 
 // The ring has room for all that one pass can write to it.
@@ -68,7 +104,12 @@ spec fn stage_fits<Id: Plain>(
 spec fn join_fits(join: Join, first: Signal, second: Signal, out: Signal, channels: Int) -> Bool {
   side_fits(join.first, first, out, channels)
     and side_fits(join.second, second, out, channels)
-    and out.timing.covers_join(first.timing, join.first.silence, second.timing, join.second.silence)
+    and (if join.is_bypass {
+      out.timing == second.timing
+    } else {
+      out.timing.covers_join(first.timing, join.first.silence, second.timing, join.second.silence)
+    })
+    and join.shift == out.timing.shift
     and out.draft_size == 0
     and min(join.first.silence, join.second.silence) == 0
 }
