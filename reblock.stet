@@ -125,12 +125,29 @@ fn stream_is_too_long() -> never { panic("an adapter needs a reset after 2^62 sa
 // delivered, and lasts for so many frames.
 pub fn Adapter.set_weights<Id: Plain + Equal>(edit self, name: Id, weights: [F32], ramp: Int)
     fails Refusal {
+  claim succeeds
+    == (@has_control(name, false, weights.size) and routes.can_total_one(weights) and ramp >= 0)
+  claim @sounds_on_from(old self)
+  claim if fails { identical(self, old self) }
+  claim never allocates
+  claim never frees
+  claim never panics
+  claim terminates
+
   @change(name, is_bypass: false, weights, ramp)
 }
 
 // The same for a bypass.
 pub fn Adapter.set_bypass<Id: Plain + Equal>(edit self, name: Id, switch: Switch, ramp: Int)
     fails Refusal {
+  claim succeeds == (@has_control(name, true, 2) and ramp >= 0)
+  claim @sounds_on_from(old self)
+  claim if fails { identical(self, old self) }
+  claim never allocates
+  claim never frees
+  claim never panics
+  claim terminates
+
   @change(name, is_bypass: true, switch.weights(), ramp)
 }
 
@@ -216,4 +233,25 @@ pub spec fn Adapter.heard(self) -> [F32] { @input }
 // Whether the steps do nothing but delay, and the rings hold nothing but the input.
 pub spec fn Adapter.is_delay_line(self) -> Bool {
   @plan.only_delays() and all_carry(@plan, @rings, @input)
+}
+
+// Whether the adapter has kept its delay, and all the sound that it held.
+pub spec fn Adapter.sounds_on_from(self, earlier: Adapter<Id>) -> Bool {
+  identical(@plan, earlier.plan)
+    and identical(@rings, earlier.rings)
+    and identical(@input, earlier.input)
+    and @faders.size == earlier.faders.size
+    and every at, fader in @faders { identical(fader.shares, earlier.faders[at].shares) }
+}
+
+// Whether the name belongs to a control of this kind, with so many paths.
+pub spec fn Adapter.has_control<Id: Plain + Equal>(
+  self,
+  name: Id,
+  is_bypass: Bool,
+  paths: Int,
+) -> Bool {
+  @plan.controls.first_where(control => control.name == name) is some(found)
+    and found.is_bypass == is_bypass
+    and found.weights.size == paths
 }
