@@ -7,6 +7,7 @@
 import ./mixing
 import ./plan { Plan }
 import ./ring { Ring, max_position }
+import ./wiring { is_multiple }
 
 // How much of a whole control is a join's second path, and how much is all the paths before it.
 // These move evenly in a ramp. The join's own share is a ratio of them, and so it doesn't.
@@ -51,7 +52,7 @@ pub fn start_ramp(edit faders: [Fader], weights: [F32], ramp_frames: Int) {
   for at, edit fader in faders {
     earlier += F64(weights[at])
     own = F64(weights[at + 1])
-    fader.from = fader.levels()
+    fader.from = fader.levels_on(fader.frames_done)
     fader.to = Levels { earlier: earlier / total, own: own / total }
     fader.final_share = mixing.share_of(own, earlier)
     fader.frames_done = 0
@@ -65,14 +66,21 @@ pub fn Fader.advance(edit self, count: Size, channels: Size) {
   proved require count <= @shares.history, @shares.written + count <= max_position
   claim @shares.has_moved_on(old @shares, count)
 
+  // Each frame gets its own step of the ramp, and earlier frames keep theirs.
+  claim if is_multiple(count, channels) { @has_followed(old self, count, channels) }
+
   var left = count
-  while @is_moving() and left >= channels {
+  while @frames_done < @ramp_frames and left >= channels {
+    invariant count - left == (@frames_done - old @frames_done) * channels
+    invariant @shares.has_moved_on(old @shares, count - left)
+    invariant @has_followed(old self, count - left, channels)
+
     @frames_done += 1
-    @shares.write_level(@share(), channels)
+    @shares.write_level(@share_on(@frames_done), channels)
     left -= channels
   }
 
-  @shares.write_level(@share(), left)
+  @shares.write_level(@final_share, left)
 }
 
 // Ends the ramp, and starts again as if the latest weights had always been set.
@@ -83,22 +91,21 @@ pub fn Fader.reset(edit self) {
   @shares.clear(@final_share)
 }
 
-fn Fader.is_moving(self) -> Bool { @frames_done < @ramp_frames }
+// The ramp's frames count from 1, and frame 0 is where it starts from.
+fn Fader.levels_on(self, frame: Int) -> Levels {
+  if frame >= @ramp_frames { return @to }
 
-fn Fader.levels(self) -> Levels {
-  if not @is_moving() { return @to }
-
-  progress = F64(@frames_done) / F64(@ramp_frames)
+  progress = F64(frame) / F64(@ramp_frames)
   Levels {
     earlier: @from.earlier + (@to.earlier - @from.earlier) * progress,
     own: @from.own + (@to.own - @from.own) * progress,
   }
 }
 
-fn Fader.share(self) -> F32 {
-  if not @is_moving() { return @final_share }
+fn Fader.share_on(self, frame: Int) -> F32 {
+  if frame >= @ramp_frames { return @final_share }
 
-  levels = @levels()
+  levels = @levels_on(frame)
   mixing.share_of(levels.own, levels.earlier)
 }
 
@@ -107,4 +114,27 @@ pub spec fn are_faders_for<Id: Plain>(plan: Plan<Id>, faders: [Fader], supplied:
   faders.size == plan.fader_histories.size and every at, fader in faders {
     fader.shares.history == plan.fader_histories[at] and fader.shares.written == supplied
   }
+}
+
+// Whether the fader has gone `count` samples further along the same ramp, and recorded the way.
+spec fn Fader.has_followed(self, earlier: Fader, count: Int, channels: Int) -> Bool {
+  start = earlier.shares.written
+  channels > 0
+    and identical(@from, earlier.from)
+    and identical(@to, earlier.to)
+    and identical(@final_share, earlier.final_share)
+    and @ramp_frames == earlier.ramp_frames
+    and @frames_done == min(earlier.frames_done + count / channels, @ramp_frames)
+    and every position in @shares.written - @shares.history..@shares.written {
+      identical(
+        @shares.sample_at(position),
+        if position < start {
+          earlier.shares.sample_at(position)
+        } else {
+          earlier.share_on(
+            min(earlier.frames_done + (position - start) / channels + 1, @ramp_frames)
+          )
+        },
+      )
+    }
 }

@@ -87,6 +87,12 @@ pub fn Ring.write(edit self, samples: [F32]) {
 pub fn Ring.write_level(edit self, level: F32, count: Size) {
   proved require count <= @history, @written + count <= max_position
   claim @has_moved_on(old self, count)
+  claim every position in @written - @history..@written {
+    identical(
+      @sample_at(position),
+      if position < old @written { (old self).sample_at(position) } else { level },
+    )
+  }
 
   @edit_draft(0, count, (edit piece, _) => piece.fill(level))
   @advance(count)

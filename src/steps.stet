@@ -175,6 +175,8 @@ fn run_join(join: Join, first: Ring, second: Ring, faders: [Fader], edit out: Ri
     has_passed_on(out, old out, second, join.second.silence)
   }
 
+  claim follows_fader(join, first, second, faders, out, old out.written)
+
   ready = min(first.written + join.first.silence, second.written + join.second.silence)
   while out.written < ready {
     // Each round leaves the rings fit for the next.
@@ -184,6 +186,7 @@ fn run_join(join: Join, first: Ring, second: Ring, faders: [Fader], edit out: Ri
       has_passed_on(out, old out, second, join.second.silence)
     }
 
+    invariant follows_fader(join, first, second, faders, out, old out.written)
     decreases ready - out.written
 
     // Each round goes as far as it can before either ring wraps.
@@ -271,6 +274,25 @@ spec fn join_has_shares(join: Join, first: Ring, second: Ring, faders: [Fader], 
   at < faders.size
     and faders[at].shares.written - faders[at].shares.history <= out.written - join.shift
     and joined_count(join, first, second) <= faders[at].shares.written
+}
+
+// Whether a side had no part in each sample from `start` on for which its fader gave it no share.
+// A sample is `shift` further on here than it was in the input, where the fader recorded its share.
+spec fn follows_fader(
+  join: Join,
+  first: Ring,
+  second: Ring,
+  faders: [Fader],
+  out: Ring,
+  start: Int,
+) -> Bool {
+  :fader(at) = join.share else return true
+  at < faders.size and every position in start..out.written {
+    share = faders[at].shares.sample_at(position - join.shift)
+    heard = out.sample_at(position)
+    (share != 0.0 or identical(heard, first.sample_at(position - join.first.silence)))
+      and (share != 1.0 or identical(heard, second.sample_at(position - join.second.silence)))
+  }
 }
 
 spec fn still_holds(source: Ring, tap: Tap, out: Ring) -> Bool {
