@@ -1,31 +1,46 @@
 // A program that uses the package. A pretend sound card plays a stereo tone that starts quiet and
 // turns loud. It's clipped in small blocks, and then mixed with a copy whose level is evened out
-// in large, overlapping ones.
+// in large, overlapping ones. The mix has a knob, and the clipper has a bypass.
 
 import math { tau }
 import random
-import reblock { Adapter, Blocks, Route }
+import reblock { Adapter, Blocks, Route, Switch }
 
 const rate = 48_000
 const channels = 2
 
-type Effect = clipper | leveler
+// The clipper's bypass has the effect's own name.
+type Part = clipper | leveler | knob
 
-fn new_adapter() -> Adapter<Effect> {
-  clipper: Route<Effect> = :effect(:clipper, Blocks { size: 64 })
-  leveler: Route<Effect> = :effect(:leveler, Blocks { size: 1024, overlap: 768 })
-  Adapter<Effect>.new(:series([clipper, :mix([(:dry, 0.25), (leveler, 0.75)])]), channels)
+// What the user has done since the last delivery.
+type Gesture = turn_knob(F32) | switch_clipper(Switch)
+
+// A change takes 10 ms, so that it doesn't click.
+const ramp = rate / 100
+
+fn new_adapter() -> Adapter<Part> {
+  clipper: Route<Part> = :effect(:clipper, Blocks { size: 64 })
+  leveler: Route<Part> = :effect(:leveler, Blocks { size: 1024, overlap: 768 })
+  knob: Route<Part> = :named_mix(:knob, [(:dry, 0.25), (leveler, 0.75)])
+  Adapter<Part>.new(:series([:bypass(:clipper, :active, clipper), knob]), channels)
 }
 
 // The sound card's callback. The claim covers the effects as well as the adapter.
-fn on_delivery(edit adapter: Adapter<Effect>, edit samples: [F32], is_bypassed: Bool) {
+fn on_delivery(edit adapter: Adapter<Part>, edit samples: [F32], gestures: [Gesture]) {
   claim never allocates
 
+  for gesture in gestures {
+    match gesture {
+      :turn_knob(wet) => adapter.set_weights(:knob, [1.0 - wet, wet], ramp)
+      :switch_clipper(switch) => adapter.set_bypass(:clipper, switch, ramp)
+    }
+  }
+
   adapter.process(edit samples, (effect, edit block) => {
-    if is_bypassed { return }
     match effect {
       :clipper => clip(edit block)
       :leveler => level(edit block)
+      :knob => {}  // It's only a control, so it gets no blocks.
     }
   })
 }
@@ -46,12 +61,12 @@ fn peak(samples: [F32]) -> F32 {
   loudest
 }
 
-// Delivers the sound in irregular pieces, as a sound card would.
-fn play(edit adapter: Adapter<Effect>, sound: [F32], is_bypassed: Bool) -> List<F32> {
+// Delivers the sound in irregular pieces, as a sound card would. The gestures come with the first.
+fn play(edit adapter: Adapter<Part>, sound: [F32], gestures: [Gesture]) -> List<F32> {
   var samples = copy sound, rng = random.new(1), done = 0
   while done < samples.size {
     end = min(done + rng.below(700) * channels, samples.size)
-    on_delivery(edit adapter, edit samples[done..end], is_bypassed)
+    on_delivery(edit adapter, edit samples[done..end], if done == 0 { gestures } else { [] })
     done = end
   }
 
@@ -77,13 +92,16 @@ fn main() {
   input = tone()
   Console.print("The delay is {adapter.delay()} frames.")
 
-  bypassed = play(edit adapter, input, is_bypassed: true)
-  late = adapter.delay() * channels
-  is_exact = bypassed[late..] == input[..input.size - late]
-  Console.print("Bypassed, the output is exactly the input, that much later: {is_exact}.")
-
-  adapter.reset()
-  output = play(edit adapter, input, is_bypassed: false)
+  output = play(edit adapter, input, [])
   Console.print("The input peaks at {describe_levels(input)}.")
   Console.print("The output peaks at {describe_levels(output)}.")
+
+  dry = play(edit adapter, input, [:turn_knob(0.0)])
+  Console.print("With the knob turned to dry, it peaks at {peak(dry[dry.size / 2..]).to_fixed(3)}.")
+
+  bypassed = play(edit adapter, input, [:switch_clipper(:bypassed)])
+  late = adapter.delay() * channels
+  faded = ramp * channels
+  is_exact = bypassed[faded + late..] == input[faded..input.size - late]
+  Console.print("With the clipper bypassed too, it fades to exactly the input: {is_exact}.")
 }
