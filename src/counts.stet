@@ -198,6 +198,8 @@ pub proof fn keeps_to_burst<Id: Plain>(
     if steps[signal - 1] is :join(join) {
       keeps_to_burst(steps, signals, channels, pass_size, join.first.signal, before, after)
       keeps_to_burst(steps, signals, channels, pass_size, join.second.signal, before, after)
+
+      // A bypass has its part's count at both ends of the pass.
       if join.is_bypass {
         never_overtakes(steps, join.first.signal, join.second.signal, before)
         never_overtakes(steps, join.first.signal, join.second.signal, after)
@@ -244,6 +246,8 @@ pub proof fn whole_frames_are_enough<Id: Plain>(
     }
   } by {
     keeps_time(steps, signals, channels, pass_size, steps.size, supplied)
+
+    // A shortfall would be at least a whole frame.
     multiples.are_apart(finished(steps, steps.size, supplied), silence, supplied, channels)
   }
 }

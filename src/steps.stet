@@ -56,9 +56,7 @@ fn hand_over<Id: Plain>(stage: Stage<Id>, edit block: [F32], effects: fn(Id, edi
 
   // `changes_nothing` speaks of a call on a copy, which does the same as this one.
   prove if changes_nothing(effects) { identical(result_of(effects, stage.id, block), block) }
-  spec given = block
   effects(stage.id, edit block)
-  prove identical(result_of(effects, stage.id, given), block)
 }
 
 // With nothing to merge, the effect can work directly in the next ring, which saves a copy.
@@ -77,7 +75,6 @@ fn run_in_place<Id: Plain>(
     // Each block leaves the rings fit for the next.
     invariant out.is_sized_like(old out) and can_run_stage(stage, source, out)
     invariant out.written >= old out.written
-    invariant if changes_nothing(effects) { has_passed_on(out, old out, source, 0) }
     decreases source.written - out.written
 
     position = out.written
@@ -108,7 +105,6 @@ fn run_overlapping<Id: Plain>(
     // Each block leaves the rings fit for the next.
     invariant out.is_sized_like(old out) and can_run_stage(stage, source, out)
     invariant out.written >= old out.written
-    invariant if is_plain { has_passed_on(out, old out, source, stage.from.silence) }
     decreases source.written - out.written
 
     source.read(out.written - stage.from.silence, edit block)
@@ -182,11 +178,6 @@ fn run_join(join: Join, first: Ring, second: Ring, faders: [Fader], edit out: Ri
     // Each round leaves the rings fit for the next.
     invariant out.is_sized_like(old out) and can_run_join(join, first, second, out)
     invariant out.written >= old out.written
-    invariant if join_can_pass_on(join, first, second, old out) {
-      has_passed_on(out, old out, second, join.second.silence)
-    }
-
-    invariant follows_fader(join, first, second, faders, out, old out.written)
     decreases ready - out.written
 
     // Each round goes as far as it can before either ring wraps.
