@@ -6,7 +6,7 @@ pub module
 must only panic explicitly
 must terminate
 
-import ./src/fader { Fader, are_faders_for, new_faders, start_ramp }
+import ./src/fader { Fader, are_faders_for, follows_on, new_faders, start_ramp }
 import ./src/flow
 import ./src/sound { all_carry, heard_at }
 import ./src/plan { Plan }
@@ -90,6 +90,9 @@ pub fn Adapter.process(edit self, edit samples: [F32], effects: fn(Id, edit [F32
     }
   }
 
+  // Each frame takes each ramp one step on, however many passes the delivery needs.
+  claim @has_ramped(old self, samples.size)
+
   claim never allocates
   claim never frees
   claim never panics except [stream_is_too_long]
@@ -103,6 +106,7 @@ pub fn Adapter.process(edit self, edit samples: [F32], effects: fn(Id, edit [F32
     invariant identical(@plan, old @plan) and is_multiple(done, @channels())
     invariant done <= samples.size and @rings[0].written == old @rings[0].written + done
     invariant identical(@input, old @input + (old samples)[..done])
+    invariant @has_ramped(old self, done)
     invariant identical(samples[done..], (old samples)[done..])
     invariant if (old self).is_delay_line() and changes_nothing(effects) {
       @is_delay_line() and every at in 0..done {
@@ -114,7 +118,14 @@ pub fn Adapter.process(edit self, edit samples: [F32], effects: fn(Id, edit [F32
     }
 
     end = min(done + @plan.pass_size, samples.size)
+    spec earlier = @faders
     @run_pass(edit samples[done..end], effects)
+    prove every at, fader in @faders {
+      fader.has_followed((old @faders)[at], end, @plan.channels)
+    } by {
+      follows_on((old @faders)[at], earlier[at], fader, done, end - done, @plan.channels)
+    }
+
     done = end
   }
 }
@@ -188,6 +199,7 @@ fn Adapter.run_pass(edit self, edit samples: [F32], effects: fn(Id, edit [F32]))
   proved require @rings[0].written + samples.size <= max_position
   claim identical(@plan, old @plan) and @rings[0].written == old @rings[0].written + samples.size
   claim identical(@input, old @input + old samples)
+  claim @has_ramped(old self, samples.size)
 
   spec is_plain = (old self).is_delay_line() and changes_nothing(effects)
 
@@ -242,6 +254,13 @@ pub spec fn Adapter.sounds_on_from(self, earlier: Adapter<Id>) -> Bool {
     and identical(@input, earlier.input)
     and @faders.size == earlier.faders.size
     and every at, fader in @faders { identical(fader.shares, earlier.faders[at].shares) }
+}
+
+// Whether each fader has recorded the next `count` samples of the ramp that it was on.
+pub spec fn Adapter.has_ramped(self, earlier: Adapter<Id>, count: Int) -> Bool {
+  @faders.size == earlier.faders.size and every at, fader in @faders {
+    fader.has_followed(earlier.faders[at], count, @plan.channels)
+  }
 }
 
 // Whether the name belongs to a control of this kind, with so many paths.

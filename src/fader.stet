@@ -5,6 +5,7 @@
 // queue, however many there are.
 
 import ./mixing
+import ./multiples
 import ./plan { Plan }
 import ./ring { Ring, max_position }
 import ./wiring { is_multiple }
@@ -72,7 +73,6 @@ pub fn Fader.advance(edit self, count: Size, channels: Size) {
   var left = count
   while @frames_done < @ramp_frames and left >= channels {
     invariant count - left == (@frames_done - old @frames_done) * channels
-    invariant @shares.has_moved_on(old @shares, count - left)
     invariant @has_followed(old self, count - left, channels)
 
     @frames_done += 1
@@ -117,9 +117,10 @@ pub spec fn are_faders_for<Id: Plain>(plan: Plan<Id>, faders: [Fader], supplied:
 }
 
 // Whether the fader has gone `count` samples further along the same ramp, and recorded the way.
-spec fn Fader.has_followed(self, earlier: Fader, count: Int, channels: Int) -> Bool {
+pub spec fn Fader.has_followed(self, earlier: Fader, count: Int, channels: Int) -> Bool {
   start = earlier.shares.written
   channels > 0
+    and @shares.has_moved_on(earlier.shares, count)
     and identical(@from, earlier.from)
     and identical(@to, earlier.to)
     and identical(@final_share, earlier.final_share)
@@ -137,4 +138,26 @@ spec fn Fader.has_followed(self, earlier: Fader, count: Int, channels: Int) -> B
         },
       )
     }
+}
+
+// So it makes no difference where a delivery is divided.
+pub proof fn follows_on(
+  start: Fader,
+  middle: Fader,
+  end: Fader,
+  first: Int,
+  second: Int,
+  channels: Int,
+) {
+  require is_multiple(first, channels), second >= 0
+  require middle.has_followed(start, first, channels), end.has_followed(middle, second, channels)
+  claim end.has_followed(start, first + second, channels)
+
+  multiples.divide_apart(first, second, channels)
+  prove every position in middle.shares.written..end.shares.written {
+    (position - start.shares.written) / channels
+      == first / channels + (position - middle.shares.written) / channels
+  } by {
+    multiples.divide_apart(first, position - middle.shares.written, channels)
+  }
 }

@@ -30,3 +30,8 @@ pub proof fn leave_less(count: Int, grain: Int, hop: Int, common: Int) {
   add_up(whole_hops(count, hop), hop, common)
   are_apart(count, 0, whole_hops(count, hop) + hop, common)
 }
+
+pub proof fn divide_apart(whole: Int, rest: Int, unit: Int) {
+  require is_multiple(whole, unit), rest >= 0
+  claim (whole + rest) / unit == whole / unit + rest / unit
+}
