@@ -32,7 +32,9 @@
 - The search for the least silence stops after some tens of milliseconds, which takes several hops
   with few common factors, such as 441, 1,000, 1,023 and 4,096. The adapter then loads the sum of
   each stage's longest wait, where a stage that lines up with the one before it waits for nothing.
-  That's always enough, and `delay()` is still exact, but it may not be the least.
+  That's always enough, and `delay()` is still exact, but it may not be the least. Bypasses don't
+  count toward where the search stops, so they make it slower: 1,000 around seven such effects take
+  2.5 s in `Adapter.new`.
 - The order of calls between *different* effects can depend on the deliveries, so rule 3 only covers
   effects that don't share state.
 - If two effects in a route have the same id, the caller can't tell their blocks apart.

@@ -35,15 +35,19 @@ Samples are `F32`. Sizes and delays count *frames*, which have one sample for ea
 | `Adapter.new(route, channels = 1)` | Allocates everything, so call it outside the audio callback. It fails with a `Problem` if the route makes no sense. |
 | `process(edit samples, effects)` | Replaces a delivery of any size with the output, and calls `effects` on each block that's ready. Channels are interleaved in both. A delivery that ends partway through a frame panics. |
 | `delay()` | How many frames late the output is. To hear the end of a sound, deliver that much silence after it. |
-| `reset()` | Forgets the sound that's held, as after a seek. Your effects' state is yours to reset. |
+| `set_weights(name, weights, ramp)` | Moves a named mix to new weights over so many frames, or fails with a `Refusal`. |
+| `set_bypass(name, switch, ramp)` | Moves a bypass to `:active` or `:bypassed` in the same way. |
+| `reset()` | Forgets the sound that's held, as after a seek. Each control goes straight to its latest setting. Your effects' state is yours to reset. |
 
 | Route | What it does |
 |-|-|
-| `:effect(id, Blocks { size, overlap, merge, latency })` | Runs an effect. Only `size` is needed. The id is any plain value, such as a case or a number. |
+| `:effect(id, Blocks { size, overlap, merge, latency })` | Runs an effect. Only `size` is needed. The id is any plain value that has `==`, such as a case or a number. |
 | `:dry` | Passes the sound on. |
 | `:series([a, b])` | Feeds each part to the next. |
 | `:mix([(a, 0.7), (b, 0.3)])` | Runs paths in parallel, lines them up and mixes them. The weights are scaled to total one. |
 | `:sum([a, b])` | The same, but adds them as they are, as for frequency bands. |
+| `:named_mix(name, [(a, 0.7), (b, 0.3)])` | A mix whose weights can be changed while the sound plays. |
+| `:bypass(name, :active, a)` | A part that can be swapped for its own input, lined up. It starts `:active` or `:bypassed`. |
 
 - `overlap` is how much of each block repeats the one before. It's always the effect's input that's repeated, and never its result.
 - `merge` says how overlapping results are added. With `:crossfade`, the default, they get Hann weights that total one, for any overlap. With `:add` they're added as they are, for an effect that applies its own window, as a spectral one does.
@@ -53,7 +57,40 @@ With effects that change nothing, the output is the input bit for bit, `delay()`
 
 One effect's delay is `size - 1 + latency`, and parallel paths cost only as much as the slowest. A series often costs less than its parts: blocks of 512, 64 and 512 have a delay of 511. The exception is a route with several hops that have few common factors, such as 441, 1,000, 1,023 and 4,096. Its delay is still exact, but may be longer than it has to be, and longer than that of its slowest path alone.
 
-demo/main.stet is a stereo program to start from, with a callback that's proved not to allocate.
+### A knob and a bypass
+```stet
+import audio/reblock { Adapter, Blocks, Route }
+
+type Part = muffler | knob
+
+fn main() {
+  // The knob starts dry, and the bypass around it has the effect's own name.
+  muffler: Route<Part> = :effect(:muffler, Blocks { size: 4 })
+  knob: Route<Part> = :named_mix(:knob, [(:dry, 1.0), (muffler, 0.0)])
+  var adapter = Adapter<Part>.new(:bypass(:muffler, :active, knob))
+
+  adapter.set_weights(:knob, [0.0, 1.0], ramp: 4)
+  play(edit adapter)  // [0, 0, 0, 0.75, 0.5, 0.25, 0, 0]
+  adapter.set_bypass(:muffler, :bypassed, ramp: 2)
+  play(edit adapter)  // [0, 0, 0, 0.5, 1, 1, 1, 1]
+}
+
+fn play(edit adapter: Adapter<Part>) {
+  var samples = List.filled(8, F32(1))
+  adapter.process(edit samples, (_, edit block) => block.fill(0.0))
+  Console.print("{samples}")
+}
+```
+
+Make changes in the audio callback, between deliveries, and as many as you like. A change starts on the next frame that you deliver, so you hear it `delay()` frames later. To land one inside a sound card's buffer, deliver the buffer in two parts.
+
+- Each path's share moves in a straight line from wherever it had got to, and reaches the new setting on the ramp's last frame. A ramp of 0 sets it at once.
+- Controls can stand anywhere, also inside each other. Names have the type of your ids and may equal one, but two controls can't share a name.
+- Controls add no delay, and effects get all their blocks even when they aren't heard.
+- A change with an unknown name, the wrong kind of control, the wrong count of weights, weights that a mix would refuse or a negative ramp is refused, and changes nothing.
+- A bypass, and each path of a named mix after the first, keeps a share for every sample on its way from the input. So a control late in a long route takes more memory than an early one.
+
+demo/main.stet is a stereo program to start from, with a knob, a bypass and a callback that's proved not to allocate.
 
 ## Speed
 bench/main.stet plays an hour of 48 kHz stereo, and can be built with `stet build bench/main.stet -o tmp/bench`. These are the seconds that the adapter took on one core of an x86-64 machine.
@@ -65,16 +102,20 @@ bench/main.stet plays an hour of 48 kHz stereo, and can be built with `stet buil
 | Eight effects in series | 0.4 | 1.3 |
 | Three paths between two effects | 0.7 | 1.7 |
 
+Controls cost time even while they stand still. With a bypass around each, the eight effects take about four times as long.
+
 ## What's proved, and what's only tested
 The host gets back as many samples as it supplied, because `process` works in place.
 
 **Proved,** for any route that's accepted, and any count of channels and division into deliveries:
-- **Unchanged blocks give the input, bit for bit, late by exactly `delay()`,** with silence before it. That holds again after a `reset`, and `delay()` never changes. It covers every route with no `:sum`, no `latency` and no overlap with `merge: :add`, and effects that keep no state. proved.stet states it for a whole sound.
+- **Unchanged blocks give the input, bit for bit, late by exactly `delay()`,** with silence before it. That holds whatever you do to the controls, and again after a `reset`, and `delay()` never changes. It covers every route with no `:sum`, no `latency` and no overlap with `merge: :add`, and effects that keep no state. proved.stet states it for a whole sound.
 - **`process` and `reset` finish, and don't panic,** as long as your effects do the same. So the silence is always enough, and no ring is too short. `process` has two exceptions: a delivery that ends partway through a frame, and more than 2^62 samples without a `reset`.
 - **`process` and `reset` never allocate or free memory,** as long as your effects don't. To cover those too, put `claim never allocates` on your callback, as the demo does.
+- **`set_weights` and `set_bypass` finish, and never panic, allocate or free memory,** even if they refuse. A refused change changes nothing, and an accepted one leaves the sound that's held, and its shares, alone. They accept just the changes that fit a control in the adapter's plan. That the plan has each of the route's controls, and which weights are bad, is only tested.
+- **Each delivered frame gets its own step of a ramp,** in every channel, for any size of delivery, and earlier frames keep theirs. A frame's share is still there when the frame reaches the control. That a change starts the right ramp, and the shares along it, are only tested.
 - **An effect only gets whole blocks,** of the size that's in the adapter's plan for it. That this is the size that it asked for is only tested.
 - **The formula for merging two paths lines them up,** and gives the delay of the slower one. That `delay()` is no longer than it has to be is only tested.
-- **When two paths are merged, one with no share isn't heard,** even if it carries NaNs. That a weight of 0 gives a path no share is only tested.
+- **When two paths are merged, one with no share isn't heard,** even if it carries NaNs. In a control, that holds frame by frame. That a weight of 0 gives a path no share is only tested.
 - **`Adapter.new` finishes, and doesn't panic.** It can still run out of memory, or out of stack if a route is nested very deeply.
 
 The proofs are checked with the ids and effects that this package passes. To prove that your own callback finishes, effects and all, start it with these lines:
@@ -85,7 +126,7 @@ claim never panics except [reblock.stream_is_too_long]
 claim terminates
 ```
 
-`stet add` still reports 1 call of `panic`, 3 guards and 1 loop. The call is the limit of 2^62 samples, and the guards are on the stack in `Adapter.new`. Its count of loops doesn't use the claims, which prove that each one ends.
+`stet add` still reports 1 call of `panic`, 4 guards and 1 loop. The call is the limit of 2^62 samples, and the guards are on the stack in `Adapter.new`. Its count of loops doesn't use the claims, which prove that each one ends.
 
 **Checked on every call.** A delivery has to be whole frames.
 
@@ -97,6 +138,9 @@ claim terminates
 - With any less silence, some delivery would run short. NOTES.md has the one exception, and even there no stage waits for samples that always come together.
 - A path with a weight of 0 doesn't change a bit of a mix.
 - No ring is much larger than 1,024 frames and all of the route's blocks and latencies.
+- Random changes sound like the plain model, down to which frames a NaN reaches, and the same in every channel and for any deliveries.
+- After its ramp, or a `reset`, a control gives the bits of a fixed mix.
+- Controls change neither the delay that a route would have without them, nor when its effects get their blocks.
 - The system doesn't have to find any pages of memory while sound is flowing. test/page_faults.stet counts them in a built program, on Linux.
 
-The first three use both tiny blocks and real ones, with hops of up to 4,096 frames. The next three use tiny blocks, and a few fixed series check the least delay at real sizes. Fixed routes also try 128 channels, 300 paths and a hop of 1.
+The first three use both tiny blocks and real ones, with hops of up to 4,096 frames. The next three use tiny blocks, and a few fixed series check the least delay at real sizes. Controls are compared with the model, and their delay is checked, at both sizes, and the rest of their tests use tiny blocks. Fixed routes also try 128 channels, 300 paths and a hop of 1.
