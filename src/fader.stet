@@ -157,7 +157,5 @@ pub proof fn follows_on(
   prove every position in middle.shares.written..end.shares.written {
     (position - start.shares.written) / channels
       == first / channels + (position - middle.shares.written) / channels
-  } by {
-    multiples.divide_apart(first, position - middle.shares.written, channels)
   }
 }
