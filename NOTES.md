@@ -1,11 +1,12 @@
 # Notes
 
 ## Open questions about the spec
-- **Can a control's name be of any plain type?** It's taken to have the type of the route's ids, since
-  it may equal one. Names are compared, so that type now has to have `==`, even in a route with no
-  controls. Numbers, cases and your own records do. Another package's record with private fields may
-  not, and generic code has to ask for `Plain + Equal`. A second type for names would lift that, but
-  a route with controls would then have to spell out both.
+- **Should a limit mute a block that's still my own input?** If the input is itself too loud or has a
+  NaN, and no effect changes it, a limit would mute it, but rule 2 says that it's heard. Rule 2 is
+  kept. So a block isn't muted or counted if its effect handed it back as it was given, *and* it's
+  still the input, bit for bit (both late by any latency). An effect that changes nothing thus stops
+  what earlier effects ruin, but not what the sound card delivers. To stop that too, rule 2 would
+  need an exception for limits.
 
 ## What must always hold
 1. I get back exactly as many samples as I supplied, whatever the size of the delivery.
@@ -15,10 +16,13 @@
 4. My effect only ever gets whole blocks of its own size, in order, with the overlap it asked for.
 5. Parallel paths arrive together.
 6. Nothing is allocated or freed once sound is flowing, not even a page that the system had put off.
-   That includes making a change, even a refused one, and playing it.
+   That includes making a change, even a refused one, and playing it. It also includes muting a block,
+   and asking for a count.
 7. If I deliver whole frames, my audio callback finishes, and the adapter doesn't panic in it.
 8. A change lands on exactly its frame, however the deliveries around it are divided. None is lost.
-9. The delay never changes, and is what the route would report with fixed mixes and no bypasses.
+9. The delay never changes, and is what the route would report with fixed mixes, no bypasses and no
+   limits.
+10. If an effect with a limit ruins a block, none of that result reaches a later effect or my output.
 
 ## Other rules
 - Overlapping results and parallel paths are added with weights that total one, unless a plain sum
@@ -40,8 +44,8 @@
 - If two effects in a route have the same id, the caller can't tell their blocks apart.
 - A path whose weight is 0 is never heard, even if it carries NaNs. It still runs, and still counts
   toward the delay.
-- Samples aren't clipped or cleaned. A NaN from an effect spoils only the frames of its own block,
-  and whatever later effects make of them.
+- Samples aren't clipped or cleaned, except by a limit. A NaN from an effect with no limit spoils only
+  the frames of its own block, and whatever later effects make of them.
 - After 2^62 samples with no reset, `process` panics, which is the one exception to rule 7. With 64
   channels at 192 kHz, that takes over 10,000 years.
 - A route is refused as too large only if it needs more than 2^48 samples in one ring or of delay.
@@ -50,6 +54,8 @@
 ### Controls
 - A named mix or a bypass may stand anywhere in a route. Two can't share a name, but a name may equal
   an effect's id. Names are compared with `==`, so a NaN names nothing.
+- A control's name has the type of the route's ids, which has to allow comparing them, even in a route
+  with no controls.
 - A bypass mixes its part with the part's own input, lined up. Its effects get all their blocks, at
   the same times, even when they aren't heard.
 - A change belongs to the next frame that's delivered, and starts on that frame as it passes the
@@ -63,3 +69,16 @@
 - An unknown name, a setting for the other kind of control, the wrong count of weights, weights that
   a mix would refuse, or a negative ramp is refused with a reason, and changes nothing.
 - A reset keeps each control's latest setting, and ends its ramp.
+
+### Limits
+- An effect has no limit unless it's given one. A limit is a finite number above 0, and any other is
+  refused with a reason when the adapter is made.
+- If an effect with a limit hands back a block in which any sample is a NaN, or is further from 0 than
+  the limit, all of that block becomes zeros, in every channel. A sample exactly at the limit is fine.
+  The one exception is in the open question above.
+- The zeros are merged, mixed and given to later effects as the result would have been. The effect
+  still gets its next blocks as usual.
+- A limit is on each block as it's handed back. Results that are then added as they are may total more.
+- An id's count is of the blocks that were muted since the start or the last reset, heard or not. A
+  block counts from the delivery that completes it. Effects that share an id share a count, and any
+  other id gives 0.
