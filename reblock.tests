@@ -478,6 +478,7 @@ test "a refusal says what's wrong" {
     (Problem.bad_size(0), "size"),
     (:bad_overlap(9), "overlap"),
     (:bad_latency(-1), "latency"),
+    (:bad_limit(0.0), "limit"),
     (:bad_channels(0), "channel"),
     (:no_paths, "path"),
     (:bad_weights, "weights"),

@@ -42,7 +42,8 @@ pub data Blocks {
   size: Int,
   overlap: Int = 0,  // How much of each block repeats the end of the one before.
   merge: Merge = :crossfade,
-  latency: Int = 0,  // How much the effect itself delays the sound, as one that looks ahead does.
+  latency: Int = 0,    // How much the effect itself delays the sound, as one that looks ahead does.
+  limit: F32? = none,  // A result with a NaN, or a sample further from 0 than this, is muted.
 }
 
 // How the results for overlapping blocks are added together.
@@ -55,6 +56,7 @@ pub type Problem =
   | bad_size(Int)
   | bad_overlap(Int)
   | bad_latency(Int)
+  | bad_limit(F32)
   | bad_channels(Int)
   | no_paths
   | bad_weights
@@ -67,6 +69,7 @@ Problem is Shown {
       :bad_size(size) => "a block's size has to be at least 1, and not {size}"
       :bad_overlap(overlap) => "an overlap has to be from 0 to below the size, and not {overlap}"
       :bad_latency(latency) => "an effect's latency has to be at least 0, and not {latency}"
+      :bad_limit(limit) => "an effect's limit has to be finite and above 0, and not {limit}"
       :bad_channels(count) => "there has to be at least 1 channel, and not {count}"
       :no_paths => "a mix or a sum needs at least one path"
       :bad_weights => "a mix's weights have to be finite, with none below 0 and some above"
@@ -100,6 +103,7 @@ pub fn Blocks.check(self) fails Problem {
   if @size < 1 { fail :bad_size(@size) }
   if not 0 <= @overlap < @size { fail :bad_overlap(@overlap) }
   if @latency < 0 { fail :bad_latency(@latency) }
+  if @limit is some(limit) and not (limit.is_finite() and limit > 0.0) { fail :bad_limit(limit) }
 }
 
 pub fn can_total_one(weights: [F32]) -> Bool {
