@@ -2,6 +2,7 @@
 // A route counts frames, but a plan counts samples, so the steps needn't know about channels.
 
 import ./counts
+import ./limit { Limit }
 import ./mixing
 import ./route { Blocks, Merge, Problem, Route, Switch, can_total_one, is_transparent }
 import ./silence { default_effort, least_silence }
@@ -23,6 +24,7 @@ pub data Stage<Id: Plain> {
   hop: Size,  // How far each block starts after the one before.
   merge: Merge,
   shares: List<F32>,  // For a crossfade.
+  limit: Limit? = none,
 } where 0 < hop <= size
 
 pub fn Stage.overlaps(self) -> Bool { @hop < @size }
@@ -160,7 +162,17 @@ fn Plan.add_stage(edit self, id: Id, blocks: Blocks, from: Size) -> Size fails P
     []
   }
 
-  stage = Stage { id, from: tap, size, hop, merge: blocks.merge, shares }
+  // A limit compares a result with the sound that it was made from, so that has to be kept.
+  var limit: Limit? = none
+  if blocks.limit is some(peak) {
+    limit = Limit {
+      peak,
+      source_shift: @add_tap(from, overlap + latency, backlog: size - 1 + latency).silence,
+      input_shift: @add_tap(0, timing.shift, backlog: timing.delay()).silence,
+    }
+  }
+
+  stage = Stage { id, from: tap, size, hop, merge: blocks.merge, shares, limit }
   @add_step(:stage(stage), Signal {
     timing,
     history: timing.burst,

@@ -60,7 +60,7 @@ pub fn Ring.piece(self, position: Int, count: Size) -> [F32] {
 
 // Fills `out` with the samples from `position` on.
 pub fn Ring.read(self, position: Int, edit out: [F32]) {
-  proved require @written - @history <= position <= @written - out.size
+  proved require @can_read(position, out.size)
   claim every i in 0..out.size { identical(out[i], @sample_at(position + i)) }
 
   first = @piece(position, out.size)
@@ -68,6 +68,25 @@ pub fn Ring.read(self, position: Int, edit out: [F32]) {
   if first.size < out.size {
     out[first.size..].copy_from(@samples[..out.size - first.size])
   }
+}
+
+// Whether the stream has these samples from `position` on, bit for bit.
+pub fn Ring.holds(self, position: Int, samples: [F32]) -> Bool {
+  proved require @can_read(position, samples.size)
+
+  first = @piece(position, samples.size)
+  have_same_bits(first, samples[..first.size])
+    and have_same_bits(@samples[..samples.size - first.size], samples[first.size..])
+}
+
+simd fn have_same_bits(first: [F32], second: [F32]) -> Bool {
+  require first.size == second.size
+
+  for i in 0..first.size {
+    if first[i].bits() != second[i].bits() { return false }
+  }
+
+  true
 }
 
 // Appends samples to the stream.
@@ -130,6 +149,10 @@ fn Ring.index_ahead(self, offset: Size) -> Size {
 
 pub spec fn Ring.has_room(self, history: Int, draft_size: Int) -> Bool {
   @history == history and @samples.size == history + draft_size
+}
+
+pub spec fn Ring.can_read(self, position: Int, count: Int) -> Bool {
+  @written - @history <= position <= @written - count
 }
 
 pub spec fn Ring.draft_size(self) -> Int { @samples.size - @history }

@@ -29,9 +29,14 @@ pub fn run<Id: Plain>(
   }
 
   match step {
-    :stage(stage) if stage.overlaps() =>
-      run_overlapping(stage, ring_at(stage.from, rings), edit out, edit scratch, effects)
-    :stage(stage) => run_in_place(stage, ring_at(stage.from, rings), edit out, effects)
+    :stage(stage) => {
+      source = ring_at(stage.from, rings)
+      if stage.overlaps() {
+        run_overlapping(stage, source, input_ring(rings), edit out, edit scratch, effects)
+      } else {
+        run_in_place(stage, source, input_ring(rings), edit out, effects)
+      }
+    }
     :join(join) =>
       run_join(join, ring_at(join.first, rings), ring_at(join.second, rings), faders, edit out)
   }
@@ -41,6 +46,12 @@ fn ring_at(tap: Tap, rings: [Ring]) -> read Ring {
   proved require tap.signal < rings.size
 
   rings[tap.signal]
+}
+
+fn input_ring(rings: [Ring]) -> read Ring {
+  proved require not rings.is_empty()
+
+  rings[0]
 }
 
 fn shares_at(at: Size, faders: [Fader]) -> read Ring {
@@ -63,6 +74,7 @@ fn hand_over<Id: Plain>(stage: Stage<Id>, edit block: [F32], effects: fn(Id, edi
 fn run_in_place<Id: Plain>(
   stage: Stage<Id>,
   source: Ring,
+  input: Ring,
   edit out: Ring,
   effects: fn(Id, edit [F32]),
 ) {
@@ -81,6 +93,7 @@ fn run_in_place<Id: Plain>(
     edit block = out.next_block(stage.size)
     source.read(position, edit block)
     hand_over(stage, edit block, effects)
+    if stage.limit is some(limit) { limit.enforce(edit block, position, source, input) }
     out.advance(stage.size)
   }
 }
@@ -88,6 +101,7 @@ fn run_in_place<Id: Plain>(
 fn run_overlapping<Id: Plain>(
   stage: Stage<Id>,
   source: Ring,
+  input: Ring,
   edit out: Ring,
   edit scratch: [F32],
   effects: fn(Id, edit [F32]),
@@ -109,6 +123,7 @@ fn run_overlapping<Id: Plain>(
 
     source.read(out.written - stage.from.silence, edit block)
     hand_over(stage, edit block, effects)
+    if stage.limit is some(limit) { limit.enforce(edit block, out.written, source, input) }
     overlap_add(block, stage.hop, stage.merge, stage.shares, edit out)
   }
 }

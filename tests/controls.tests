@@ -3,7 +3,7 @@
 import random
 import reblock { Adapter, Blocks, Refusal, Route, Switch }
 
-import ./helpers { bits, delayed, effect, ramp }
+import ./helpers { Host, bits, delayed, effect, ones, ramp }
 import ./rigs
 
 const knob_name = 100
@@ -55,31 +55,6 @@ test "a bypass doesn't make later blocks wait, even after odd sizes" {
   large = effect(0, 4096)
   expect Adapter<Int>.new(:series([odd, :bypass(1, :active, large), large])).delay() == 6556
 }
-
-// Plays an input a part at a time, and keeps the output.
-type Host {
-  adapter: Adapter<Int>,
-  input: List<F32>,
-  is_frame_by_frame: Bool,
-  output: List<F32> = [],
-}
-
-// A test that uses this runs twice: with its deliveries whole, and split into single frames.
-fn Host.new(route: Route<Int>, input: [F32], channels: Int = 1) -> Host {
-  Host { adapter: Adapter.new(route, channels), input, is_frame_by_frame: each(false, true) }
-}
-
-fn Host.deliver(edit self, frames: Size, effects: fn(Int, edit [F32])) {
-  size = @adapter.channels() * if @is_frame_by_frame { 1 } else { frames }
-  end = @output.size + frames * @adapter.channels()
-  while @output.size < end {
-    var samples = copy @input[@output.size..@output.size + size]
-    @adapter.process(edit samples, effects)
-    @output.extend(samples)
-  }
-}
-
-fn ones(size: Size) -> List<F32> { List.filled(size, F32(1)) }
 
 // The knob's effect writes zeros, and the others change nothing.
 fn mute(id: Int, edit block: [F32]) {

@@ -2,10 +2,129 @@
 
 import reblock { Adapter, Blocks, Route }
 
+import ./helpers { Host, bits, delayed, effect, ones, ramp }
+import ./rigs
+
 fn limited(id: Int, size: Int, limit: F32) -> Route<Int> { :effect(id, Blocks { size, limit }) }
 
 test "a limit has to be finite and above 0" {
   bad = each(F32(0), -0.0, -1.0, F32.nan(), F32.infinity(), -F32.infinity())
   expect Adapter.new(limited(0, 2, bad)) fails :bad_limit(_)
   expect Adapter.new(limited(0, 2, each(F32(1e-45), 1.0, F32.max_value()))) succeeds
+}
+
+fn scale(edit block: [F32], gain: F32) {
+  for edit sample in block { sample *= gain }
+}
+
+test "a block that's too loud is muted, and one at the limit isn't" {
+  var host = Host.new(limited(0, 2, 10.0), [1.0, 2.0, 5.0, -5.0, 1.0, -6.0, 3.0, 4.0, 0.0])
+  host.deliver(9, (_, edit block) => scale(edit block, 2.0))
+  expect host.adapter.delay() == 1
+  expect host.output == [0.0, 2.0, 4.0, 10.0, -10.0, 0.0, 0.0, 6.0, 8.0]
+}
+
+// Plays seven stereo frames, and spoils the very last sample of the second block.
+fn with_one_bad_sample(route: Route<Int>, bad: F32) -> Host {
+  var host = Host.new(route, ramp(7).flat_map(sample => [sample, -sample].list()), channels: 2)
+  var blocks = 0
+  host.deliver(7, (_, edit block) => {
+    blocks += 1
+    if blocks == 2 { block[3] = bad }
+  })
+
+  host
+}
+
+test "one bad sample mutes its whole block, in every channel" {
+  bad = each(F32.nan(), F32.infinity(), -F32.infinity())
+  host = with_one_bad_sample(limited(0, 2, 10.0), bad)
+  expect bits(host.output)
+    == bits([0.0, 0.0, 1.0, -1.0, 2.0, -2.0, 0.0, 0.0, 0.0, 0.0, 5.0, -5.0, 6.0, -6.0])
+}
+
+test "with no limit, a bad sample is heard" {
+  host = with_one_bad_sample(effect(0, 2), F32.nan())
+  expect bits(host.output[6..10]) == bits([3.0, -3.0, 4.0, F32.nan()])
+}
+
+test "a muted block is crossfaded, and the next block overlaps the input as usual" {
+  var host = Host.new(:effect(0, Blocks { size: 4, overlap: 2, limit: 2.0 }), ones(12))
+  var given = List<List<F32>>()
+  host.deliver(12, (_, edit block) => {
+    given.push(copy block)
+    if given.size == 3 { block.fill(F32.nan()) }
+  })
+
+  expect host.adapter.delay() == 3 and given[3] == ones(4)
+  expected = [F32(0), 0.0, 0.0, 1.0, 1.0, 0.853553, 0.146447, 0.146447, 0.853553, 1.0, 1.0, 1.0]
+  for at, sample in host.output { expect sample.is_near(expected[at], 1e-6) }
+}
+
+test "a later effect is given the zeros" {
+  var host = Host.new(:series([limited(0, 2, 10.0), effect(1, 3)]), ones(12))
+  var blocks = 0, total = F32(0)
+  host.deliver(12, (id, edit block) => {
+    if id == 0 {
+      blocks += 1
+      if blocks == 2 { block.fill(F32.infinity()) }
+    } else {
+      for edit sample in block {
+        total += sample
+        sample = total
+      }
+    }
+  })
+
+  expect host.adapter.delay() == 3
+  expect host.output == [0.0, 0.0, 0.0, 1.0, 2.0, 2.0, 2.0, 3.0, 4.0, 5.0, 6.0, 7.0]
+}
+
+test "other paths play on" {
+  broken = limited(0, 2, 2.0)
+  (route, level) = each(
+    (Route<Int>.mix([(broken, 1.0), (:dry, 1.0)]), F32(0.5)),
+    (:bypass(1, :bypassed, broken), 1.0),
+  )
+  var host = Host.new(route, ones(5))
+  host.deliver(5, (_, edit block) => block.fill(100.0))
+  expect host.output == [0.0, level, level, level, level]
+}
+
+test "effects that share an id are each muted" {
+  var host = Host.new(:mix([(limited(7, 2, 2.0), 1.0), (limited(7, 3, 2.0), 1.0)]), ones(6))
+  host.deliver(6, (_, edit block) => block.fill(100.0))
+  expect host.output == [0.0, 0.0, 0.0, 0.0, 0.0, 0.0]
+}
+
+// The tests below are of where a limit meets the rule that unchanged blocks give back the input.
+
+test "effects that change nothing give the input, even if it's past their limits" {
+  overlapping: Route<Int> = :effect(1, Blocks { size: 7, overlap: 5, limit: 0.01 })
+  input = rigs.odd_floats.repeat(4)
+  var host = Host.new(:series([limited(0, 3, 0.01), overlapping]), input)
+  host.deliver(input.size, (_, _) => {})
+  expect bits(host.output) == bits(delayed(input, host.adapter.delay()))
+}
+
+test "a loud input is muted if the effect changes any bit of its block" {
+  var host = Host.new(limited(0, 2, 10.0), [100.0, 0.0, 100.0, -0.0, 0.0])
+  host.deliver(5, (_, edit block) => block[1] = 0.0)
+  expect host.output == [0.0, 100.0, 0.0, 0.0, 0.0]
+}
+
+test "an effect that changes nothing still mutes what an earlier one ruined" {
+  var host = Host.new(:series([effect(0, 2), limited(1, 2, 10.0)]), ramp(5))
+  gain = each(F32(4), 100.0, F32.nan())
+  host.deliver(5, (id, edit block) => {
+    if id == 0 and block[0] == 3.0 { scale(edit block, gain) }
+  })
+
+  expect host.output == [0.0, 1.0, 2.0, 0.0, 0.0]
+}
+
+test "an effect that brings a loud input back is muted" {
+  var host = Host.new(:series([effect(0, 2), limited(1, 2, 3.0)]), ramp(5))
+  host.deliver(5, (id, edit block) => scale(edit block, if id == 0 { 0.5 } else { 2.0 }))
+  expect host.output == [0.0, 1.0, 2.0, 0.0, 0.0]
 }

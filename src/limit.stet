@@ -1,0 +1,31 @@
+// Mutes an effect's result if it has blown up.
+
+import ./ring { Ring }
+
+pub data Limit {
+  peak: F32,
+  // How much further on a sound is in the results than in what they're made from.
+  source_shift: Size,
+  input_shift: Size,  // The same, from the host's input.
+}
+
+// Mutes a result that starts at `position` in its stream, if it's ruined. `source` holds what its
+// effect was given, and `input` what the host delivered.
+pub fn Limit.enforce(self, edit block: [F32], position: Int, source: Ring, input: Ring) {
+  proved require @can_compare(position, block.size, source, input)
+
+  if is_within(block, @peak) { return }
+
+  // Effects that change nothing have to give back the input, however loud or odd that is.
+  is_untouched =
+    source.holds(position - @source_shift, block) and input.holds(position - @input_shift, block)
+  if not is_untouched { block.fill(0.0) }
+}
+
+// A NaN isn't within any limit, since it fails every comparison.
+simd fn is_within(block: [F32], peak: F32) -> Bool { block.all(sample => sample.abs() <= peak) }
+
+// Whether both rings still have the sound that a result was made from.
+pub spec fn Limit.can_compare(self, position: Int, size: Int, source: Ring, input: Ring) -> Bool {
+  source.can_read(position - @source_shift, size) and input.can_read(position - @input_shift, size)
+}
