@@ -28,11 +28,15 @@ const default_pass_frames = 1024
 
 pub type Adapter<Id: Plain> {
   plan: Plan<Id>,
-  rings: List<Ring>,            // One for each of the plan's signals.
-  faders: List<Fader>,          // One for each join of a control.
-  scratch: List<F32>,           // Holds an overlapping block while an effect works on it.
+  rings: List<Ring>,  // One for each of the plan's signals.
+  faders: List<Fader>,  // One for each join of a control.
+  muted: List<Int>,  // How many blocks each step has muted since the start or the last reset.
+  scratch: List<F32>,  // Holds an overlapping block while an effect works on it.
   input: ProofOnly<List<F32>>,  // All that has been delivered since the start or the last reset.
-} where rings.size == plan.steps.size + 1 and plan.output.signal < rings.size
+}
+  where rings.size == plan.steps.size + 1
+    and plan.output.signal < rings.size
+    and muted.size == plan.steps.size
   claim @plan.never_runs_short() and @plan.fits_scratch(@scratch.size)
   claim flow.are_rings_for(@plan, @rings) and is_multiple(@rings[0].written, @plan.channels)
   claim flow.have_caught_up(@plan, @rings, 0, @rings.size, @rings[0].written)
@@ -62,9 +66,10 @@ fn Adapter.with_passes<Id: Plain + Equal>(
   plan = Plan.new(route, channels, pass_frames)
   rings = plan.signals.map(signal => Ring.new(signal.history, signal.draft_size))
   faders = new_faders(plan)
+  muted = List.filled_by(plan.steps.size, _ => 0)  // `List.filled` could put off its pages.
   scratch = new_buffer(plan.scratch_size())
   proof flow.start_caught_up(plan, rings)
-  Adapter { plan, rings, faders, scratch, input: proof_only([]) }
+  Adapter { plan, rings, faders, muted, scratch, input: proof_only([]) }
 }
 
 // The number of samples in a frame. Deliveries and blocks have them interleaved.
@@ -178,8 +183,24 @@ fn Adapter.change<Id: Plain + Equal>(
   start_ramp(edit @faders[control.first_fader..control.faders_end()], weights, ramp)
 }
 
-// Forgets the sound that's held, as a host needs after a seek. Each control goes straight to its
-// latest setting. The effects' own state is left to the caller.
+// How many blocks have been muted for the effects with this id, since the start or the last reset.
+// Any number of effects may share an id, so the total is wider than their own counts.
+pub fn Adapter.muted_blocks<Id: Plain + Equal>(self, id: Id) -> i128 {
+  claim never allocates
+  claim never frees
+  claim never panics
+  claim terminates
+
+  var total = i128(0)
+  for at, step in @plan.steps {
+    if step is :stage(stage) and stage.id == id { total += @muted[at] }
+  }
+
+  total
+}
+
+// Forgets the sound that's held and the counts of muted blocks, as a host needs after a seek. Each
+// control goes straight to its latest setting. The effects' own state is left to the caller.
 pub fn Adapter.reset(edit self) {
   claim @delay() == (old self).delay() and @channels() == (old self).channels()
   claim @heard().is_empty() and if (old self).is_delay_line() { @is_delay_line() } else { true }
@@ -190,6 +211,7 @@ pub fn Adapter.reset(edit self) {
 
   for edit ring in @rings { ring.clear() }
   for edit fader in @faders { fader.reset() }
+  @muted.fill(0)
   @input = proof_only([])
   proof flow.start_caught_up(@plan, @rings)
 }
@@ -229,7 +251,15 @@ fn Adapter.run_pass(edit self, edit samples: [F32], effects: fn(Id, edit [F32]))
     }
 
     spec earlier = @rings
-    steps.run(step, @rings[..at + 1], @faders, edit @rings[at + 1], edit @scratch, effects)
+    steps.run(
+      step,
+      @rings[..at + 1],
+      @faders,
+      edit @rings[at + 1],
+      edit @muted[at],
+      edit @scratch,
+      effects,
+    )
     proof if is_plain {
       sound.step_has_passed_on(@plan, earlier, @rings[at + 1], @scratch.size, at, @input)
     }

@@ -9,17 +9,20 @@ pub data Limit {
   input_shift: Size,  // The same, from the host's input.
 }
 
-// Mutes a result that starts at `position` in its stream, if it's ruined. `source` holds what its
-// effect was given, and `input` what the host delivered.
-pub fn Limit.enforce(self, edit block: [F32], position: Int, source: Ring, input: Ring) {
+// Mutes a result that starts at `position` in its stream, if it's ruined, and returns whether it
+// did. `source` holds what its effect was given, and `input` what the host delivered.
+pub fn Limit.enforce(self, edit block: [F32], position: Int, source: Ring, input: Ring) -> Bool {
   proved require @can_compare(position, block.size, source, input)
 
-  if is_within(block, @peak) { return }
+  if is_within(block, @peak) { return false }
 
   // Effects that change nothing have to give back the input, however loud or odd that is.
   is_untouched =
     source.holds(position - @source_shift, block) and input.holds(position - @input_shift, block)
-  if not is_untouched { block.fill(0.0) }
+  if is_untouched { return false }
+
+  block.fill(0.0)
+  true
 }
 
 // A NaN isn't within any limit, since it fails every comparison.

@@ -1,5 +1,5 @@
-// Runs a plan's steps while sound is flowing. A step keeps no state of its own, since the count of
-// samples that it has written also says how far it has read.
+// Runs a plan's steps while sound is flowing. A step keeps no position of its own, since the count
+// of samples that it has written also says how far it has read.
 //
 // `must only panic explicitly` can't use claims in a function that takes `effects`. So those leave
 // their indexes to helpers, whose callers prove what's needed.
@@ -12,12 +12,14 @@ import ./route { Merge }
 import ./timing { whole_hops }
 import ./wiring { is_multiple, reads_before }
 
-// Writes to `out` all that can be finished from what's in the earlier rings.
+// Writes to `out` all that can be finished from what's in the earlier rings, and counts the blocks
+// that are muted on the way.
 pub fn run<Id: Plain>(
   step: Step<Id>,
   rings: [Ring],
   faders: [Fader],
   edit out: Ring,
+  edit muted: Int,
   edit scratch: [F32],
   effects: fn(Id, edit [F32]),
 ) {
@@ -32,9 +34,17 @@ pub fn run<Id: Plain>(
     :stage(stage) => {
       source = ring_at(stage.from, rings)
       if stage.overlaps() {
-        run_overlapping(stage, source, input_ring(rings), edit out, edit scratch, effects)
+        run_overlapping(
+          stage,
+          source,
+          input_ring(rings),
+          edit out,
+          edit muted,
+          edit scratch,
+          effects,
+        )
       } else {
-        run_in_place(stage, source, input_ring(rings), edit out, effects)
+        run_in_place(stage, source, input_ring(rings), edit out, edit muted, effects)
       }
     }
     :join(join) =>
@@ -70,12 +80,27 @@ fn hand_over<Id: Plain>(stage: Stage<Id>, edit block: [F32], effects: fn(Id, edi
   effects(stage.id, edit block)
 }
 
+// Every result comes back through here.
+fn keep_to_limit<Id: Plain>(
+  stage: Stage<Id>,
+  edit block: [F32],
+  position: Int,
+  source: Ring,
+  input: Ring,
+  edit muted: Int,
+) {
+  if stage.limit is some(limit) and limit.enforce(edit block, position, source, input) {
+    muted += 1
+  }
+}
+
 // With nothing to merge, the effect can work directly in the next ring, which saves a copy.
 fn run_in_place<Id: Plain>(
   stage: Stage<Id>,
   source: Ring,
   input: Ring,
   edit out: Ring,
+  edit muted: Int,
   effects: fn(Id, edit [F32]),
 ) {
   proved require stage.hop == stage.size, can_run_stage(stage, source, out)
@@ -93,7 +118,7 @@ fn run_in_place<Id: Plain>(
     edit block = out.next_block(stage.size)
     source.read(position, edit block)
     hand_over(stage, edit block, effects)
-    if stage.limit is some(limit) { limit.enforce(edit block, position, source, input) }
+    keep_to_limit(stage, edit block, position, source, input, edit muted)
     out.advance(stage.size)
   }
 }
@@ -103,6 +128,7 @@ fn run_overlapping<Id: Plain>(
   source: Ring,
   input: Ring,
   edit out: Ring,
+  edit muted: Int,
   edit scratch: [F32],
   effects: fn(Id, edit [F32]),
 ) {
@@ -123,7 +149,7 @@ fn run_overlapping<Id: Plain>(
 
     source.read(out.written - stage.from.silence, edit block)
     hand_over(stage, edit block, effects)
-    if stage.limit is some(limit) { limit.enforce(edit block, out.written, source, input) }
+    keep_to_limit(stage, edit block, out.written, source, input, edit muted)
     overlap_add(block, stage.hop, stage.merge, stage.shares, edit out)
   }
 }

@@ -20,7 +20,7 @@ fn scale(edit block: [F32], gain: F32) {
 test "a block that's too loud is muted, and one at the limit isn't" {
   var host = Host.new(limited(0, 2, 10.0), [1.0, 2.0, 5.0, -5.0, 1.0, -6.0, 3.0, 4.0, 0.0])
   host.deliver(9, (_, edit block) => scale(edit block, 2.0))
-  expect host.adapter.delay() == 1
+  expect host.adapter.delay() == 1 and host.adapter.muted_blocks(0) == 1
   expect host.output == [0.0, 2.0, 4.0, 10.0, -10.0, 0.0, 0.0, 6.0, 8.0]
 }
 
@@ -41,11 +41,13 @@ test "one bad sample mutes its whole block, in every channel" {
   host = with_one_bad_sample(limited(0, 2, 10.0), bad)
   expect bits(host.output)
     == bits([0.0, 0.0, 1.0, -1.0, 2.0, -2.0, 0.0, 0.0, 0.0, 0.0, 5.0, -5.0, 6.0, -6.0])
+  expect host.adapter.muted_blocks(0) == 1
 }
 
 test "with no limit, a bad sample is heard" {
   host = with_one_bad_sample(effect(0, 2), F32.nan())
   expect bits(host.output[6..10]) == bits([3.0, -3.0, 4.0, F32.nan()])
+  expect host.adapter.muted_blocks(0) == 0
 }
 
 test "a muted block is crossfaded, and the next block overlaps the input as usual" {
@@ -56,7 +58,7 @@ test "a muted block is crossfaded, and the next block overlaps the input as usua
     if given.size == 3 { block.fill(F32.nan()) }
   })
 
-  expect host.adapter.delay() == 3 and given[3] == ones(4)
+  expect host.adapter.delay() == 3 and given[3] == ones(4) and host.adapter.muted_blocks(0) == 1
   expected = [F32(0), 0.0, 0.0, 1.0, 1.0, 0.853553, 0.146447, 0.146447, 0.853553, 1.0, 1.0, 1.0]
   for at, sample in host.output { expect sample.is_near(expected[at], 1e-6) }
 }
@@ -78,9 +80,10 @@ test "a later effect is given the zeros" {
 
   expect host.adapter.delay() == 3
   expect host.output == [0.0, 0.0, 0.0, 1.0, 2.0, 2.0, 2.0, 3.0, 4.0, 5.0, 6.0, 7.0]
+  expect host.adapter.muted_blocks(0) == 1 and host.adapter.muted_blocks(1) == 0
 }
 
-test "other paths play on" {
+test "other paths play on, and a block counts until a reset, even if it isn't heard" {
   broken = limited(0, 2, 2.0)
   (route, level) = each(
     (Route<Int>.mix([(broken, 1.0), (:dry, 1.0)]), F32(0.5)),
@@ -88,13 +91,26 @@ test "other paths play on" {
   )
   var host = Host.new(route, ones(5))
   host.deliver(5, (_, edit block) => block.fill(100.0))
-  expect host.output == [0.0, level, level, level, level]
+  expect host.output == [0.0, level, level, level, level] and host.adapter.muted_blocks(0) == 2
+
+  host.adapter.reset()
+  expect host.adapter.muted_blocks(0) == 0
 }
 
-test "effects that share an id are each muted" {
+test "effects that share an id share a count" {
   var host = Host.new(:mix([(limited(7, 2, 2.0), 1.0), (limited(7, 3, 2.0), 1.0)]), ones(6))
   host.deliver(6, (_, edit block) => block.fill(100.0))
   expect host.output == [0.0, 0.0, 0.0, 0.0, 0.0, 0.0]
+  expect host.adapter.muted_blocks(7) == 5 and host.adapter.muted_blocks(0) == 0
+}
+
+test "a block counts from the delivery that completes it, which may be before it's heard" {
+  late: Route<Int> = :effect(1, Blocks { size: 1, latency: 50 })
+  var host = Host.new(:series([limited(0, 3, 2.0), late]), ones(7))
+  for count in [0, 0, 1, 1, 1, 2, 2] {
+    host.deliver(1, (_, edit block) => block.fill(100.0))
+    expect host.adapter.muted_blocks(0) == count
+  }
 }
 
 // The tests below are of where a limit meets the rule that unchanged blocks give back the input.
@@ -105,12 +121,13 @@ test "effects that change nothing give the input, even if it's past their limits
   var host = Host.new(:series([limited(0, 3, 0.01), overlapping]), input)
   host.deliver(input.size, (_, _) => {})
   expect bits(host.output) == bits(delayed(input, host.adapter.delay()))
+  expect host.adapter.muted_blocks(0) == 0 and host.adapter.muted_blocks(1) == 0
 }
 
 test "a loud input is muted if the effect changes any bit of its block" {
   var host = Host.new(limited(0, 2, 10.0), [100.0, 0.0, 100.0, -0.0, 0.0])
   host.deliver(5, (_, edit block) => block[1] = 0.0)
-  expect host.output == [0.0, 100.0, 0.0, 0.0, 0.0]
+  expect host.output == [0.0, 100.0, 0.0, 0.0, 0.0] and host.adapter.muted_blocks(0) == 1
 }
 
 test "an effect that changes nothing still mutes what an earlier one ruined" {
@@ -120,11 +137,11 @@ test "an effect that changes nothing still mutes what an earlier one ruined" {
     if id == 0 and block[0] == 3.0 { scale(edit block, gain) }
   })
 
-  expect host.output == [0.0, 1.0, 2.0, 0.0, 0.0]
+  expect host.output == [0.0, 1.0, 2.0, 0.0, 0.0] and host.adapter.muted_blocks(1) == 1
 }
 
 test "an effect that brings a loud input back is muted" {
   var host = Host.new(:series([effect(0, 2), limited(1, 2, 3.0)]), ramp(5))
   host.deliver(5, (id, edit block) => scale(edit block, if id == 0 { 0.5 } else { 2.0 }))
-  expect host.output == [0.0, 1.0, 2.0, 0.0, 0.0]
+  expect host.output == [0.0, 1.0, 2.0, 0.0, 0.0] and host.adapter.muted_blocks(1) == 1
 }
