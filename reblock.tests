@@ -256,7 +256,7 @@ test "any route sounds like the plain model" (seed: u64) {
 
 fn expect_like_model(route: Route<Int>, delay: Size, input: [F32], output: [F32]) {
   silence = List.filled(delay - model.shift(route), 0.0)
-  expected = silence + model.render(route, input.map(sample => F64(sample)), scramble, [])
+  expected = silence + model.play(route, input, scramble).0
 
   // The model rounds less often, so allow for rounding at the level of the loudest sample.
   var peak = 1.0
@@ -462,7 +462,8 @@ test "only the ratios of a mix's weights matter, however large or small they are
 test "no buffer is much larger than a pass and all of the route's blocks" (seed: u64) {
   var rng = random.new(seed)
   rig = rigs.random_rig(edit rng, has_plain_sums: true, scale: each(rigs.Scale.all))
-  adapter = Adapter.new(rig.route)
+  limits = rigs.random_limits(edit rng, rig, [1.0])
+  adapter = Adapter.new(each(rig.route, rigs.with_limits(rig.route, limits)))
 
   // A ring holds what's waiting and what a pass sets free, and has room for one more block.
   held = rig.effects.sum(blocks => blocks.size + blocks.latency)
@@ -535,23 +536,25 @@ test "unchanged blocks give the input, whatever is done to the controls" (seed: 
   channels = rng.below(3) + 1
   var adapter = Adapter.with_passes(show.route, rng.below(show.frames / 8) + 1, channels)
   input = rigs.odd_noise(edit rng, show.frames * channels)
+  expect_show_only_delayed(edit adapter, show, input, rigs.random_deliveries(edit rng))
+}
+
+fn expect_show_only_delayed(
+  edit adapter: Adapter<Int>,
+  show: Show,
+  input: [F32],
+  deliveries: [Size],
+) {
+  channels = adapter.channels()
 
   // Each effect only delays the sound, by the latency that it declared.
   effects = show.rig.effects
   var heard =
     effects.map(blocks => List.filled((blocks.overlap + blocks.latency) * channels, F32(0)))
-  output = perform(
-    edit adapter,
-    input,
-    show.changes,
-    rigs.random_deliveries(edit rng),
-    (id, edit block) => {
-      heard[id].extend(block[effects[id].overlap * channels..])
-      block.copy_from(
-        heard[id].last_items(block.size + effects[id].latency * channels)[..block.size]
-      )
-    },
-  )
+  output = perform(edit adapter, input, show.changes, deliveries, (id, edit block) => {
+    heard[id].extend(block[effects[id].overlap * channels..])
+    block.copy_from(heard[id].last_items(block.size + effects[id].latency * channels)[..block.size])
+  })
 
   expect bits(output) == bits(delayed(input, adapter.delay() * channels))
 }
@@ -564,7 +567,11 @@ fn expect_show_like_model(
   effects: fn(Int, edit [F32]),
 ) {
   output = perform(edit adapter, input, show.changes, deliveries, effects)
-  sound = model.render(show.route, input.map(sample => F64(sample)), effects, show.changes)
+  (sound, muted) = model.play(show.route, input, effects, show.changes)
+  for id in 0..=show.rig.effects.size {
+    expect adapter.muted_blocks(id) == muted.count(each => each == id)
+  }
+
   expected = List.filled(adapter.delay() - model.shift(show.route), 0.0) + sound
   peak = expected.filter(sample => not sample.is_nan()).map(sample => sample.abs()).max() else 0.0
   for at, sample in output {
@@ -707,4 +714,73 @@ test "a control keeps no more shares than a pass and all of the route's blocks" 
   adapter = Adapter.new(rigs.random_panel(edit rng, rig.route).route)
   expect adapter.faders.all(fader => fader.shares.history <= default_pass_frames + held)
   expect Adapter.new(rig.route).faders.is_empty()
+}
+
+test "unchanged blocks give the input with the same delay, whatever their limits" (seed: u64) {
+  var rng = random.new(seed)
+  show = random_show(edit rng, has_plain_sums: false, scale: each(rigs.Scale.all))
+  route = rigs.with_limits(show.route, rigs.random_limits(edit rng, show.rig, [0.01, 0.9]))
+  channels = rng.below(3) + 1
+  var adapter = Adapter.with_passes(route, rng.below(show.frames / 8) + 1, channels)
+  input = rigs.odd_noise(edit rng, show.frames * channels)
+  expect_show_only_delayed(edit adapter, show, input, rigs.random_deliveries(edit rng))
+  expect adapter.delay() == Adapter.new(show.route, channels).delay()
+  for id in 0..show.rig.effects.size { expect adapter.muted_blocks(id) == 0 }
+}
+
+test "any limits sound like the plain model, and count the same blocks" (seed: u64) {
+  var rng = random.new(seed)
+  show = random_show(edit rng, has_plain_sums: true)
+
+  // The model rounds differently, so these limits are far from any sample.
+  limits = rigs.random_limits(edit rng, show.rig, [1e-30, 1e30])
+  limited = Show { ..show, route: rigs.with_limits(show.route, limits) }
+  var adapter = Adapter.with_passes(limited.route, rng.below(12) + 1)
+  input = rigs.noise(edit rng, show.frames)
+  kinds = List.filled_by(limits.size, _ => rng.below(4))
+  deliveries = rigs.random_deliveries(edit rng)
+  expect_show_like_model(edit adapter, limited, input, deliveries, (id, edit block) => {
+    // Half of the effects change nothing, and a quarter spoil one sample in each block.
+    if kinds[id] == 0 { scramble(id, edit block) }
+    if kinds[id] == 1 { block[id % block.size] = F32.nan() }
+  })
+}
+
+// Changes every block, and blows up in some.
+fn unstable(id: Int, edit block: [F32]) {
+  scramble(id, edit block)
+  choice = Int(block[0].bits() >> 8)
+  if choice % 5 == 0 { block[choice % block.size] = rigs.odd_floats[choice / 5 % 8] }
+}
+
+test "a limit gives the bits and the blocks of an effect that mutes itself" (seed: u64) {
+  var rng = random.new(seed)
+  show = random_show(edit rng, has_plain_sums: true, scale: each(rigs.Scale.all))
+  limits = rigs.random_limits(edit rng, show.rig, [0.5, 0.75, 2.0, F32.max_value()])
+  channels = rng.below(3) + 1
+  input = rigs.noise(edit rng, show.frames * channels)
+
+  var plain = Adapter.new(show.route, channels), counts = List.filled(limits.size, 0)
+  var expected_blocks = List.filled(limits.size, List<F32>()), blocks = copy expected_blocks
+  expected = perform(edit plain, input, show.changes, [], (id, edit block) => {
+    expected_blocks[id].extend(block)
+    unstable(id, edit block)
+    if limits[id] is some(limit) and not block.all(sample => -limit <= sample <= limit) {
+      block.fill(0.0)
+      counts[id] += 1
+    }
+  })
+
+  route = rigs.with_limits(show.route, limits)
+  var adapter = Adapter.with_passes(route, rng.below(show.frames / 8) + 1, channels)
+  deliveries = rigs.random_deliveries(edit rng)
+  output = perform(edit adapter, input, show.changes, deliveries, (id, edit block) => {
+    blocks[id].extend(block)
+    unstable(id, edit block)
+  })
+
+  expect bits(output) == bits(expected)
+  for id, count in counts {
+    expect adapter.muted_blocks(id) == count and bits(blocks[id]) == bits(expected_blocks[id])
+  }
 }

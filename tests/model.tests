@@ -3,6 +3,7 @@
 import math { pi }
 import reblock { Blocks, Route }
 
+import ./helpers { bits, delayed }
 import ./rigs { Change, Setting }
 
 // How many samples further on a route puts a sound, apart from the silence loaded for the host.
@@ -36,22 +37,36 @@ pub fn finished(route: Route<Int>, supplied: Int) -> Int {
   }
 }
 
-// All the output that a route can finish from this input, which earlier parts have moved on by
-// `offset`.
-pub fn render(
+// What the host did, and the id of the effect for each block that has been muted.
+data Session { delivered: List<F32>, changes: List<Change>, muted: List<Int> = [] }
+
+// All the output that a route can finish from this input, and the ids for its muted blocks.
+pub fn play(
+  route: Route<Int>,
+  input: [F32],
+  effects: fn(Int, edit [F32]),
+  changes: [Change] = [],
+) -> (List<F64>, List<Int>) {
+  var session = Session { delivered: input, changes }
+  output = render(route, input.map(sample => F64(sample)), effects, edit session, 0)
+  (output, session.muted)
+}
+
+// Earlier parts have moved the input on by `offset`.
+fn render(
   route: Route<Int>,
   input: [F64],
   effects: fn(Int, edit [F32]),
-  changes: [Change],
-  offset: Int = 0,
+  edit session: Session,
+  offset: Int,
 ) -> List<F64> {
   match route {
     :dry => copy input
-    :effect(id, blocks) => render_effect(blocks, input, (edit block) => effects(id, edit block))
+    :effect(id, blocks) => render_effect(id, blocks, input, effects, edit session, offset)
     :series(parts) => {
       var sound = copy input, moved = offset
       for part in parts {
-        sound = render(part, sound, effects, changes, moved)
+        sound = render(part, sound, effects, edit session, moved)
         moved += shift(part)
       }
 
@@ -59,26 +74,63 @@ pub fn render(
     }
     :mix(paths) => {
       shares = shares_of(:weights(paths.map(((_, weight)) => weight)))
-      render_paths(paths.map(((path, _)) => path), input, effects, changes, offset, _ => shares)
+      render_paths(
+        paths.map(((path, _)) => path),
+        input,
+        effects,
+        edit session,
+        offset,
+        _ => shares,
+      )
     }
-    :sum(paths) => render_paths(paths, input, effects, changes, offset, _ => paths.map(_ => 1.0))
+    :sum(paths) =>
+      render_paths(paths, input, effects, edit session, offset, _ => paths.map(_ => 1.0))
     :named_mix(name, paths) => {
       start: Setting = :weights(paths.map(((_, weight)) => weight))
-      render_control(name, start, paths.map(((path, _)) => path), input, effects, changes, offset)
+      render_control(
+        name,
+        start,
+        paths.map(((path, _)) => path),
+        input,
+        effects,
+        edit session,
+        offset,
+      )
     }
     :bypass(name, switch, part) =>
-      render_control(name, :switch(switch), [part, :dry], input, effects, changes, offset)
+      render_control(name, :switch(switch), [part, :dry], input, effects, edit session, offset)
   }
 }
 
-fn render_effect(blocks: Blocks, input: [F64], effect: fn(edit [F32])) -> List<F64> {
+fn render_effect(
+  id: Int,
+  blocks: Blocks,
+  input: [F64],
+  effects: fn(Int, edit [F32]),
+  edit session: Session,
+  offset: Int,
+) -> List<F64> {
   hop = blocks.size - blocks.overlap
   weights = weights_of(blocks)
   padded = List.filled(blocks.overlap, 0.0) + input
+
+  // What the results would be if this effect changed nothing, and if none did.
+  as_given = bits(delayed(padded.map(sample => F32(sample)), blocks.latency))
+  as_delivered =
+    bits(List.filled(offset + blocks.overlap + blocks.latency, F32(0)) + session.delivered)
+
   var output = List.filled(padded.size, 0.0), start = 0
   while start + blocks.size <= padded.size {
-    var block = padded[start..start + blocks.size].map(sample => F32(sample))
-    effect(edit block)
+    end = start + blocks.size
+    var block = padded[start..end].map(sample => F32(sample))
+    effects(id, edit block)
+    if blocks.limit is some(limit)
+        and block.any(sample => sample.is_nan() or sample > limit or sample < -limit)
+        and not (bits(block) == as_given[start..end] and bits(block) == as_delivered[start..end]) {
+      block.fill(0.0)
+      session.muted.push(id)
+    }
+
     for at, sample in block { output[start + at] += F64(sample) * weights[at] }
     start += hop
   }
@@ -103,14 +155,15 @@ fn render_paths(
   paths: [Route<Int>],
   input: [F64],
   effects: fn(Int, edit [F32]),
-  changes: [Change],
+  edit session: Session,
   offset: Int,
   gains: fn(Int) -> List<F64>,
 ) -> List<F64> {
   slowest = shift(:sum(paths))
   var output = List.filled(input.size, 0.0)
   for index, path in paths {
-    sound = List.filled(slowest - shift(path), 0.0) + render(path, input, effects, changes, offset)
+    sound =
+      List.filled(slowest - shift(path), 0.0) + render(path, input, effects, edit session, offset)
     output.truncate(sound.size)
     for at, edit sample in output {
       gain = gains(at - offset - slowest)[index]
@@ -127,11 +180,11 @@ fn render_control(
   paths: [Route<Int>],
   input: [F64],
   effects: fn(Int, edit [F32]),
-  changes: [Change],
+  edit session: Session,
   offset: Int,
 ) -> List<F64> {
-  shares = shares_by_frame(start, changes.filter(change => change.name == name), input.size)
-  render_paths(paths, input, effects, changes, offset, frame => {
+  shares = shares_by_frame(start, session.changes.filter(change => change.name == name), input.size)
+  render_paths(paths, input, effects, edit session, offset, frame => {
     if frame < 0 { shares_of(start) } else { shares[frame] }
   })
 }

@@ -65,6 +65,25 @@ fn real_sizes(edit rng: Rng) -> (Int, Int, Int) {
   (hop, overlaps[rng.below(overlaps.size)], rng.below(2) * rng.below(2000))
 }
 
+// A limit for each of a rig's effects, though about one in three has none.
+pub fn random_limits(edit rng: Rng, rig: Rig, choices: [F32]) -> List<F32?> {
+  List.filled_by(rig.effects.size, _ => if rng.below(3) == 0 { none } else { rng.choice(choices) })
+}
+
+// Gives effect number n the limit `limits[n]`.
+pub fn with_limits(route: Route<Int>, limits: [F32?]) -> Route<Int> {
+  match route {
+    :dry => route
+    :effect(id, blocks) => :effect(id, Blocks { ..blocks, limit: limits[id] })
+    :series(parts) => :series(parts.map(part => with_limits(part, limits)))
+    :sum(paths) => :sum(paths.map(path => with_limits(path, limits)))
+    :mix(paths) => :mix(paths.map(((path, weight)) => (with_limits(path, limits), weight)))
+    :named_mix(name, paths) =>
+      :named_mix(name, paths.map(((path, weight)) => (with_limits(path, limits), weight)))
+    :bypass(name, switch, part) => :bypass(name, switch, with_limits(part, limits))
+  }
+}
+
 // What a control is set to.
 pub type Setting = weights(List<F32>) | switch(Switch)
 
