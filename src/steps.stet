@@ -32,7 +32,9 @@ pub fn run<Id: Plain>(
 
   match step {
     :stage(stage) => {
+      // Most short deliveries complete no block, and needn't pay for setting up the loops below.
       source = ring_at(stage.from, rings)
+      if source.written - out.written < stage.hop { return }
       if stage.overlaps() {
         run_overlapping(
           stage,
