@@ -14,6 +14,10 @@ fn with_bypasses() -> Route<Int> {
   :series(List.filled_by(8, at => Route.bypass(at, :active, effect(32 << (at % 4)))))
 }
 
+fn with_limits(limit: F32) -> Route<Int> {
+  :series(List.filled_by(8, at => Route.effect(0, Blocks { size: 32 << (at % 4), limit })))
+}
+
 fn routes() -> List<(Text, Route<Int>)> {
   paths: Route<Int> = :mix([(:dry, 1.0), (effect(2048, 1536), 1.0), (effect(441), 1.0)])
   [
@@ -22,6 +26,8 @@ fn routes() -> List<(Text, Route<Int>)> {
     ("eight in series", :series(List.filled_by(8, at => effect(32 << (at % 4))))),
     ("three paths and two stages", :series([effect(64), paths, effect(480, 240)])),
     ("eight with bypasses", with_bypasses()),
+    ("eight with limits", with_limits(1.0)),
+    ("eight past their limits", with_limits(0.01)),
   ]
 }
 

@@ -9,6 +9,7 @@ const stat_file = "/proc/self/stat"
 
 const knob = 1
 const switch = 2
+const unstable = 3
 
 fn page_faults() -> Int {
   stat = io.read(stat_file)
@@ -40,9 +41,12 @@ fn faults_while_playing(edit adapter: Adapter<Int>) -> Int {
       if round % 2 == 0 { :bypassed } else { :active },
       ramp: 300,
     ) catch _ {}
-    adapter.process(edit samples, (_, _) => {})
+    adapter.process(edit samples, (id, edit block) => {
+      if id == unstable { block[0] = F32.nan() }
+    })
   }
 
+  _ = adapter.muted_blocks(unstable)
   page_faults() - before
 }
 
@@ -54,6 +58,12 @@ fn surround(size: Int) -> Adapter<Int> {
 fn with_controls(part: Route<Int>, channels: Int) -> Adapter<Int> {
   paths: Route<Int> = :named_mix(knob, [(:dry, 1.0), (part, 1.0)])
   Adapter<Int>.new(:bypass(switch, :active, paths), channels)
+}
+
+// The part is followed by so many effects that blow up.
+fn with_limits(part: Route<Int>, count: Size) -> Adapter<Int> {
+  limited: Route<Int> = :effect(unstable, Blocks { size: 16, limit: 1.0 })
+  Adapter<Int>.new(:series([part, :series(List.filled(count, limited))]))
 }
 
 // Sizes run from a few frames to some seconds, since the allocator treats large lists differently.
@@ -85,6 +95,8 @@ fn main() -> u8 {
   var first = surround(64), first_controls = with_controls(:dry, channels: 8)
   _ = faults_while_playing(edit first)
   _ = faults_while_playing(edit first_controls)
+  var first_limits = with_limits(:dry, count: 1)
+  _ = faults_while_playing(edit first_limits)
 
   // All are kept, so that none is given memory that an earlier one has already written.
   var adapters: List<Adapter<Int>> = [surround(65_536)], rng = random.new(1)
@@ -96,6 +108,11 @@ fn main() -> u8 {
   for at in 0..10 {
     route = random_route(edit rng, depth: at % 3)
     adapters.push(with_controls(route, channels: rng.below(4) + 1))
+  }
+
+  adapters.push(with_limits(:dry, count: 20_000))
+  for at in 0..5 {
+    adapters.push(with_limits(random_route(edit rng, depth: at % 3), count: 2))
   }
 
   var failures = 0
