@@ -41,6 +41,7 @@ pub type Adapter<Id: Plain> {
   claim flow.are_rings_for(@plan, @rings) and is_multiple(@rings[0].written, @plan.channels)
   claim flow.have_caught_up(@plan, @rings, 0, @rings.size, @rings[0].written)
   claim are_faders_for(@plan, @faders, @rings[0].written)
+  claim flow.are_counts_for(@muted, @rings)
   claim @input.size == @rings[0].written
 
 // Works out the delay, and allocates all the memory that the adapter will ever use.
@@ -193,6 +194,8 @@ pub fn Adapter.muted_blocks<Id: Plain + Equal>(self, id: Id) -> i128 {
 
   var total = i128(0)
   for at, step in @plan.steps {
+    invariant 0 <= total <= at * max_position
+
     if step is :stage(stage) and stage.id == id { total += @muted[at] }
   }
 
@@ -243,6 +246,7 @@ fn Adapter.run_pass(edit self, edit samples: [F32], effects: fn(Id, edit [F32]))
     invariant flow.are_rings_for(@plan, @rings) and @plan.fits_scratch(@scratch.size)
     invariant flow.have_caught_up(@plan, @rings, 0, at + 1, after)
     invariant flow.have_caught_up(@plan, @rings, at + 1, @rings.size, before)
+    invariant flow.are_counts_for(@muted, @rings)
     invariant if is_plain { all_carry(@plan, @rings, @input) }
 
     proof flow.step_can_run(@plan, @rings, @faders, @scratch.size, at, before, after)

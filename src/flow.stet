@@ -14,6 +14,11 @@ pub spec fn are_rings_for<Id: Plain>(plan: Plan<Id>, rings: [Ring]) -> Bool {
     and every at, step in plan.steps { is_between_blocks(step, rings[at + 1]) }
 }
 
+// No step has muted more blocks than it has written samples, so no count can overflow.
+pub spec fn are_counts_for(muted: [Int], rings: [Ring]) -> Bool {
+  rings.size == muted.size + 1 and every at, count in muted { 0 <= count <= rings[at + 1].written }
+}
+
 // Whether the rings from `start` to `end` have all that can be finished from this many samples.
 pub spec fn have_caught_up<Id: Plain>(
   plan: Plan<Id>,

@@ -13,6 +13,9 @@ pub data Limit {
 // did. `source` holds what its effect was given, and `input` what the host delivered.
 pub fn Limit.enforce(self, edit block: [F32], position: Int, source: Ring, input: Ring) -> Bool {
   proved require @can_compare(position, block.size, source, input)
+  claim if @is_untouched(old block, position, source, input) {
+    not result and identical(block, old block)
+  }
 
   if is_within(block, @peak) { return false }
 
@@ -27,6 +30,17 @@ pub fn Limit.enforce(self, edit block: [F32], position: Int, source: Ring, input
 
 // A NaN isn't within any limit, since it fails every comparison.
 simd fn is_within(block: [F32], peak: F32) -> Bool { block.all(sample => sample.abs() <= peak) }
+
+// Whether a result is both what its effect was given and what the host delivered.
+pub spec fn Limit.is_untouched(
+  self,
+  block: [F32],
+  position: Int,
+  source: Ring,
+  input: Ring,
+) -> Bool {
+  source.has_at(position - @source_shift, block) and input.has_at(position - @input_shift, block)
+}
 
 // Whether both rings still have the sound that a result was made from.
 pub spec fn Limit.can_compare(self, position: Int, size: Int, source: Ring, input: Ring) -> Bool {

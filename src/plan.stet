@@ -69,6 +69,7 @@ pub type Plan<Id: Plain> {
     wiring.fader_fits(step, @signals[at + 1].timing, @fader_histories, @pass_size)
   }
 
+  claim every at, step in @steps { wiring.limit_fits(step, @signals, @signals[at + 1].timing) }
   claim every history in @fader_histories { @pass_size <= history }
   claim every control in @controls {
     control.weights.size > 0 and control.faders_end() <= @fader_histories.size
@@ -302,6 +303,11 @@ fn Plan.add_matched_tap(edit self, from: Size, joined: Timing) -> Tap fails Prob
 // pass. That pass may add a whole burst before the reader gets its turn.
 fn Plan.add_tap(edit self, from: Size, silence: Size, backlog: Size) -> Tap fails Problem {
   proved require from < @signals.size
+  claim if succeeds {
+    result == Tap { signal: from, silence }
+      and @has_only_grown(old self)
+      and @signals[from].history >= backlog + @signals[from].timing.burst
+  }
 
   edit signal = @signals[from]
   needed = checked_samples((backlog + signal.timing.burst).round_up(signal.unit))
@@ -313,6 +319,7 @@ fn Plan.add_step(edit self, take step: Step<Id>, signal: Signal) -> Size fails P
   proved require wiring.fits(step, @signals, signal, @channels)
   proved require wiring.is_sized(signal, @channels)
   proved require wiring.fader_fits(step, signal.timing, @fader_histories, @pass_size)
+  proved require wiring.limit_fits(step, @signals, signal.timing)
   proved require if step is :join(join) and join.is_bypass {
     wiring.leads_to(@steps, join.first.signal, join.second.signal)
   } else {
@@ -376,6 +383,18 @@ spec fn Plan.extends(self, earlier: Plan<Id>, from: Int) -> Bool {
     and (every at, step in earlier.steps { identical(@steps[at], step) })
     and (every at, signal in earlier.signals { @signals[at].timing == signal.timing })
     and every at in earlier.steps.size..@steps.size { wiring.reads_from(@steps[at], from) }
+}
+
+// Whether all that has changed is that some rings reach further back.
+spec fn Plan.has_only_grown(self, earlier: Plan<Id>) -> Bool {
+  @channels == earlier.channels
+    and @pass_size == earlier.pass_size
+    and identical(@steps, earlier.steps)
+    and identical(@fader_histories, earlier.fader_histories)
+    and @signals.size == earlier.signals.size
+    and every at, signal in @signals {
+      signal.timing == earlier.signals[at].timing and signal.history >= earlier.signals[at].history
+    }
 }
 
 // Whether `to` is the newest signal, or else no step was added and it's still `from`.

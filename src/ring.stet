@@ -73,6 +73,7 @@ pub fn Ring.read(self, position: Int, edit out: [F32]) {
 // Whether the stream has these samples from `position` on, bit for bit.
 pub fn Ring.holds(self, position: Int, samples: [F32]) -> Bool {
   proved require @can_read(position, samples.size)
+  claim result == @has_at(position, samples)
 
   first = @piece(position, samples.size)
   have_same_bits(first, samples[..first.size])
@@ -81,6 +82,7 @@ pub fn Ring.holds(self, position: Int, samples: [F32]) -> Bool {
 
 simd fn have_same_bits(first: [F32], second: [F32]) -> Bool {
   require first.size == second.size
+  claim result == every i in 0..first.size { identical(first[i], second[i]) }
 
   for i in 0..first.size {
     if first[i].bits() != second[i].bits() { return false }
@@ -153,6 +155,10 @@ pub spec fn Ring.has_room(self, history: Int, draft_size: Int) -> Bool {
 
 pub spec fn Ring.can_read(self, position: Int, count: Int) -> Bool {
   @written - @history <= position <= @written - count
+}
+
+pub spec fn Ring.has_at(self, position: Int, samples: [F32]) -> Bool {
+  every i in 0..samples.size { identical(samples[i], @sample_at(position + i)) }
 }
 
 pub spec fn Ring.draft_size(self) -> Int { @samples.size - @history }

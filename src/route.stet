@@ -100,6 +100,8 @@ Refusal is Shown {
 }
 
 pub fn Blocks.check(self) fails Problem {
+  claim if succeeds { 0 <= @overlap < @size and @latency >= 0 }
+
   if @size < 1 { fail :bad_size(@size) }
   if not 0 <= @overlap < @size { fail :bad_overlap(@overlap) }
   if @latency < 0 { fail :bad_latency(@latency) }

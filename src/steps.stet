@@ -24,6 +24,8 @@ pub fn run<Id: Plain>(
   effects: fn(Id, edit [F32]),
 ) {
   proved require can_run(step, rings, out, scratch.size), has_shares(step, rings, faders, out)
+  proved require 0 <= muted <= out.written
+  claim 0 <= muted <= out.written
   claim out.is_sized_like(old out) and out.written == ready_count(step, rings)
   claim is_between_blocks(step, out)
   claim if changes_nothing(effects) and can_pass_on(step, rings, old out) {
@@ -91,6 +93,20 @@ fn keep_to_limit<Id: Plain>(
   input: Ring,
   edit muted: Int,
 ) {
+  proved require 0 <= muted < max_position
+  proved require if stage.limit is some(limit) {
+    limit.can_compare(position, block.size, source, input)
+  } else {
+    true
+  }
+
+  claim old muted <= muted <= old muted + 1
+  claim if stage.limit is some(limit) {
+    not limit.is_untouched(old block, position, source, input) or identical(block, old block)
+  } else {
+    identical(block, old block)
+  }
+
   if stage.limit is some(limit) and limit.enforce(edit block, position, source, input) {
     muted += 1
   }
@@ -106,14 +122,18 @@ fn run_in_place<Id: Plain>(
   effects: fn(Id, edit [F32]),
 ) {
   proved require stage.hop == stage.size, can_run_stage(stage, source, out)
+  proved require can_enforce(stage, source, input, out), 0 <= muted <= out.written
+  claim 0 <= muted <= out.written
   claim out.is_sized_like(old out) and out.written == whole_hops(source.written, stage.hop)
   claim stage_is_between_blocks(stage, out)
-  claim if changes_nothing(effects) { has_passed_on(out, old out, source, 0) }
+  claim if changes_nothing(effects) and is_given_input(stage, source, input, old out) {
+    has_passed_on(out, old out, source, 0)
+  }
 
   while source.written - out.written >= stage.size {
     // Each block leaves the rings fit for the next.
     invariant out.is_sized_like(old out) and can_run_stage(stage, source, out)
-    invariant out.written >= old out.written
+    invariant out.written >= old out.written and 0 <= muted <= out.written
     decreases source.written - out.written
 
     position = out.written
@@ -136,9 +156,13 @@ fn run_overlapping<Id: Plain>(
 ) {
   proved require stage.hop < stage.size, can_run_stage(stage, source, out)
   proved require stage.size <= scratch.size
+  proved require can_enforce(stage, source, input, out), 0 <= muted <= out.written
 
-  spec is_plain = changes_nothing(effects) and stage_can_pass_on(stage, source, old out)
+  spec is_plain = changes_nothing(effects)
+    and stage_can_pass_on(stage, source, old out)
+    and is_given_input(stage, source, input, old out)
 
+  claim 0 <= muted <= out.written
   claim if is_plain { has_passed_on(out, old out, source, stage.from.silence) }
   claim out.is_sized_like(old out) and out.written == whole_hops(source.written, stage.hop)
 
@@ -146,7 +170,7 @@ fn run_overlapping<Id: Plain>(
   while source.written - out.written >= stage.hop {
     // Each block leaves the rings fit for the next.
     invariant out.is_sized_like(old out) and can_run_stage(stage, source, out)
-    invariant out.written >= old out.written
+    invariant out.written >= old out.written and 0 <= muted <= out.written
     decreases source.written - out.written
 
     source.read(out.written - stage.from.silence, edit block)
@@ -267,6 +291,7 @@ pub spec fn can_run<Id: Plain>(
 ) -> Bool {
   reads_before(step, rings.size) and match step {
     :stage(stage) => can_run_stage(stage, rings[stage.from.signal], out)
+      and can_enforce(stage, rings[stage.from.signal], rings[0], out)
       and (stage.hop == stage.size or stage.size <= scratch_size)
     :join(join) => can_run_join(join, rings[join.first.signal], rings[join.second.signal], out)
   }
@@ -278,6 +303,15 @@ spec fn can_run_stage<Id: Plain>(stage: Stage<Id>, source: Ring, out: Ring) -> B
     and out.written <= source.written
     and can_merge(stage.size, stage.hop, stage.merge, stage.shares, out)
     and stage_is_between_blocks(stage, out)
+}
+
+// Whether the rings hold all that the stage's limit, if it has one, may compare a result with.
+spec fn can_enforce<Id: Plain>(stage: Stage<Id>, source: Ring, input: Ring, out: Ring) -> Bool {
+  some(limit) = stage.limit else return true
+  stage.from.silence <= limit.source_shift <= limit.input_shift
+    and source.written <= input.written
+    and source.written - source.history <= out.written - limit.source_shift
+    and input.written - input.history <= out.written - limit.input_shift
 }
 
 spec fn can_run_join(join: Join, first: Ring, second: Ring, out: Ring) -> Bool {
@@ -382,17 +416,29 @@ pub spec fn last_tap<Id: Plain>(step: Step<Id>) -> Tap {
   }
 }
 
-// Whether the step would only take means of samples that are the same.
+// Whether the step would only take means of samples that are the same, and mute none of them.
 pub spec fn can_pass_on<Id: Plain>(step: Step<Id>, rings: [Ring], out: Ring) -> Bool {
   reads_before(step, rings.size) and match step {
-    :stage(stage) =>
-      stage.hop == stage.size or stage_can_pass_on(stage, rings[stage.from.signal], out)
+    :stage(stage) => is_given_input(stage, rings[stage.from.signal], rings[0], out)
+      and (stage.hop == stage.size or stage_can_pass_on(stage, rings[stage.from.signal], out))
     :join(join) => join_can_pass_on(join, rings[join.first.signal], rings[join.second.signal], out)
   }
 }
 
 spec fn stage_can_pass_on<Id: Plain>(stage: Stage<Id>, source: Ring, out: Ring) -> Bool {
   stage.merge is :crossfade and has_passed_on(out, out, source, stage.from.silence)
+}
+
+// Whether the stage's limit, if it has one, would find each unchanged block in the input.
+spec fn is_given_input<Id: Plain>(stage: Stage<Id>, source: Ring, input: Ring, out: Ring) -> Bool {
+  some(limit) = stage.limit else return true
+  limit.source_shift == stage.from.silence
+    and every position in out.written - limit.source_shift..source.written {
+      identical(
+        source.sample_at(position),
+        input.sample_at(position + limit.source_shift - limit.input_shift),
+      )
+    }
 }
 
 spec fn join_can_pass_on(join: Join, first: Ring, second: Ring, out: Ring) -> Bool {

@@ -58,6 +58,19 @@ pub spec fn fader_fits<Id: Plain>(
   }
 }
 
+// If the step has a limit, that's lined up with its source and the input, and their rings keep each
+// sample until the limit has used it.
+pub spec fn limit_fits<Id: Plain>(step: Step<Id>, signals: [Signal], out: Timing) -> Bool {
+  :stage(stage) = step else return true
+  some(limit) = stage.limit else return true
+  some(source) = signals.get(stage.from.signal) else return false
+  limit.source_shift >= stage.from.silence
+    and source.timing.shift + limit.source_shift == out.shift
+    and limit.input_shift == out.shift
+    and source.history >= limit.source_shift + stage.hop - 1 + source.timing.burst
+    and signals[0].history >= out.shift + out.lag + signals[0].timing.burst
+}
+
 // The ring has room for all that one pass can write to it.
 pub spec fn is_sized(signal: Signal, channels: Int) -> Bool {
   0 < signal.timing.burst <= signal.history

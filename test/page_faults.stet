@@ -42,7 +42,7 @@ fn faults_while_playing(edit adapter: Adapter<Int>) -> Int {
       ramp: 300,
     ) catch _ {}
     adapter.process(edit samples, (id, edit block) => {
-      if id == unstable { block[0] = F32.nan() }
+      if id == unstable { block.fill(F32.nan()) }
     })
   }
 
