@@ -174,6 +174,7 @@ fn Plan.add_stage(edit self, id: Id, blocks: Blocks, from: Size) -> Size fails P
   }
 
   stage = Stage { id, from: tap, size, hop, merge: blocks.merge, shares, limit }
+  prove is_multiple(hop, @channels) and is_multiple(timing.shift, @channels)
   @add_step(:stage(stage), Signal {
     timing,
     history: timing.burst,

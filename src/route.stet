@@ -101,6 +101,7 @@ Refusal is Shown {
 
 pub fn Blocks.check(self) fails Problem {
   claim if succeeds { 0 <= @overlap < @size and @latency >= 0 }
+  claim if succeeds and @limit is some(limit) { limit.is_finite() and limit > 0.0 }
 
   if @size < 1 { fail :bad_size(@size) }
   if not 0 <= @overlap < @size { fail :bad_overlap(@overlap) }

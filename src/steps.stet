@@ -100,7 +100,10 @@ fn keep_to_limit<Id: Plain>(
     true
   }
 
-  claim old muted <= muted <= old muted + 1
+  claim is_harmless(stage, block, position, input)
+
+  // A block is counted just when it's changed here.
+  claim muted == old muted + if identical(block, old block) { 0 } else { 1 }
   claim if stage.limit is some(limit) {
     not limit.is_untouched(old block, position, source, input) or identical(block, old block)
   } else {
@@ -126,6 +129,14 @@ fn run_in_place<Id: Plain>(
   claim 0 <= muted <= out.written
   claim out.is_sized_like(old out) and out.written == whole_hops(source.written, stage.hop)
   claim stage_is_between_blocks(stage, out)
+
+  // Nothing that the effect has ruined is in the ring that later steps and the host read.
+  claim if stage.limit is some(limit) {
+    every position in max(old out.written, out.written - out.history)..out.written {
+      limit.is_harmless(out.sample_at(position), position, input)
+    }
+  }
+
   claim if changes_nothing(effects) and is_given_input(stage, source, input, old out) {
     has_passed_on(out, old out, source, 0)
   }
@@ -163,6 +174,12 @@ fn run_overlapping<Id: Plain>(
     and is_given_input(stage, source, input, old out)
 
   claim 0 <= muted <= out.written
+
+  // Nothing that the effect has ruined is merged with its other results.
+  claim before overlap_add(merged, _, _, _, ring) {
+    is_harmless(stage, merged, ring.written, input)
+  }
+
   claim if is_plain { has_passed_on(out, old out, source, stage.from.silence) }
   claim out.is_sized_like(old out) and out.written == whole_hops(source.written, stage.hop)
 
@@ -312,6 +329,11 @@ spec fn can_enforce<Id: Plain>(stage: Stage<Id>, source: Ring, input: Ring, out:
     and source.written <= input.written
     and source.written - source.history <= out.written - limit.source_shift
     and input.written - input.history <= out.written - limit.input_shift
+}
+
+spec fn is_harmless<Id: Plain>(stage: Stage<Id>, block: [F32], position: Int, input: Ring) -> Bool {
+  some(limit) = stage.limit else return true
+  every i in 0..block.size { limit.is_harmless(block[i], position + i, input) }
 }
 
 spec fn can_run_join(join: Join, first: Ring, second: Ring, out: Ring) -> Bool {
