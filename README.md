@@ -37,11 +37,12 @@ Samples are `F32`. Sizes and delays count *frames*, which have one sample for ea
 | `delay()` | How many frames late the output is. To hear the end of a sound, deliver that much silence after it. |
 | `set_weights(name, weights, ramp)` | Moves a named mix to new weights over so many frames, or fails with a `Refusal`. |
 | `set_bypass(name, switch, ramp)` | Moves a bypass to `:active` or `:bypassed` in the same way. |
-| `reset()` | Forgets the sound that's held, as after a seek. Each control goes straight to its latest setting. Your effects' state is yours to reset. |
+| `muted_blocks(id)` | How many blocks a limit has muted for that id, since the start or the last reset. |
+| `reset()` | Forgets the sound that's held, as after a seek, and the counts of muted blocks. Each control goes straight to its latest setting. Your effects' state is yours to reset. |
 
 | Route | What it does |
 |-|-|
-| `:effect(id, Blocks { size, overlap, merge, latency })` | Runs an effect. Only `size` is needed. The id is any plain value that has `==`, such as a case or a number. |
+| `:effect(id, Blocks { size, overlap, merge, latency, limit })` | Runs an effect. Only `size` is needed. The id is any plain value that has `==`, such as a case or a number. |
 | `:dry` | Passes the sound on. |
 | `:series([a, b])` | Feeds each part to the next. |
 | `:mix([(a, 0.7), (b, 0.3)])` | Runs paths in parallel, lines them up and mixes them. The weights are scaled to total one. |
@@ -52,6 +53,7 @@ Samples are `F32`. Sizes and delays count *frames*, which have one sample for ea
 - `overlap` is how much of each block repeats the one before. It's always the effect's input that's repeated, and never its result.
 - `merge` says how overlapping results are added. With `:crossfade`, the default, they get Hann weights that total one, for any overlap. With `:add` they're added as they are, for an effect that applies its own window, as a spectral one does.
 - `latency` is how much the effect itself delays the sound. It's counted in `delay()`, and other paths wait for it.
+- `limit` mutes any block in which the effect blows up, as shown below.
 
 With effects that change nothing, the output is the input bit for bit, `delay()` frames later. Only `:sum` and `merge: :add` make it louder. A NaN stays a NaN, though its payload may change.
 
@@ -90,6 +92,32 @@ Make changes in the audio callback, between deliveries, and as many as you like.
 - A change with an unknown name, the wrong kind of control, the wrong count of weights, weights that a mix would refuse or a negative ramp is refused, and changes nothing.
 - A bypass, and each path of a named mix after the first, keeps a share for every sample on its way from the input. So a control late in a long route takes more memory than an early one.
 
+### A limit
+```stet
+import audio/reblock { Adapter, Blocks }
+
+type Effect = filter
+
+fn main() {
+  var adapter = Adapter<Effect>.new(:effect(:filter, Blocks { size: 2, limit: 10.0 }))
+  var samples: List<F32> = [1.0, 2.0, 5.0, -5.0, 1.0, -6.0, 3.0, 4.0, 0.0]
+  adapter.process(edit samples, (_, edit block) => {
+    for edit sample in block { sample *= 2.0 }
+  })
+
+  // The third block came back as 2 and -12.
+  Console.print("{samples}")                        // [0, 2, 4, 10, -10, 0, 0, 6, 8]
+  Console.print("{adapter.muted_blocks(:filter)}")  // 1
+}
+```
+
+If an effect with a limit hands back a block with a NaN, or with a sample that's further from 0 than the limit, the whole block becomes zeros, in every channel. Those are merged, mixed and given to later effects in its place, so the fault is only a gap. The effect still gets its next blocks, and it's up to you to restart it when its count goes up.
+
+- A limit is finite and above 0, or `Adapter.new` fails. It adds no delay.
+- A block counts even if it isn't heard. Effects that share an id share a count, and any other id gives 0. The count is an `i128`, so that no total can overflow.
+- **A limit doesn't clean your input.** Effects that change nothing always give it back, so a block isn't muted if its effect left it alone and it's still the input, bit for bit. What an earlier effect has ruined *is* muted.
+- To tell those apart, the adapter keeps the input until it has passed the last effect with a limit.
+
 demo/main.stet is a stereo program to start from, with a knob, a bypass and a callback that's proved not to allocate.
 
 ## Speed
@@ -102,17 +130,19 @@ bench/main.stet plays an hour of 48 kHz stereo, and can be built with `stet buil
 | Eight effects in series | 0.4 | 1.3 |
 | Three paths between two effects | 0.7 | 1.7 |
 
-Controls cost time even while they stand still. With a bypass around each, the eight effects take about four times as long.
+Controls cost time even while they stand still. With a bypass around each, the eight effects take about four times as long. With a limit on each, they take up to twice as long, or about five times if their input is itself past the limit.
 
 ## What's proved, and what's only tested
 The host gets back as many samples as it supplied, because `process` works in place.
 
 **Proved,** for any route that's accepted, and any count of channels and division into deliveries:
-- **Unchanged blocks give the input, bit for bit, late by exactly `delay()`,** with silence before it. That holds whatever you do to the controls, and again after a `reset`, and `delay()` never changes. It covers every route with no `:sum`, no `latency` and no overlap with `merge: :add`, and effects that keep no state. proved.stet states it for a whole sound.
+- **Unchanged blocks give the input, bit for bit, late by exactly `delay()`,** with silence before it. That holds whatever you do to the controls, with any limits, and again after a `reset`, and `delay()` never changes. It covers every route with no `:sum`, no `latency` and no overlap with `merge: :add`, and effects that keep no state. proved.stet states it for a whole sound.
 - **`process` and `reset` finish, and don't panic,** as long as your effects do the same. So the silence is always enough, and no ring is too short. `process` has two exceptions: a delivery that ends partway through a frame, and more than 2^62 samples without a `reset`.
 - **`process` and `reset` never allocate or free memory,** as long as your effects don't. To cover those too, put `claim never allocates` on your callback, as the demo does.
 - **`set_weights` and `set_bypass` finish, and never panic, allocate or free memory,** even if they refuse. A refused change changes nothing, and an accepted one leaves the sound that's held, and its shares, alone. They accept just the changes that fit a control in the adapter's plan. That the plan has each of the route's controls, and which weights are bad, is only tested.
 - **Each delivered frame gets its own step of a ramp,** in every channel, for any size of delivery, and earlier frames keep theirs. A frame's share is still there when the frame reaches the control. That a change starts the right ramp, and the shares along it, are only tested.
+- **Nothing that an effect with a limit has ruined is passed on.** Each sample of its results that's merged or stored for later steps is within the limit, or else is just what the host delivered for that place. A block becomes zeros, and adds one to its effect's count, exactly when it's past the limit and isn't the untouched input. Any other is left alone. That's for the limit in the adapter's plan. That this is the one that the effect asked for is only tested.
+- **`muted_blocks` finishes, and never panics, allocates or frees memory.** Muting is part of `process`, so the claims above cover it. That it adds up the right effects' counts, from the start or the last reset, is only tested.
 - **An effect only gets whole blocks,** of the size that's in the adapter's plan for it. That this is the size that it asked for is only tested.
 - **The formula for merging two paths lines them up,** and gives the delay of the slower one. That `delay()` is no longer than it has to be is only tested.
 - **When two paths are merged, one with no share isn't heard,** even if it carries NaNs. In a control, that holds frame by frame. That a weight of 0 gives a path no share is only tested.
@@ -126,7 +156,7 @@ claim never panics except [reblock.stream_is_too_long]
 claim terminates
 ```
 
-`stet add` still reports 1 call of `panic`, 4 guards and 1 loop. The call is the limit of 2^62 samples, and the guards are on the stack in `Adapter.new`. Its count of loops doesn't use the claims, which prove that each one ends.
+`stet add` still reports 1 call of `panic`, 5 guards and 1 loop. The call is the limit of 2^62 samples. Four guards are on the stack in `Adapter.new`, and the fifth is on a count of muted blocks, which the claims prove can't overflow. Its count of loops doesn't use the claims, which prove that each one ends.
 
 **Checked on every call.** A delivery has to be whole frames.
 
@@ -141,6 +171,7 @@ claim terminates
 - Random changes sound like the plain model, down to which frames a NaN reaches, and the same in every channel and for any deliveries.
 - After its ramp, or a `reset`, a control gives the bits of a fixed mix.
 - Controls change neither the delay that a route would have without them, nor when its effects get their blocks.
+- Limits sound like the plain model and count the same blocks. They also give the same bits and counts as effects that mute themselves, for any channels and deliveries, and don't change the delay.
 - The system doesn't have to find any pages of memory while sound is flowing. test/page_faults.stet counts them in a built program, on Linux.
 
-The first three use both tiny blocks and real ones, with hops of up to 4,096 frames. The next three use tiny blocks, and a few fixed series check the least delay at real sizes. Controls are compared with the model, and their delay is checked, at both sizes, and the rest of their tests use tiny blocks. Fixed routes also try 128 channels, 300 paths and a hop of 1.
+The first three use both tiny blocks and real ones, with hops of up to 4,096 frames. The next three use tiny blocks, and a few fixed series check the least delay at real sizes. Controls are compared with the model, and their delay is checked, at both sizes, and the rest of their tests use tiny blocks. Limits are compared with the model on tiny blocks, and with effects that mute themselves at both sizes. Fixed routes also try 128 channels, 300 paths and a hop of 1.
