@@ -728,6 +728,16 @@ test "unchanged blocks give the input with the same delay, whatever their limits
   for id in 0..show.rig.effects.size { expect adapter.muted_blocks(id) == 0 }
 }
 
+// A show's whole route is in a bypass, which keeps the input for just as long as a limit needs it.
+test "limits also find the input in a route with no controls" (seed: u64) {
+  var rng = random.new(seed)
+  rig = rigs.random_rig(edit rng, has_plain_sums: false)
+  route = rigs.with_limits(rig.route, rigs.random_limits(edit rng, rig, [0.01]))
+  var adapter = Adapter.with_passes(route, rng.below(12) + 1, channels: rng.below(3) + 1)
+  input = rigs.odd_noise(edit rng, (adapter.delay() + 200) * adapter.channels())
+  expect_only_delayed(edit adapter, rig, input, rigs.random_deliveries(edit rng))
+}
+
 test "any limits sound like the plain model, and count the same blocks" (seed: u64) {
   var rng = random.new(seed)
   show = random_show(edit rng, has_plain_sums: true)
