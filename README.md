@@ -138,15 +138,17 @@ The host gets back as many samples as it supplied, because `process` works in pl
 **Proved,** for any route that's accepted, and any count of channels and division into deliveries:
 - **Unchanged blocks give the input, bit for bit, late by exactly `delay()`,** with silence before it. That holds whatever you do to the controls, with any limits, and again after a `reset`, and `delay()` never changes. It covers every route with no `:sum`, no `latency` and no overlap with `merge: :add`, and effects that keep no state. proved.stet states it for a whole sound.
 - **`process` and `reset` finish, and don't panic,** as long as your effects do the same. So the silence is always enough, and no ring is too short. `process` has two exceptions: a delivery that ends partway through a frame, and more than 2^62 samples without a `reset`.
-- **`process` and `reset` never allocate or free memory,** as long as your effects don't. To cover those too, put `claim never allocates` on your callback, as the demo does.
-- **`set_weights` and `set_bypass` finish, and never panic, allocate or free memory,** even if they refuse. A refused change changes nothing, and an accepted one leaves the sound that's held, and its shares, alone. They accept just the changes that fit a control in the adapter's plan. That the plan has each of the route's controls, and which weights are bad, is only tested.
-- **Each delivered frame gets its own step of a ramp,** in every channel, for any size of delivery, and earlier frames keep theirs. A frame's share is still there when the frame reaches the control. That a change starts the right ramp, and the shares along it, are only tested.
-- **Nothing that an effect with a limit has ruined is passed on.** Each sample of its results that's merged or stored for later steps is within the limit, or else is just what the host delivered for that place. A block becomes zeros, and adds one to its effect's count, exactly when it's past the limit and isn't the untouched input. Any other is left alone. That's for the limit in the adapter's plan. That this is the one that the effect asked for is only tested.
-- **`muted_blocks` finishes, and never panics, allocates or frees memory.** Muting is part of `process`, so the claims above cover it. That it adds up the right effects' counts, from the start or the last reset, is only tested.
-- **An effect only gets whole blocks,** of the size that's in the adapter's plan for it. That this is the size that it asked for is only tested.
-- **The formula for merging two paths lines them up,** and gives the delay of the slower one. That `delay()` is no longer than it has to be is only tested.
-- **When two paths are merged, one with no share isn't heard,** even if it carries NaNs. In a control, that holds frame by frame. That a weight of 0 gives a path no share is only tested.
+- **`process` and `reset` never allocate or free memory,** even to mute a block, as long as your effects don't. To cover those too, put `claim never allocates` on your callback, as the demo does.
+- **`set_weights`, `set_bypass` and `muted_blocks` finish, and never panic, allocate or free memory.**
 - **`Adapter.new` finishes, and doesn't panic.** It can still run out of memory, or out of stack if a route is nested very deeply.
+
+**Proved in part.** `Adapter.new` turns your route into a plan, and these rules are proved of that plan. That it has the sizes, latencies, limits, weights and controls that you asked for, each in the right place, is only tested.
+- **An effect only gets whole blocks.**
+- **Parallel paths arrive together.** That the delay is as short as it can be is only tested, and isn't true of every route, as "Using it" says.
+- **An effect with a limit passes on no NaN, and no sample past the limit,** unless it's the very sample that you delivered. That's before its results are crossfaded or mixed. The rest is only tested: that good blocks are left alone, that bad ones become all zeros, and that `muted_blocks` counts them.
+- **A change is accepted if it fits its control, and refused if not.** A refused one changes nothing, and an accepted one leaves earlier sound alone. Which weights are bad is only tested.
+- **A ramp moves one step for each frame,** in every channel, however the deliveries are divided. That a change starts the right ramp, and how loud each path is along it, is only tested.
+- **A control's path isn't heard on a frame where it has no share,** even if it carries NaNs. That a weight of 0 or a bypass gives a path no share is only tested, and so is this rule for a fixed `:mix`.
 
 The proofs are checked with the ids and effects that this package passes. To prove that your own callback finishes, effects and all, start it with these lines:
 
