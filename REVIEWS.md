@@ -68,3 +68,54 @@ README.md now calls each of these jobs only tested:
 - An overlapping effect's muted blocks aren't counted.
 - A fixed mix has its two sides swapped, so the path with no share is the one that's heard.
 - Every path of a named mix follows the second path's share.
+
+## 2027-01-07, of commit 29e546c
+One more bug was found, in a built program that added the package with `stet add`. The code hasn't
+changed since the review above, so its bug and its three questions still stand.
+
+### Bug: after odd block sizes, each wet/dry mix adds a whole block of delay that nothing waits for
+**Input.** The effects change nothing, and have no overlap or latency. `wet` is an even `:mix` of `:dry`
+and an effect with blocks of 4,096. Put these in series, and ask for `delay()`:
+
+blocks of 441, blocks of 1,000, blocks of 1,023, `wet`, `wet`, `wet`, `wet`
+
+**The right answer** is at most 6,556 frames, which is what it gives with only one `wet`, or with the
+four effects and no dry paths. The delay needn't be the least for such sizes. But NOTES.md says that even
+then "a stage that lines up with the one before it waits for nothing", and README.md that "even there no
+stage waits for samples that always come together". These four line up: in 20 million deliveries of one
+frame, they always got their blocks in the same delivery. A separate count in C, over the route's whole
+pattern, shows that 6,551 would do.
+
+**What it did.** The delay is 18,841 frames, and the sound really is that late. At 48 kHz that's 393 ms
+in place of 137 ms. Each `wet` after the first adds 4,095 frames.
+
+- It's the same with 2 or 6 channels, with the mixes ahead of the odd sizes, and with named mixes whose
+  dry paths have a weight of 0. A bypass around each effect, in place of the mix, gives 6,556.
+- One mix is enough. The odd sizes, one `wet` and then a plain effect of 4,096 give 10,651.
+- The odd sizes needn't be in series with the mixes. Four `wet`s in series are 4,095 late. In a `:sum`
+  with paths of 441, 1,000 and 1,023, they're 16,380 late. Two plain effects of 4,096 in that sum stay at
+  4,095, where two `wet`s give 8,190.
+- It takes unusual sizes. In 3,000 series of 2 to 7 effects, drawn from powers of two and 441, 480, 882,
+  960, 1,000, 1,152, 4,410 and 4,800, giving each effect a dry path never changed the delay.
+
+### For the owner to decide
+**Bypasses can take many times the memory of the route that they're in.** README.md says only that a late
+control takes more than an early one. With 16 channels, 32 effects in series with blocks of 512 and a
+latency of 4,096 take at most 13 MB. With a bypass around each, they take 151 MB. Is that acceptable?
+
+### What else was tried
+Nothing was wrong in any of these.
+- 300 random routes with controls, limits and subnormal samples, each divided into deliveries in two
+  ways. A plain build, a `--dev` build, a C host and a JavaScript host all gave the same checksum, and
+  unchanged effects gave the input's bits. So did the C host with flush-to-zero set.
+- An adapter run as an effect inside another, with its delay as the latency, under a limit and a moving
+  bypass. All 500 such pairs gave the input, late by the outer delay, and muted nothing.
+- 4.9 billion samples with no reset, which is past 2^32, with a bypass always ramping.
+- Page faults in an adapter that was copied, made by `List.filled` or returned from another task, in a
+  plain build and in a release. There were none.
+- 6,000 series of real sizes, of which half could have odd ones such as 1,601 and 2,047. Going to 8
+  channels never changed the delay, and nor did naming the mixes and adding bypasses and limits.
+- Silence, subnormals and NaNs take about as long as ordinary sound, on one AMD processor. The benchmark
+  is about as fast as README.md says, or faster, and the demo runs.
+- Very uneven weights. A quiet path is rounded more if it's listed first: a weight of 1e-6 against 1 comes
+  out 1.3% too loud, and 1e-8 isn't heard. That's within a step of rounding at full scale.
