@@ -559,6 +559,26 @@ fn expect_show_only_delayed(
   expect bits(output) == bits(delayed(input, adapter.delay() * channels))
 }
 
+// A range that's only a few floats wide shows any rounding, and may be of any size.
+test "mixes, bypasses and crossfades never leave the range of their samples" (seed: u64) {
+  var rng = random.new(seed)
+  show = random_show(edit rng, has_plain_sums: false)
+  levels = rigs.close_levels(edit rng)
+  var adapter = Adapter.with_passes(show.route, rng.below(12) + 1)
+
+  // Until then, the sound is also mixed with the silence that it started from.
+  settled = adapter.delay() + show.rig.effects.sum(blocks => 2 * blocks.size)
+  input = List.filled_by(settled + show.frames, _ => levels[rng.below(levels.size)])
+  is_changed = show.rig.effects.map(blocks => blocks.latency > 0 or rng.below(2) == 0)
+  output = perform(edit adapter, input, show.changes, [], (id, edit block) => {
+    if is_changed[id] {
+      for edit sample in block { sample = levels[rng.below(levels.size)] }
+    }
+  })
+
+  for sample in output[settled..] { expect levels.has(sample) }
+}
+
 fn expect_show_like_model(
   edit adapter: Adapter<Int>,
   show: Show,

@@ -11,6 +11,7 @@ import ./timing { max_samples }
 // The mean of two samples, in which `newer` has the given share, from 0 to 1.
 fn blend(older: F32, newer: F32, share: F32) -> F32 {
   claim if older == newer or identical(older, newer) { identical(result, newer) }
+  claim stays_between(result, older, newer, share)
 
   mean = older * (1.0 - share) + newer * share
   if older == newer { newer } else { mean }
@@ -21,6 +22,8 @@ pub simd fn fade_into(edit mean: [F32], newer: [F32], shares: [F32]) {
   claim every i in 0..mean.size {
     if identical((old mean)[i], newer[i]) { identical(mean[i], newer[i]) }
   }
+
+  claim every i in 0..mean.size { stays_between(mean[i], (old mean)[i], newer[i], shares[i]) }
 
   for i in 0..mean.size { mean[i] = blend(mean[i], newer[i], shares[i]) }
 }
@@ -36,6 +39,8 @@ pub simd fn blend_pair(edit out: [F32], first: [F32], second: [F32], share: F32)
   claim every i in 0..out.size {
     if identical(first[i], second[i]) { identical(out[i], second[i]) }
   }
+
+  claim every i in 0..out.size { stays_between(out[i], first[i], second[i], share) }
 
   // A side with no share isn't heard, even if it holds an infinity, which times 0 is a NaN.
   claim if share == 0.0 { identical(out, first) }
@@ -57,6 +62,7 @@ pub simd fn fade_pair(edit out: [F32], first: [F32], second: [F32]) {
     if identical(first[i], second[i]) { identical(out[i], second[i]) }
   }
 
+  claim every i in 0..out.size { stays_between(out[i], first[i], second[i], (old out)[i]) }
   claim every i in 0..out.size {
     if (old out)[i] == 0.0 { identical(out[i], first[i]) }
   }
@@ -114,3 +120,10 @@ pub fn crossfade_shares(size: Size, overlap: Size, channels: Size = 1) -> List<F
 
 // It's measured at the middle of each frame, so that no weight is zero.
 fn hann(at: Int, size: Size) -> F64 { (pi * (F64(at) + 0.5) / F64(size)).sin().powi(2) }
+
+// Whether a mean of two finite samples is within their range, for a share from 0 to 1.
+spec fn stays_between(mean: F32, first: F32, second: F32, share: F32) -> Bool {
+  if first.is_finite() and second.is_finite() and 0.0 <= share <= 1.0 {
+    first <= mean <= second or second <= mean <= first
+  }
+}

@@ -152,6 +152,14 @@ pub fn noise(edit rng: Rng, size: Size) -> List<F32> {
   List.filled_by(size, _ => F32(2.0 * rng.float() - 1.0))
 }
 
+// A few floats with no others between them. They may be ordinary, the largest or the smallest.
+pub fn close_levels(edit rng: Rng) -> List<F32> {
+  peaks = [F32(rng.float()), F32(rng.float()).ldexp(rng.below(250) - 125), F32.max_value(), 1e-44]
+  var levels: List<F32> = [peaks[rng.below(peaks.size)] * F32(2 * rng.below(2) - 1)]
+  for at in 0..=rng.below(3) { levels.push(levels[at].nextafter(0.0)) }
+  levels
+}
+
 // Arithmetic that leaves ordinary samples alone, such as adding 0, may still change these.
 pub const odd_floats: List<F32> = [
   -0.0,
