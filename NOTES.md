@@ -23,6 +23,7 @@
 9. The delay never changes, and is what the route would report with fixed mixes, no bypasses and no
    limits.
 10. If an effect with a limit ruins a block, none of that result reaches a later effect or my output.
+11. A mix, a bypass or a crossfade of finite samples never goes outside their range.
 
 ## Other rules
 - Overlapping results and parallel paths are added with weights that total one, unless a plain sum
@@ -31,8 +32,9 @@
 - The delay is exact, but needn't always be the least. Blocks of 4,096, 441, 1,000, 960, 1,023 and
   2,048 in series are 9,521 frames late, where 8,191 would do.
 - A delivery that ends partway through a frame is the host's bug, and panics.
-- An effect's first block overlaps silence. Its blocks then follow at every hop (its size less its
-  overlap), and it gets each one during the delivery that completes it.
+- An effect's first block overlaps silence, and its result is crossfaded with silence. Its blocks then
+  follow at every hop (its size less its overlap), and it gets each one during the delivery that
+  completes it.
 - The search for the least silence stops after some tens of milliseconds, which takes several hops
   with few common factors, such as 441, 1,000, 1,023 and 4,096. The adapter then loads the sum of
   each stage's longest wait, where a stage that lines up with the one before it waits for nothing.

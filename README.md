@@ -57,6 +57,8 @@ Samples are `F32`. Sizes and delays count *frames*, which have one sample for ea
 
 With effects that change nothing, the output is the input bit for bit, `delay()` frames later. Only `:sum` and `merge: :add` make it louder. A NaN stays a NaN, though its payload may change.
 
+A mix, a bypass or a crossfade of finite samples gives one from the least to the greatest of them, even after rounding. So if its paths keep to a limit, so does it. Plain sums and results that are added as they are may total more.
+
 One effect's delay is `size - 1 + latency`, and parallel paths cost only as much as the slowest. A series often costs less than its parts: blocks of 512, 64 and 512 have a delay of 511. The exception is a route with several hops that have few common factors, such as 441, 1,000, 1,023 and 4,096. Its delay is still exact, but may be longer than it has to be, and longer than that of its slowest path alone.
 
 ### A knob and a bypass
@@ -149,6 +151,7 @@ The host gets back as many samples as it supplied, because `process` works in pl
 - **A change is accepted if it fits its control, and refused if not.** A refused one changes nothing, and an accepted one leaves earlier sound alone. Which weights are bad is only tested.
 - **A ramp moves one step for each frame,** in every channel, however the deliveries are divided. That a change starts the right ramp, and how loud each path is along it, is only tested.
 - **A control's path isn't heard on a frame where it has no share,** even if it carries NaNs. That a weight of 0 or a bypass gives a path no share is only tested, and so is this rule for a fixed `:mix`.
+- **A mix, a bypass or a crossfade of two finite samples stays between them,** for any share from 0 to 1. More samples are combined two at a time. That the shares are in that range, and that the right samples are combined, is only tested.
 
 The proofs are checked with the ids and effects that this package passes. To prove that your own callback finishes, effects and all, start it with these lines:
 

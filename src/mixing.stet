@@ -14,7 +14,20 @@ fn blend(older: F32, newer: F32, share: F32) -> F32 {
   claim stays_between(result, older, newer, share)
 
   mean = older * (1.0 - share) + newer * share
-  if older == newer { newer } else { mean }
+  prove if older.is_finite() and newer.is_finite() and 0.0 <= share <= 1.0 {
+    (older * (1.0 - share)).is_finite() and (newer * share).is_finite()
+  }
+
+  if older == newer { newer } else { keep_between(mean, older, newer) }
+}
+
+// Rounding can take a mean past both of its samples, and so past a limit that they both keep to.
+// Each line here is one vector instruction, where `min`, `max` and `clamp` take several.
+fn keep_between(mean: F32, first: F32, second: F32) -> F32 {
+  low = if first < second { first } else { second }
+  high = if first > second { first } else { second }
+  raised = if low > mean { low } else { mean }
+  if high < raised { high } else { raised }
 }
 
 pub simd fn fade_into(edit mean: [F32], newer: [F32], shares: [F32]) {
