@@ -183,9 +183,13 @@ fn render_control(
   edit session: Session,
   offset: Int,
 ) -> List<F64> {
-  shares = shares_by_frame(start, session.changes.filter(change => change.name == name), input.size)
+  changes = session.changes.filter(change => change.name == name)
+  shares = shares_by_frame(start, changes, input.size)
+
+  // A change with no ramp before the first frame counts as what the route was made with.
+  preset = changes.last_where(change => change.frame == 0 and change.ramp == 0)?.setting else start
   render_paths(paths, input, effects, edit session, offset, frame => {
-    if frame < 0 { shares_of(start) } else { shares[frame] }
+    if frame < 0 { shares_of(preset) } else { shares[frame] }
   })
 }
 
