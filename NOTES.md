@@ -24,6 +24,7 @@
    limits.
 10. If an effect with a limit ruins a block, none of that result reaches a later effect or my output.
 11. A mix, a bypass or a crossfade of finite samples never goes outside their range.
+12. Setting a control at once, before any sound, is the same as starting with that setting.
 
 ## Other rules
 - Overlapping results and parallel paths are added with weights that total one, unless a plain sum
@@ -32,7 +33,7 @@
 - The delay is exact, but needn't always be the least. Blocks of 4,096, 441, 1,000, 960, 1,023 and
   2,048 in series are 9,521 frames late, where 8,191 would do.
 - A delivery that ends partway through a frame is the host's bug, and panics.
-- An effect's first block overlaps silence, and its result is crossfaded with silence. Its blocks then
+- An effect's first block overlaps silence, and a crossfade starts from silence too. Its blocks then
   follow at every hop (its size less its overlap), and it gets each one during the delivery that
   completes it.
 - The search for the least silence stops after some tens of milliseconds, which takes several hops
@@ -61,8 +62,11 @@
 - A bypass mixes its part with the part's own input, lined up. Its effects get all their blocks, at
   the same times, even when they aren't heard.
 - A change belongs to the next frame that's delivered, and starts on that frame as it passes the
-  control. Earlier sound passes as if there had been no change. So does what an earlier effect spreads
-  ahead of the very first frame, which gets the setting from the route or the last reset.
+  control. Earlier sound passes as if there had been no change.
+- A change with a ramp of 0, while no frame has been delivered since the start or the last reset,
+  sounds as if the route had been made with that setting. That includes what any effect spreads ahead
+  of the first frame. A longer ramp starts on the first frame, and what's ahead of that frame gets the
+  setting that the ramp starts from.
 - On frame k of a ramp of R, a path's share is old + (new − old) × k / R, within rounding. A ramp of 0
   sets the shares at once. "Old" is the shares of the last frame delivered, or those set since by a
   ramp of 0.

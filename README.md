@@ -89,6 +89,7 @@ fn play(edit adapter: Adapter<Part>) {
 Make changes in the audio callback, between deliveries, and as many as you like. A change starts on the next frame that you deliver, so you hear it `delay()` frames later. To land one inside a sound card's buffer, deliver the buffer in two parts.
 
 - Each path's share moves in a straight line from wherever it had got to, and reaches the new setting on the ramp's last frame. A ramp of 0 sets it at once.
+- To load a preset, use a ramp of 0 before the first frame, or straight after a `reset`. That sounds as if the route had been made with that setting, even in what overlapping blocks spread ahead of the first frame.
 - Controls can stand anywhere, also inside each other. Names have the type of your ids and may equal one, but two controls can't share a name.
 - Controls add no delay, and effects get all their blocks even when they aren't heard.
 - A change with an unknown name, the wrong kind of control, the wrong count of weights, weights that a mix would refuse or a negative ramp is refused, and changes nothing.
@@ -174,6 +175,7 @@ claim terminates
 - A path with a weight of 0 doesn't change a bit of a mix.
 - No ring is much larger than 1,024 frames and all of the route's blocks and latencies.
 - Random changes sound like the plain model, down to which frames a NaN reaches, and the same in every channel and for any deliveries.
+- A ramp of 0 before the first frame gives the bits of a route that was made with that setting.
 - After its ramp, or a `reset`, a control gives the bits of a fixed mix.
 - Controls change neither the delay that a route would have without them, nor when its effects get their blocks.
 - Limits sound like the plain model and count the same blocks. They also give the same bits and counts as effects that mute themselves, for any channels and deliveries, and don't change the delay.

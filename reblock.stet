@@ -139,12 +139,14 @@ pub fn Adapter.process(edit self, edit samples: [F32], effects: fn(Id, edit [F32
 fn stream_is_too_long() -> never { panic("an adapter needs a reset after 2^62 samples") }
 
 // Moves a named mix to new weights, one for each path. The ramp starts with the next frame that's
-// delivered, and lasts for so many frames.
+// delivered, and lasts for so many frames. A ramp of 0 before any frame is the same as making the
+// route with those weights.
 pub fn Adapter.set_weights<Id: Plain + Equal>(edit self, name: Id, weights: [F32], ramp: Int)
     fails Refusal {
   claim succeeds
     == (@has_control(name, false, weights.size) and routes.can_total_one(weights) and ramp >= 0)
   claim @sounds_on_from(old self)
+  claim (ramp == 0 and @heard().is_empty()) or @opens_like(old self)
   claim if fails { identical(self, old self) }
   claim never allocates
   claim never frees
@@ -159,6 +161,7 @@ pub fn Adapter.set_bypass<Id: Plain + Equal>(edit self, name: Id, switch: Switch
     fails Refusal {
   claim succeeds == (@has_control(name, true, 2) and ramp >= 0)
   claim @sounds_on_from(old self)
+  claim (ramp == 0 and @heard().is_empty()) or @opens_like(old self)
   claim if fails { identical(self, old self) }
   claim never allocates
   claim never frees
@@ -288,6 +291,13 @@ pub spec fn Adapter.sounds_on_from(self, earlier: Adapter<Id>) -> Bool {
     and identical(@input, earlier.input)
     and @faders.size == earlier.faders.size
     and every at, fader in @faders { identical(fader.shares, earlier.faders[at].shares) }
+}
+
+// Whether each fader has kept its share for the sound ahead of the first frame.
+pub spec fn Adapter.opens_like(self, earlier: Adapter<Id>) -> Bool {
+  @faders.size == earlier.faders.size and every at, fader in @faders {
+    identical(fader.opening_share, earlier.faders[at].opening_share)
+  }
 }
 
 // Whether each fader has recorded the next `count` samples of the ramp that it was on.

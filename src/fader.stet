@@ -15,7 +15,8 @@ import ./wiring { is_multiple }
 data Levels { earlier: F64 = 0.0, own: F64 = 0.0 }
 
 pub type Fader {
-  pub readonly shares: Ring,  // The join's share for each sample of the input.
+  pub readonly shares: Ring,              // The join's share for each sample of the input.
+  pub readonly opening_share: F32 = 0.0,  // For what effects spread ahead of the first frame.
   from: Levels = Levels {},
   to: Levels = Levels {},
   final_share: F32 = 0.0,  // It comes straight from the weights, so it has a fixed mix's bits.
@@ -38,7 +39,6 @@ pub fn new_faders<Id: Plain>(plan: Plan<Id>) -> List<Fader> {
     start_ramp(edit faders[control.first_fader..control.faders_end()], control.weights, 0)
   }
 
-  for edit fader in faders { fader.reset() }
   faders
 }
 
@@ -47,6 +47,10 @@ pub fn new_faders<Id: Plain>(plan: Plan<Id>) -> List<Fader> {
 pub fn start_ramp(edit faders: [Fader], weights: [F32], ramp_frames: Int) {
   require weights.size == faders.size + 1, ramp_frames >= 0
   claim every at, fader in faders { identical(fader.shares, (old faders)[at].shares) }
+  claim every at, fader in faders {
+    (ramp_frames == 0 and fader.shares.written == 0)
+      or identical(fader.opening_share, (old faders)[at].opening_share)
+  }
 
   total = weights.sum(weight => F64(weight))
   var earlier = 0.0
@@ -58,6 +62,9 @@ pub fn start_ramp(edit faders: [Fader], weights: [F32], ramp_frames: Int) {
     fader.final_share = mixing.share_of(own, earlier)
     fader.frames_done = 0
     fader.ramp_frames = ramp_frames
+
+    // With no ramp and no sound yet, it's as if these weights had always been set.
+    if ramp_frames == 0 and fader.shares.written == 0 { fader.opening_share = fader.final_share }
   }
 }
 
@@ -83,12 +90,22 @@ pub fn Fader.advance(edit self, count: Size, channels: Size) {
   @shares.write_level(@final_share, left)
 }
 
+// Fills `out` with the shares for the input's samples from `position` on.
+pub fn Fader.read(self, position: Int, edit out: [F32]) {
+  proved require @shares.can_read(position, out.size)
+  claim every i in 0..out.size { identical(out[i], @share_at(position + i)) }
+
+  @shares.read(position, edit out)
+  if position < 0 { out.first_items(-position).fill(@opening_share) }
+}
+
 // Ends the ramp, and starts again as if the latest weights had always been set.
 pub fn Fader.reset(edit self) {
   claim @shares.is_sized_like(old @shares) and @shares.written == 0
 
   @frames_done = @ramp_frames
-  @shares.clear(@final_share)
+  @opening_share = @final_share
+  @shares.clear()
 }
 
 // The ramp's frames count from 1, and frame 0 is where it starts from.
@@ -109,6 +126,10 @@ fn Fader.share_on(self, frame: Int) -> F32 {
   mixing.share_of(levels.own, levels.earlier)
 }
 
+pub spec fn Fader.share_at(self, position: Int) -> F32 {
+  if position < 0 { @opening_share } else { @shares.sample_at(position) }
+}
+
 // Whether these are the plan's faders, with a share for each sample that the host has supplied.
 pub spec fn are_faders_for<Id: Plain>(plan: Plan<Id>, faders: [Fader], supplied: Int) -> Bool {
   faders.size == plan.fader_histories.size and every at, fader in faders {
@@ -121,6 +142,7 @@ pub spec fn Fader.has_followed(self, earlier: Fader, count: Int, channels: Int) 
   start = earlier.shares.written
   channels > 0
     and @shares.has_moved_on(earlier.shares, count)
+    and identical(@opening_share, earlier.opening_share)
     and identical(@from, earlier.from)
     and identical(@to, earlier.to)
     and identical(@final_share, earlier.final_share)

@@ -1,13 +1,12 @@
 fn faders_at(weights: [F32]) -> List<Fader> {
   var faders = List.filled_by(weights.size - 1, _ => Fader.new(8))
   start_ramp(edit faders, weights, 0)
-  for edit fader in faders { fader.reset() }
   faders
 }
 
 fn Fader.latest(self, count: Size) -> List<F32> {
   var shares = List.filled(count, F32(-1))
-  @shares.read(@shares.written - count, edit shares)
+  @read(@shares.written - count, edit shares)
   shares
 }
 

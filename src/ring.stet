@@ -36,12 +36,11 @@ pub fn new_buffer(size: Int) -> List<F32> {
   List.filled_by(size, _ => F32(0))
 }
 
-// Starts the stream again, with nothing but silence, or some other level, behind it.
-pub fn Ring.clear(edit self, level: F32 = 0.0) {
-  claim @is_sized_like(old self) and @written == 0
-  claim if identical(level, 0.0) { @is_at_start() }
+// Starts the stream again, with nothing but silence behind it.
+pub fn Ring.clear(edit self) {
+  claim @is_sized_like(old self) and @is_at_start()
 
-  @samples.fill(level)
+  @samples.fill(0.0)
   @head = 0
   @written = 0
 }

@@ -68,10 +68,10 @@ fn input_ring(rings: [Ring]) -> read Ring {
   rings[0]
 }
 
-fn shares_at(at: Size, faders: [Fader]) -> read Ring {
+fn fader_at(at: Size, faders: [Fader]) -> read Fader {
   proved require at < faders.size
 
-  faders[at].shares
+  faders[at]
 }
 
 // Every block reaches its effect through here.
@@ -274,7 +274,7 @@ fn run_join(join: Join, first: Ring, second: Ring, faders: [Fader], edit out: Ri
         :fixed(share) =>
           mixing.blend_pair(edit draft, firsts[start..end], seconds[start..end], share)
         :fader(at) => {
-          shares_at(at, faders).read(input_position + start, edit draft)
+          fader_at(at, faders).read(input_position + start, edit draft)
           mixing.fade_pair(edit draft, firsts[start..end], seconds[start..end])
         }
         :added => mixing.add_pair(edit draft, firsts[start..end], seconds[start..end])
@@ -378,7 +378,7 @@ spec fn follows_fader(
 ) -> Bool {
   :fader(at) = join.share else return true
   at < faders.size and every position in start..out.written {
-    share = faders[at].shares.sample_at(position - join.shift)
+    share = faders[at].share_at(position - join.shift)
     heard = out.sample_at(position)
     (share != 0.0 or identical(heard, first.sample_at(position - join.first.silence)))
       and (share != 1.0 or identical(heard, second.sample_at(position - join.second.silence)))
