@@ -1,0 +1,48 @@
+// The delays of parallel paths, with sizes whose pattern is too long to rehearse.
+
+import reblock { Adapter, Route }
+
+import ./helpers { Host, delayed, effect, ramp }
+
+fn series(sizes: List<Int>) -> Route<Int> { :series(sizes.map(size => effect(0, size))) }
+
+fn even_mix(paths: [Route<Int>]) -> Route<Int> { :mix(paths.map(path => (path, F32(1)))) }
+
+fn expect_late_by(route: Route<Int>, delay: Size, channels: Size = 1) {
+  frames = delay + 10_000
+  var host = Host.new(route, ramp(frames * channels), channels)
+  expect host.adapter.delay() == delay
+  host.deliver(frames, (_, _) => {})
+  expect host.output == delayed(host.input, delay * channels)
+}
+
+fn four(part: Route<Int>) -> Route<Int> { :series(List.filled(4, part)) }
+
+test "wet and dry mixes are as late as their effects alone, beside odd sizes" {
+  odd = series([441, 1000, 1023])
+  wet = effect(0, 4096)
+  mixes = each(
+    four(even_mix([:dry, wet])),
+    four(even_mix([wet, :dry])),
+    :series(List.filled_by(4, name => Route.named_mix(name, [(:dry, 1.0), (wet, 1.0)]))),
+  )
+
+  (route, plain) = each(([odd, mixes], [odd, four(wet)]), ([mixes, odd], [four(wet), odd]))
+  channels = each(1, 2)
+  delay = Adapter<Int>.new(:series(plain), channels).delay()
+  expect delay <= 6556
+  expect_late_by(:series(route), delay, channels)
+}
+
+test "so are sums" {
+  odd = series([441, 1000, 1023])
+  wet = effect(0, 4096)
+  expect Adapter<Int>.new(:series([odd, four(:sum([:dry, wet]))])).delay()
+    == Adapter<Int>.new(:series([odd, four(wet)])).delay()
+}
+
+test "wet and dry mixes add no delay in parallel with odd sizes" {
+  mixes = four(even_mix([:dry, effect(0, 4096)]))
+  route: Route<Int> = :sum([mixes, effect(0, 441), effect(0, 1000), effect(0, 1023)])
+  expect Adapter.new(route).delay() == 4095
+}
