@@ -499,6 +499,20 @@ test "controls never change a route's delay" (seed: u64) {
     == Adapter.new(fixed, channels).delay()
 }
 
+test "dry paths never change a route's delay" (seed: u64) {
+  var rng = random.new(seed)
+  rig = rigs.random_rig(edit rng, has_plain_sums: true, scale: each(rigs.Scale.all))
+  route = each(
+    rig.route,
+    :series([nine_primes(), rig.route, effect(0, 60)]),
+    :sum([rig.route, nine_primes()]),
+  )
+
+  channels = rng.below(2) + 1
+  expect Adapter.new(rigs.with_dry_paths(edit rng, route), channels).delay()
+    == Adapter.new(route, channels).delay()
+}
+
 // Like `play`, but a delivery is also cut short wherever there's a change to make.
 fn perform(
   edit adapter: Adapter<Int>,

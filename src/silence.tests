@@ -1,6 +1,9 @@
+import random
+
 import ./plan { Plan, Stage }
 import ./route { Route }
 import /tests/helpers { effect }
+import /tests/rigs
 
 fn chain(hops: [Size]) -> List<Step<Int>> {
   List.filled_by(hops.size, at => {
@@ -24,6 +27,16 @@ test "bypasses don't change where a rehearsal runs out of effort" {
   hops: List<Size> = [480, 512, 480]
   parts = List.filled_by(hops.size, at => Route<Int>.bypass(at, :active, effect(at, hops[at])))
   steps = Plan<Int>.new(:series(parts), channels: 1, pass_frames: 64).steps
+  for effort in 0..=1000 {
+    expect least_silence(steps, 1469, effort) == least_silence(chain(hops), 1469, effort)
+  }
+}
+
+test "nor do dry paths" (seed: u64) {
+  var rng = random.new(seed)
+  hops: List<Size> = [480, 512, 480]
+  route = rigs.with_dry_paths(edit rng, :series(hops.map(hop => effect(0, hop))))
+  steps = Plan<Int>.new(route, channels: 1, pass_frames: 64).steps
   for effort in 0..=1000 {
     expect least_silence(steps, 1469, effort) == least_silence(chain(hops), 1469, effort)
   }

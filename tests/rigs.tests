@@ -84,6 +84,44 @@ pub fn with_limits(route: Route<Int>, limits: [F32?]) -> Route<Int> {
   }
 }
 
+// Gives dry paths to some of a route's parts, to some runs of its series, and to some of its mixes.
+pub fn with_dry_paths(edit rng: Rng, route: Route<Int>) -> Route<Int> {
+  var part: Route<Int> = match route {
+    :series(parts) => {
+      inner = parts.map(each => with_dry_paths(edit rng, each))
+      start = rng.below(parts.size + 1)
+      end = start + rng.below(parts.size - start + 1)
+      run = in_parallel(edit rng, [:series(inner[start..end])])
+      :series(inner[..start] + [run] + inner[end..])
+    }
+    :sum(paths) => in_parallel(edit rng, paths.map(path => with_dry_paths(edit rng, path)))
+    :mix(paths) => in_parallel(edit rng, paths.map(((path, _)) => with_dry_paths(edit rng, path)))
+    else => route
+  }
+
+  while rng.below(3) == 0 { part = in_parallel(edit rng, [part]) }
+  part
+}
+
+// Mixes or sums the paths with up to two dry ones, which may have steps of their own.
+fn in_parallel(edit rng: Rng, take paths: List<Route<Int>>) -> Route<Int> {
+  for _ in 0..rng.below(3) {
+    dry: Route<Int> = match rng.below(6) {
+      0 => :sum([:dry, :series([])])
+      1 => :bypass(rng.below(1 << 60), :active, :dry)
+      else => :dry
+    }
+
+    paths.insert(rng.below(paths.size + 1), dry)
+  }
+
+  match rng.below(3) {
+    0 => :sum(paths)
+    1 => :mix(paths.map(path => (path, F32(1))))
+    else => :named_mix(rng.below(1 << 60), paths.map(path => (path, F32(1))))
+  }
+}
+
 // What a control is set to.
 pub type Setting = weights(List<F32>) | switch(Switch)
 
