@@ -25,6 +25,7 @@
 10. If an effect with a limit ruins a block, none of that result reaches a later effect or my output.
 11. A mix, a bypass or a crossfade of finite samples never goes outside their range.
 12. Setting a control at once, before any sound, is the same as starting with that setting.
+13. A dry path never costs delay.
 
 ## Other rules
 - Overlapping results and parallel paths are added with weights that total one, unless a plain sum
@@ -39,9 +40,9 @@
 - The search for the least silence stops after some tens of milliseconds, which takes several hops
   with few common factors, such as 441, 1,000, 1,023 and 4,096. The adapter then loads the sum of
   each stage's longest wait, where a stage that lines up with the one before it waits for nothing.
-  That's always enough, and `delay()` is still exact, but it may not be the least. Bypasses don't
-  count toward where the search stops, so they make it slower: 1,000 around seven such effects take
-  2.5 s in `Adapter.new`.
+  That's always enough, and `delay()` is still exact, but it may not be the least.
+- A dry path is any path with no effect in it. Mixing or summing any part of a route with one never
+  changes the delay, whatever the block sizes.
 - The order of calls between *different* effects can depend on the deliveries, so rule 3 only covers
   effects that don't share state.
 - If two effects in a route have the same id, the caller can't tell their blocks apart.

@@ -177,6 +177,7 @@ claim terminates
 - Random changes sound like the plain model, down to which frames a NaN reaches, and the same in every channel and for any deliveries.
 - A ramp of 0 before the first frame gives the bits of a route that was made with that setting.
 - After its ramp, or a `reset`, a control gives the bits of a fixed mix.
+- Dry paths don't change the delay, wherever they're added.
 - Controls change neither the delay that a route would have without them, nor when its effects get their blocks.
 - Limits sound like the plain model and count the same blocks. They also give the same bits and counts as effects that mute themselves, for any channels and deliveries, and don't change the delay.
 - The system doesn't have to find any pages of memory while sound is flowing. test/page_faults.stet counts them in a built program, on Linux.

@@ -2,9 +2,9 @@
 // depend on the deliveries. This is only for proofs, and none of it is compiled.
 
 import ./multiples
-import ./plan { Signal, Step }
+import ./plan { Signal, Step, pacer_of }
 import ./timing { whole_hops }
-import ./wiring { is_multiple, is_wired, leads_to, reads_before }
+import ./wiring { is_multiple, is_wired, leads_to, pacers_fit, reads_before }
 
 pub spec fn finished<Id: Plain>(steps: [Step<Id>], signal: Int, supplied: Int) -> Int {
   decreases max(signal, 0)
@@ -73,7 +73,7 @@ pub proof fn never_falls<Id: Plain>(steps: [Step<Id>], signal: Int, before: Int,
   }
 }
 
-// No signal gets ahead of one that it's made from. So a bypass finishes just what its part does.
+// No signal gets ahead of one that it's made from.
 proof fn never_overtakes<Id: Plain>(steps: [Step<Id>], source: Int, signal: Int, supplied: Int) {
   require is_in_order(steps), leads_to(steps, source, signal), supplied >= 0
   claim finished(steps, signal, supplied) <= finished(steps, source, supplied)
@@ -88,6 +88,26 @@ proof fn never_overtakes<Id: Plain>(steps: [Step<Id>], source: Int, signal: Int,
     if steps[signal - 1] is :join(join) {
       never_overtakes(steps, source, join.first.signal, supplied)
       never_overtakes(steps, source, join.second.signal, supplied)
+    }
+  }
+}
+
+// So a join with a dry path finishes just what its other path does.
+pub proof fn keeps_to_pacer<Id: Plain>(steps: [Step<Id>], signal: Size, supplied: Int) {
+  require is_in_order(steps), pacers_fit(steps), signal <= steps.size, supplied >= 0
+  claim finished(steps, signal, supplied) == finished(steps, pacer_of(steps, signal), supplied)
+  decreases signal
+
+  if signal > 0 and steps[signal - 1] is :join(join) and join.pacer is not none {
+    keeps_to_pacer(steps, join.fork, supplied)
+    keeps_to_pacer(steps, join.first.signal, supplied)
+    keeps_to_pacer(steps, join.second.signal, supplied)
+    if leads_to(steps, join.fork, join.first.signal) {
+      never_overtakes(steps, join.fork, join.first.signal, supplied)
+    }
+
+    if leads_to(steps, join.fork, join.second.signal) {
+      never_overtakes(steps, join.fork, join.second.signal, supplied)
     }
   }
 }
@@ -158,8 +178,9 @@ pub proof fn keeps_time<Id: Plain>(
     if steps[signal - 1] is :join(join) {
       keeps_time(steps, signals, channels, pass_size, join.first.signal, supplied)
       keeps_time(steps, signals, channels, pass_size, join.second.signal, supplied)
-      if join.is_bypass {
-        never_overtakes(steps, join.first.signal, join.second.signal, supplied)
+      if join.pacer is some(pacer) {
+        keeps_time(steps, signals, channels, pass_size, pacer, supplied)
+        keeps_to_pacer(steps, signal, supplied)
       }
 
       // Each side is still whole frames with its silence in front.
@@ -199,10 +220,11 @@ pub proof fn keeps_to_burst<Id: Plain>(
       keeps_to_burst(steps, signals, channels, pass_size, join.first.signal, before, after)
       keeps_to_burst(steps, signals, channels, pass_size, join.second.signal, before, after)
 
-      // A bypass has its part's count at both ends of the pass.
-      if join.is_bypass {
-        never_overtakes(steps, join.first.signal, join.second.signal, before)
-        never_overtakes(steps, join.first.signal, join.second.signal, after)
+      // A join with a dry path has its pacer's count at both ends of the pass.
+      if join.pacer is some(pacer) {
+        keeps_to_burst(steps, signals, channels, pass_size, pacer, before, after)
+        keeps_to_pacer(steps, signal, before)
+        keeps_to_pacer(steps, signal, after)
       }
     }
   }

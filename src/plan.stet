@@ -34,8 +34,10 @@ pub data Join {
   first: Tap,
   second: Tap,
   share: Share,
-  shift: Size,      // That of the signal that it writes.
-  is_bypass: Bool,  // The second path is made from the first, so it never waits for the first.
+  shift: Size,  // That of the signal that it writes.
+  fork: Size,   // The signal that both paths are made from.
+  // If one path is dry, the join never waits for it, and has the other path's pacer.
+  pacer: Size?,
 }
 
 // How much of their mean a join's second path gets.
@@ -45,6 +47,12 @@ pub type Share =
   | added        // The paths are added as they are.
 
 pub type Step<Id: Plain> = stage(Stage<Id>) | join(Join)
+
+// The signal that sets this one's pace, so that both have always finished as many samples. It's the
+// signal itself, unless that comes from a join with a dry path.
+pub fn pacer_of<Id: Plain>(steps: [Step<Id>], signal: Size) -> Size {
+  if steps.get(signal - 1) is some(:join(join)) { join.pacer else signal } else { signal }
+}
 
 // A part of the route that the host can change by name, and the weights that its paths start with.
 // Its joins have a fader each, from `first_fader` on.
@@ -203,7 +211,7 @@ fn Plan.add_mix(edit self, name: Id?, paths: [(Route<Id>, F32)], from: Size) -> 
   for at in 1..paths.size {
     next = @add_route(paths[at].0, from)
     share: Share = if name is none { :fixed(shares[at]) } else { :fader(first_fader + at - 1) }
-    mean = @add_join(mean, next, share)
+    mean = @add_join(from, mean, next, share)
   }
 
   mean
@@ -218,7 +226,7 @@ fn Plan.add_sum(edit self, paths: [Route<Id>], from: Size) -> Size fails Problem
   var total = @add_route(paths[0], from)
   for path in paths[1..] {
     next = @add_route(path, from)
-    total = @add_join(total, next, :added)
+    total = @add_join(from, total, next, :added)
   }
 
   total
@@ -233,7 +241,7 @@ fn Plan.add_bypass(edit self, name: Id, switch: Switch, part: Route<Id>, from: S
   fader = @fader_histories.size
   @add_control(name, is_bypass: true, switch.weights())
   last = @add_route(part, from)
-  @add_join(from, last, :fader(fader), is_bypass: true)
+  @add_join(from, from, last, :fader(fader))
 }
 
 // The faders are set aside before the paths are added, since those may have controls of their own.
@@ -244,22 +252,10 @@ fn Plan.add_control(edit self, name: Id, is_bypass: Bool, weights: [F32]) {
   @fader_histories.grow_by(weights.size - 1, @pass_size)
 }
 
-fn Plan.add_join(
-  edit self,
-  first: Size,
-  second: Size,
-  share: Share,
-  is_bypass: Bool = false,
-) -> Size fails Problem {
-  proved require first < @signals.size, second < @signals.size
+fn Plan.add_join(edit self, fork: Size, first: Size, second: Size, share: Share) -> Size
+    fails Problem {
+  proved require @is_fed_by(fork), @is_made_from(first, fork), @is_made_from(second, fork)
   proved require if share is :fader(at) { at < @fader_histories.size } else { true }
-  proved require if is_bypass {
-    wiring.leads_to(@steps, first, second)
-      and @signals[first].timing.shift <= @signals[second].timing.shift
-  } else {
-    true
-  }
-
   claim if succeeds {
     @extends(old self, min(first, second))
       and result == @steps.size > old @steps.size
@@ -268,12 +264,12 @@ fn Plan.add_join(
 
   claim if succeeds and (old self).only_delays() and share is not :added { @only_delays() }
 
-  // A bypass keeps its part's timing. `joined` would lose the grain, and later stages would then be
-  // charged for waits that can't happen.
-  timing = if is_bypass {
-    @signals[second].timing
-  } else {
-    @signals[first].timing.joined(@signals[second].timing)
+  // A dry path leaves the other's timing as it is. `joined` would lose the grain, and later stages
+  // would then be charged for waits that can't happen.
+  wet = @path_beside_dry(fork, first, second)
+  timing = match wet {
+    some(path) => @signals[path].timing
+    none => @signals[first].timing.joined(@signals[second].timing)
   }
 
   // A share waits for as long as its sample takes to get here, and a pass may add more first.
@@ -286,10 +282,18 @@ fn Plan.add_join(
     second: @add_matched_tap(second, timing),
     share,
     shift: timing.shift,
-    is_bypass,
+    fork,
+    pacer: wet.map(path => pacer_of(@steps, path)),
   }
 
   @add_step(:join(join), Signal { timing, history: timing.burst })
+}
+
+// If one of two paths is dry, returns the other. A path with no effects has its fork's pacer.
+fn Plan.path_beside_dry(self, fork: Size, first: Size, second: Size) -> Size? {
+  dry = pacer_of(@steps, fork)
+  if pacer_of(@steps, first) == dry { return second }
+  if pacer_of(@steps, second) == dry { first } else { none }
 }
 
 // Taps one side of a join. Its samples wait there for as long as the other side is behind.
@@ -321,11 +325,7 @@ fn Plan.add_step(edit self, take step: Step<Id>, signal: Signal) -> Size fails P
   proved require wiring.is_sized(signal, @channels)
   proved require wiring.fader_fits(step, signal.timing, @fader_histories, @pass_size)
   proved require wiring.limit_fits(step, @signals, signal.timing)
-  proved require if step is :join(join) and join.is_bypass {
-    wiring.leads_to(@steps, join.first.signal, join.second.signal)
-  } else {
-    true
-  }
+  proved require wiring.pacer_fits(step, @steps)
 
   if not signal.timing.is_in_range() { fail :too_large }
   @steps.push(step)
@@ -374,6 +374,12 @@ pub spec fn Plan.only_delays(self) -> Bool {
 
 // Whether every signal after this one is made from it.
 spec fn Plan.is_fed_by(self, from: Int) -> Bool { wiring.leads_to(@steps, from, @steps.size) }
+
+// Whether a signal can be the end of a path that starts at `from`.
+spec fn Plan.is_made_from(self, signal: Int, from: Int) -> Bool {
+  0 <= from <= signal < @signals.size
+    and @signals[signal].timing.shift >= @signals[from].timing.shift
+}
 
 // Whether the earlier steps are as they were, and the new ones read no signal before `from`.
 spec fn Plan.extends(self, earlier: Plan<Id>, from: Int) -> Bool {

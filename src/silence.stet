@@ -5,6 +5,7 @@
 // counts in place of samples, until their pattern repeats, and finds the longest wait that happens.
 
 import ./counts { finished, is_enough, is_enough_before, is_in_order, is_period }
+import ./outline { outline }
 import ./plan { Step, Tap }
 
 // How many steps a rehearsal may run, which takes some tens of milliseconds. The pattern is only
@@ -13,16 +14,17 @@ pub const default_effort = 1 << 22
 
 // The least silence that works for any deliveries, or `enough` if that takes too long to find.
 pub fn least_silence<Id: Plain>(steps: [Step<Id>], enough: Size, effort: Size) -> Size {
+  rehearse(outline(steps, steps.size), enough, effort)
+}
+
+fn rehearse<Id: Plain>(steps: [Step<Id>], enough: Size, effort: Size) -> Size {
   proved require is_in_order(steps)
   claim result <= enough
   claim result == enough or is_enough(steps, result)
   claim terminates
 
   period = period_of(steps) else return enough
-
-  // A bypass costs no effort, or adding one could end the search early, and so change the delay.
-  cost = steps.count(step => not (step is :join(join) and join.is_bypass))
-  var rehearsal = Rehearsal { counts: List.filled(steps.size + 1, 0), cost, effort_left: effort }
+  var rehearsal = Rehearsal { counts: List.filled(steps.size + 1, 0), effort_left: effort }
   var silence: Size = 0, supplied = 0
   while supplied < period and silence < enough {
     // The host hasn't run short so far.
@@ -72,8 +74,8 @@ fn period_of<Id: Plain>(steps: [Step<Id>]) -> Size? {
   period
 }
 
-// There's a count for each signal. Each run takes `cost` from the effort that's left.
-type Rehearsal { counts: List<Int>, cost: Size, effort_left: Size }
+// There's a count for each signal. Each step that's run takes 1 from the effort that's left.
+type Rehearsal { counts: List<Int>, effort_left: Size }
 
 // The least wait in a range after which the last step has finished more than `done` samples, or
 // else the end of that range.
@@ -115,7 +117,7 @@ fn Rehearsal.run<Id: Plain>(edit self, steps: [Step<Id>], supplied: Int) -> Int 
     }
   }
 
-  @effort_left = max(@effort_left - @cost, 0)
+  @effort_left = max(@effort_left - steps.size, 0)
   @counts[steps.size]
 }
 

@@ -1,7 +1,7 @@
 // What a plan's steps and rings have to be like for sound to flow through them. This is only for
 // proofs, and none of it is compiled.
 
-import ./plan { Join, Signal, Stage, Step, Tap }
+import ./plan { Join, Signal, Stage, Step, Tap, pacer_of }
 import ./timing { Timing, max_samples }
 
 pub spec fn is_wired<Id: Plain>(
@@ -20,16 +20,28 @@ pub spec fn is_wired<Id: Plain>(
     and every at, step in steps {
       reads_before(step, at + 1) and fits(step, signals, signals[at + 1], channels)
     }
-    and bypasses_wrap(steps)
+    and pacers_fit(steps)
 }
 
-// Each bypass's second path is made from its first.
-pub spec fn bypasses_wrap<Id: Plain>(steps: [Step<Id>]) -> Bool {
-  every step in steps {
-    if step is :join(join) and join.is_bypass {
-      leads_to(steps, join.first.signal, join.second.signal)
-    }
-  }
+pub spec fn pacers_fit<Id: Plain>(steps: [Step<Id>]) -> Bool {
+  every step in steps { pacer_fits(step, steps) }
+}
+
+// A join only has a pacer if one of its paths is dry.
+pub spec fn pacer_fits<Id: Plain>(step: Step<Id>, steps: [Step<Id>]) -> Bool {
+  :join(join) = step else return true
+  join.pacer is none
+    or follows(steps, join, join.second, dry: join.first)
+    or follows(steps, join, join.first, dry: join.second)
+}
+
+// Whether the join has the pacer of a side that's made from its fork, while the other side keeps
+// pace with the fork itself.
+spec fn follows<Id: Plain>(steps: [Step<Id>], join: Join, wet: Tap, dry: Tap) -> Bool {
+  join.pacer == pacer_of(steps, wet.signal)
+    and wet.silence == 0
+    and leads_to(steps, join.fork, wet.signal)
+    and pacer_of(steps, dry.signal) == pacer_of(steps, join.fork)
 }
 
 // Whether the signals after `source`, up to `last`, are made from nothing but it and each other.
@@ -92,8 +104,7 @@ pub spec fn reads_before<Id: Plain>(step: Step<Id>, end: Int) -> Bool {
 pub spec fn fits<Id: Plain>(step: Step<Id>, signals: [Signal], out: Signal, channels: Int) -> Bool {
   reads_before(step, signals.size) and match step {
     :stage(stage) => stage_fits(stage, signals[stage.from.signal], out, channels)
-    :join(join) =>
-      join_fits(join, signals[join.first.signal], signals[join.second.signal], out, channels)
+    :join(join) => join_fits(join, signals, out, channels)
   }
 }
 
@@ -114,11 +125,13 @@ spec fn stage_fits<Id: Plain>(
     and (overlap > 0 or out.unit == stage.size)
 }
 
-spec fn join_fits(join: Join, first: Signal, second: Signal, out: Signal, channels: Int) -> Bool {
+spec fn join_fits(join: Join, signals: [Signal], out: Signal, channels: Int) -> Bool {
+  some(first) = signals.get(join.first.signal) else return false
+  some(second) = signals.get(join.second.signal) else return false
   side_fits(join.first, first, out, channels)
     and side_fits(join.second, second, out, channels)
-    and (if join.is_bypass {
-      out.timing == second.timing
+    and (if join.pacer is some(pacer) {
+      pacer <= max(join.first.signal, join.second.signal) and out.timing == signals[pacer].timing
     } else {
       out.timing.covers_join(first.timing, join.first.silence, second.timing, join.second.silence)
     })
