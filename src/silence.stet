@@ -23,17 +23,24 @@ fn rehearse<Id: Plain>(steps: [Step<Id>], enough: Size, effort: Size) -> Size {
   claim result == enough or is_enough(steps, result)
   claim terminates
 
+  if steps.is_empty() { return 0 }
+  max_runs = effort.ceil_div(steps.size)
   period = period_of(steps) else return enough
-  var rehearsal = Rehearsal { counts: List.filled(steps.size + 1, 0), effort_left: effort }
-  var silence: Size = 0, supplied = 0
+  var rehearsal = Rehearsal { counts: List.filled(steps.size + 1, 0) }
+  var silence: Size = 0, supplied = 0, runs = 0
   while supplied < period and silence < enough {
     // The host hasn't run short so far.
     invariant silence == enough or is_enough_before(steps, silence, supplied)
     decreases if silence < enough { max(period - supplied, 0) + 1 } else { 0 }
 
-    if rehearsal.effort_left == 0 { return enough }
+    if runs >= max_runs { return enough }
     done = rehearsal.run(steps, supplied)
+    runs += 1
     if supplied > done + silence {
+      // A search counts as the fewest runs that it could take. Its real count can be higher in a
+      // narrower range, and then a tighter bound could end the rehearsal early, and add delay.
+      runs += (enough - silence).bit_width() - 1
+
       // The host would run short here, so find how long it has to wait for the next sample.
       silence = rehearsal.wait_after(steps, done, at_least: silence + 1, at_most: enough)
       prove if silence < enough { supplied <= done + silence } by {
@@ -74,8 +81,8 @@ fn period_of<Id: Plain>(steps: [Step<Id>]) -> Size? {
   period
 }
 
-// There's a count for each signal. Each step that's run takes 1 from the effort that's left.
-type Rehearsal { counts: List<Int>, effort_left: Size }
+// There's a count for each signal.
+type Rehearsal { counts: List<Int> }
 
 // The least wait in a range after which the last step has finished more than `done` samples, or
 // else the end of that range.
@@ -117,7 +124,6 @@ fn Rehearsal.run<Id: Plain>(edit self, steps: [Step<Id>], supplied: Int) -> Int 
     }
   }
 
-  @effort_left = max(@effort_left - steps.size, 0)
   @counts[steps.size]
 }
 

@@ -41,3 +41,11 @@ test "nor do dry paths" (seed: u64) {
     expect least_silence(steps, 1469, effort) == least_silence(chain(hops), 1469, effort)
   }
 }
+
+test "a tighter bound never makes a rehearsal give up sooner" {
+  (hops, enough) = each(([Size(76), 112, 76, 2], Size(255)), ([534, 294, 534, 2], 1349))
+  steps = chain(hops)
+  for effort in 0..=1000 {
+    expect least_silence(steps, enough, effort) <= least_silence(steps, enough + 1, effort)
+  }
+}
