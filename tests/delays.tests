@@ -1,6 +1,6 @@
 // The delays of parallel paths, with sizes whose pattern is too long to rehearse.
 
-import reblock { Adapter, Route }
+import reblock { Adapter, Blocks, Route }
 
 import ./helpers { Host, delayed, effect, ramp }
 
@@ -45,4 +45,37 @@ test "wet and dry mixes add no delay in parallel with odd sizes" {
   mixes = four(even_mix([:dry, effect(0, 4096)]))
   route: Route<Int> = :sum([mixes, effect(0, 441), effect(0, 1000), effect(0, 1023)])
   expect Adapter.new(route).delay() == 4095
+}
+
+// The first path is the slowest, unless the second has a long latency.
+fn four_paths(latency: Int = 0) -> List<Route<Int>> {
+  second: Route<Int> = :effect(1, Blocks { size: 441, latency })
+  [series([960, 1024, 960]), second, effect(0, 1023), effect(0, 1000)]
+}
+
+test "faster paths don't make a mix later than its slowest" {
+  paths = each(four_paths(), four_paths().reversed())
+  route = each(
+    even_mix(paths),
+    :named_mix(1, paths.map(path => (path, F32(1)))),
+    :bypass(1, :active, even_mix(paths)),
+  )
+
+  expect Adapter.new(series([960, 1024, 960])).delay() == 1919
+  expect_late_by(route, 1919)
+  expect Adapter<Int>.new(:sum(paths)).delay() == 1919
+}
+
+test "a path that's slowest by its latency sets the delay" {
+  var host = Host.new(even_mix(four_paths(latency: 2000)), ramp(10_000))
+  var held = List.filled(2000, F32(0)), next = 0
+  host.deliver(10_000, (id, edit block) => {
+    if id != 1 { return }
+    for edit sample in block {
+      swap(edit sample, edit held[next])
+      next = (next + 1) % held.size
+    }
+  })
+
+  expect host.adapter.delay() == 2440 and host.output == delayed(host.input, 2440)
 }
