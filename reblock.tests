@@ -513,6 +513,19 @@ test "dry paths never change a route's delay" (seed: u64) {
     == Adapter.new(route, channels).delay()
 }
 
+test "parallel paths are no later than the slowest would be alone" (seed: u64) {
+  var rng = random.new(seed)
+  paths = List.filled_by(rng.below(4) + 2, _ => {
+    rigs.random_rig(edit rng, has_plain_sums: true, scale: :real).route
+  })
+
+  channels = rng.below(2) + 1
+  slowest = try paths.map(path => Adapter.new(path, channels).delay()).max()
+  mix: Route<Int> = :mix(paths.map(path => (path, F32(1))))
+  route = each(:sum(paths), rigs.random_panel(edit rng, rigs.with_dry_paths(edit rng, mix)).route)
+  expect Adapter.new(route, channels).delay() <= slowest
+}
+
 // Like `play`, but a delivery is also cut short wherever there's a change to make.
 fn perform(
   edit adapter: Adapter<Int>,
