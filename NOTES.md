@@ -25,7 +25,7 @@
 10. If an effect with a limit ruins a block, none of that result reaches a later effect or my output.
 11. A mix, a bypass or a crossfade of finite samples never goes outside their range.
 12. Setting a control at once, before any sound, is the same as starting with that setting.
-13. A dry path never costs delay.
+13. A dry path never costs delay, and a route of parallel paths is no later than its slowest path.
 
 ## Other rules
 - Overlapping results and parallel paths are added with weights that total one, unless a plain sum
@@ -43,6 +43,10 @@
   That's always enough, and `delay()` is still exact, but it may not be the least.
 - A dry path is any path with no effect in it. Mixing or summing any part of a route with one never
   changes the delay, whatever the block sizes.
+- When the whole route is a mix or a sum, the search is made for each path, so it may take as long as
+  making an adapter for each. Bypasses and dry paths around it don't matter. If the slowest path's
+  search is cut short, it may be tried again as each later path is added. A mix that's in series with
+  an effect is searched as a whole, so its faster paths can still add delay.
 - The order of calls between *different* effects can depend on the deliveries, so rule 3 only covers
   effects that don't share state.
 - If two effects in a route have the same id, the caller can't tell their blocks apart.

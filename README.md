@@ -59,7 +59,7 @@ With effects that change nothing, the output is the input bit for bit, `delay()`
 
 A mix, a bypass or a crossfade of finite samples gives one from the least to the greatest of them, even after rounding. So if its paths keep to a limit, so does it. Plain sums and results that are added as they are may total more.
 
-One effect's delay is `size - 1 + latency`, and parallel paths cost only as much as the slowest. A series often costs less than its parts: blocks of 512, 64 and 512 have a delay of 511. The exception is a route with several hops that have few common factors, such as 441, 1,000, 1,023 and 4,096. Its delay is still exact, but may be longer than it has to be, and longer than that of its slowest path alone.
+One effect's delay is `size - 1 + latency`, and a dry path never changes a delay. When the whole route is a mix or a sum, it's no later than its slowest path would be alone. A series often costs less than its parts: blocks of 512, 64 and 512 have a delay of 511. The exception is a route with several hops that have few common factors, such as 441, 1,000, 1,023 and 4,096. Its delay is still exact, but may be longer than it has to be. If such a route has a mix in series with other effects, the hops of that mix's faster paths can add to it.
 
 ### A knob and a bypass
 ```stet
@@ -177,7 +177,7 @@ claim terminates
 - Random changes sound like the plain model, down to which frames a NaN reaches, and the same in every channel and for any deliveries.
 - A ramp of 0 before the first frame gives the bits of a route that was made with that setting.
 - After its ramp, or a `reset`, a control gives the bits of a fixed mix.
-- Dry paths don't change the delay, wherever they're added.
+- Dry paths don't change the delay, wherever they're added, and a route that's a mix or a sum is no later than its slowest path.
 - Controls change neither the delay that a route would have without them, nor when its effects get their blocks.
 - Limits sound like the plain model and count the same blocks. They also give the same bits and counts as effects that mute themselves, for any channels and deliveries, and don't change the delay.
 - The system doesn't have to find any pages of memory while sound is flowing. test/page_faults.stet counts them in a built program, on Linux.

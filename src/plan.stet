@@ -105,7 +105,7 @@ pub fn Plan.new<Id: Plain + Equal>(route: Route<Id>, channels: Int, pass_frames:
 
   // The host and the steps both move in whole frames, so nobody waits for part of one.
   proof counts.lag_is_enough(plan.steps, plan.signals, channels, pass_size)
-  wait = least_silence(plan.steps, plan.signals[last].timing.lag, default_effort)
+  wait = least_silence(plan.steps, plan.signals, default_effort)
   silence = wait.round_down(channels)
   proof counts.whole_frames_are_enough(plan.steps, plan.signals, channels, pass_size, wait, silence)
   plan.output = plan.add_tap(last, silence, backlog: silence)

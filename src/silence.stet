@@ -3,29 +3,86 @@
 // Adding up each stage's longest wait is always enough, but it's often too much. With blocks of
 // 480, 512 and 480, the three longest waits never come together. So this rehearses the steps with
 // counts in place of samples, until their pattern repeats, and finds the longest wait that happens.
+//
+// Parallel paths can have a far longer pattern together than apart. So if the whole route is a mix
+// or a sum, its paths are rehearsed one at a time.
 
 import ./counts { finished, is_enough, is_enough_before, is_in_order, is_period }
 import ./outline { outline }
-import ./plan { Step, Tap }
+import ./plan { Join, Signal, Step, Tap, pacer_of }
 
 // How many steps a rehearsal may run, which takes some tens of milliseconds. The pattern is only
 // longer than this if many hops have few factors in common.
 pub const default_effort = 1 << 22
 
-// The least silence that works for any deliveries, or `enough` if that takes too long to find.
-pub fn least_silence<Id: Plain>(steps: [Step<Id>], enough: Size, effort: Size) -> Size {
-  rehearse(outline(steps, steps.size), enough, effort)
+// Enough silence for a signal. It's settled if no rehearsal could find that less would do, even
+// along with other paths.
+data Wait { silence: Size, is_settled: Bool }
+
+// The least silence that works for any deliveries, or more if that takes too long to find.
+pub fn least_silence<Id: Plain>(steps: [Step<Id>], signals: [Signal], effort: Size) -> Size {
+  is_path = find_paths(steps)
+  var waits = signals.map(signal => Wait { silence: signal.timing.lag, is_settled: false })
+  for at, step in steps {
+    if not is_path[at + 1] { continue }
+    if step is :join(join) and forks_at_input(steps, join) {
+      waits[at + 1] = slower_side(steps, join, waits)
+    }
+
+    // A path that ran out of effort alone may still get through with the others, since their
+    // silence lets it take longer strides.
+    if not waits[at + 1].is_settled {
+      waits[at + 1] = rehearse(outline(steps, at + 1), waits[at + 1].silence, effort)
+    }
+  }
+
+  waits[pacer_of(steps, steps.size)].silence
 }
 
-fn rehearse<Id: Plain>(steps: [Step<Id>], enough: Size, effort: Size) -> Size {
+// Whether each signal sets the pace of the whole route, or of one of the paths that it consists of.
+fn find_paths<Id: Plain>(steps: [Step<Id>]) -> List<Bool> {
+  var is_path = List.filled(steps.size + 1, false)
+  is_path[pacer_of(steps, steps.size)] = true
+  for at, step in reverse steps {
+    if is_path[at + 1] and step is :join(join) and forks_at_input(steps, join) {
+      is_path[pacer_of(steps, join.first.signal)] = true
+      is_path[pacer_of(steps, join.second.signal)] = true
+    }
+  }
+
+  is_path
+}
+
+fn forks_at_input<Id: Plain>(steps: [Step<Id>], join: Join) -> Bool {
+  pacer_of(steps, join.fork) == 0
+}
+
+// A join waits for as long as its slower side, less the silence that lines that side up.
+fn slower_side<Id: Plain>(steps: [Step<Id>], join: Join, waits: [Wait]) -> Wait {
+  first = waits[pacer_of(steps, join.first.signal)]
+  second = waits[pacer_of(steps, join.second.signal)]
+  (silence, is_settled) = max(
+    (first.silence - join.first.silence, first.is_settled),
+    (second.silence - join.second.silence, second.is_settled),
+  )
+
+  Wait { silence, is_settled }
+}
+
+// The least silence that these steps need, or `enough` if that takes too long to find.
+fn rehearse<Id: Plain>(steps: [Step<Id>], enough: Size, effort: Size) -> Wait {
   proved require is_in_order(steps)
-  claim result <= enough
-  claim result == enough or is_enough(steps, result)
+  claim result.silence <= enough
+  claim result.silence == enough or is_enough(steps, result.silence)
   claim terminates
 
-  if steps.is_empty() { return 0 }
+  if steps.is_empty() { return Wait { silence: 0, is_settled: true } }
+
+  // No run gets further than the silence lasts, so a long pattern isn't worth starting on.
   max_runs = effort.ceil_div(steps.size)
-  period = period_of(steps) else return enough
+  period = period_of(steps) else return Wait { silence: enough, is_settled: true }
+  if period / (enough + 1) > max_runs { return Wait { silence: enough, is_settled: true } }
+
   var rehearsal = Rehearsal { counts: List.filled(steps.size + 1, 0) }
   var silence: Size = 0, supplied = 0, runs = 0
   while supplied < period and silence < enough {
@@ -33,7 +90,7 @@ fn rehearse<Id: Plain>(steps: [Step<Id>], enough: Size, effort: Size) -> Size {
     invariant silence == enough or is_enough_before(steps, silence, supplied)
     decreases if silence < enough { max(period - supplied, 0) + 1 } else { 0 }
 
-    if runs >= max_runs { return enough }
+    if runs >= max_runs { return Wait { silence: enough, is_settled: false } }
     done = rehearsal.run(steps, supplied)
     runs += 1
     if supplied > done + silence {
@@ -61,7 +118,7 @@ fn rehearse<Id: Plain>(steps: [Step<Id>], enough: Size, effort: Size) -> Size {
   }
 
   proof if silence < enough { counts.one_period_decides(steps, silence, period) }
-  silence
+  Wait { silence, is_settled: true }
 }
 
 // After this many samples, every stage is between two blocks, as it was at the start.

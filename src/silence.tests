@@ -13,39 +13,62 @@ fn chain(hops: [Size]) -> List<Step<Int>> {
 }
 
 test "a rehearsal that runs out of effort settles for what's known to be enough" {
-  expect least_silence(chain([480, 512, 480]), enough: 1469, effort: 1000) == 959
-  expect least_silence(chain([480, 512, 480]), enough: 1469, effort: 10) == 1469
+  expect rehearse(chain([480, 512, 480]), enough: 1469, effort: 1000).silence == 959
+  expect rehearse(chain([480, 512, 480]), enough: 1469, effort: 10).silence == 1469
 }
 
 test "so does one whose pattern is too long to count" {
   hops: List<Size> = [1009, 1013, 1019, 1021, 1031, 1033, 1039]
   expect period_of(chain(hops)) is none
-  expect least_silence(chain(hops), enough: 7158, effort: default_effort) == 7158
+  expect rehearse(chain(hops), enough: 7158, effort: default_effort).silence == 7158
+}
+
+fn plan_of(route: Route<Int>) -> Plan<Int> { Plan.new(route, channels: 1, pass_frames: 64) }
+
+fn silence_of(plan: Plan<Int>, effort: Size) -> Size {
+  least_silence(plan.steps, plan.signals, effort)
+}
+
+fn three_effects() -> List<Route<Int>> { [effect(0, 480), effect(1, 512), effect(2, 480)] }
+
+fn expect_silence_of_three_effects(route: Route<Int>) {
+  plan = plan_of(route)
+  plain = plan_of(:series(three_effects()))
+  for effort in 0..=1000 { expect silence_of(plan, effort) == silence_of(plain, effort) }
 }
 
 test "bypasses don't change where a rehearsal runs out of effort" {
-  hops: List<Size> = [480, 512, 480]
-  parts = List.filled_by(hops.size, at => Route<Int>.bypass(at, :active, effect(at, hops[at])))
-  steps = Plan<Int>.new(:series(parts), channels: 1, pass_frames: 64).steps
-  for effort in 0..=1000 {
-    expect least_silence(steps, 1469, effort) == least_silence(chain(hops), 1469, effort)
-  }
+  parts = List.filled_by(3, at => Route<Int>.bypass(at, :active, three_effects()[at]))
+  expect_silence_of_three_effects(:series(parts))
 }
 
 test "nor do dry paths" (seed: u64) {
   var rng = random.new(seed)
-  hops: List<Size> = [480, 512, 480]
-  route = rigs.with_dry_paths(edit rng, :series(hops.map(hop => effect(0, hop))))
-  steps = Plan<Int>.new(route, channels: 1, pass_frames: 64).steps
-  for effort in 0..=1000 {
-    expect least_silence(steps, 1469, effort) == least_silence(chain(hops), 1469, effort)
-  }
+  expect_silence_of_three_effects(rigs.with_dry_paths(edit rng, :series(three_effects())))
 }
 
 test "a tighter bound never makes a rehearsal give up sooner" {
   (hops, enough) = each(([Size(76), 112, 76, 2], Size(255)), ([534, 294, 534, 2], 1349))
   steps = chain(hops)
   for effort in 0..=1000 {
-    expect least_silence(steps, enough, effort) <= least_silence(steps, enough + 1, effort)
+    expect rehearse(steps, enough, effort).silence <= rehearse(steps, enough + 1, effort).silence
+  }
+}
+
+test "with any effort, a sum is no later than its slowest path, or than if it's rehearsed whole" (
+  seed: u64,
+) {
+  var rng = random.new(seed)
+  paths = List.filled_by(rng.below(3) + 2, _ => rigs.random_rig(edit rng, true).route)
+  sum = plan_of(:sum(paths))
+  alone = paths.map(path => plan_of(path))
+  timing = sum.signals[sum.steps.size].timing
+  for effort in 0..=600 by 3 {
+    silence = silence_of(sum, effort)
+    expect silence <= rehearse(outline(sum.steps, sum.steps.size), timing.lag, effort).silence
+    expect alone.any(path => {
+      timing.shift + silence
+        <= path.signals[path.steps.size].timing.shift + silence_of(path, effort)
+    })
   }
 }

@@ -79,3 +79,9 @@ test "a path that's slowest by its latency sets the delay" {
 
   expect host.adapter.delay() == 2440 and host.output == delayed(host.input, 2440)
 }
+
+test "a mix can be less late than a path that's too long to rehearse alone" {
+  long = series([960, 2048, 882, 1023].repeat(3))
+  expect Adapter.new(long).delay() == 14_525
+  expect Adapter.new(even_mix([long, effect(0, 14_336)])).delay() == 14_335
+}
