@@ -69,6 +69,7 @@ pub type Plan<Id: Plain> {
   pub readonly steps: List<Step<Id>> = [],
   pub readonly controls: List<Control<Id>> = [],
   pub readonly fader_histories: List<Size> = [],  // How many shares each fader has to keep.
+  pub readonly mix_ends: Set<Size> = Set(),       // The pacer of each whole mix or sum.
   pub readonly output: Tap = Tap { signal: 0, silence: 0 },
 } where channels > 0 and pass_size > 0
   claim is_wired(@steps, @signals, @channels, @pass_size)
@@ -105,7 +106,7 @@ pub fn Plan.new<Id: Plain + Equal>(route: Route<Id>, channels: Int, pass_frames:
 
   // The host and the steps both move in whole frames, so nobody waits for part of one.
   proof counts.lag_is_enough(plan.steps, plan.signals, channels, pass_size)
-  wait = least_silence(plan.steps, plan.signals, default_effort)
+  wait = least_silence(plan, default_effort)
   silence = wait.round_down(channels)
   proof counts.whole_frames_are_enough(plan.steps, plan.signals, channels, pass_size, wait, silence)
   plan.output = plan.add_tap(last, silence, backlog: silence)
@@ -214,6 +215,7 @@ fn Plan.add_mix(edit self, name: Id?, paths: [(Route<Id>, F32)], from: Size) -> 
     mean = @add_join(from, mean, next, share)
   }
 
+  @mix_ends.add(pacer_of(@steps, mean))
   mean
 }
 
@@ -229,6 +231,7 @@ fn Plan.add_sum(edit self, paths: [Route<Id>], from: Size) -> Size fails Problem
     total = @add_join(from, total, next, :added)
   }
 
+  @mix_ends.add(pacer_of(@steps, total))
   total
 }
 

@@ -9,7 +9,7 @@
 
 import ./counts { finished, is_enough, is_enough_before, is_in_order, is_period }
 import ./outline { outline }
-import ./plan { Join, Signal, Step, Tap, pacer_of }
+import ./plan { Join, Plan, Step, Tap, pacer_of }
 
 // How many steps a rehearsal may run, which takes some tens of milliseconds. The pattern is only
 // longer than this if many hops have few factors in common.
@@ -20,18 +20,20 @@ pub const default_effort = 1 << 22
 data Wait { silence: Size, is_settled: Bool }
 
 // The least silence that works for any deliveries, or more if that takes too long to find.
-pub fn least_silence<Id: Plain>(steps: [Step<Id>], signals: [Signal], effort: Size) -> Size {
+pub fn least_silence<Id: Plain>(plan: Plan<Id>, effort: Size) -> Size {
+  steps = plan.steps
   is_path = find_paths(steps)
-  var waits = signals.map(signal => Wait { silence: signal.timing.lag, is_settled: false })
+  var waits = plan.signals.map(signal => Wait { silence: signal.timing.lag, is_settled: false })
   for at, step in steps {
     if not is_path[at + 1] { continue }
     if step is :join(join) and forks_at_input(steps, join) {
       waits[at + 1] = slower_side(steps, join, waits)
     }
 
-    // A path that ran out of effort alone may still get through with the others, since their
+    // A path that ran out of effort alone may still get through with the rest of its mix, whose
     // silence lets it take longer strides.
-    if not waits[at + 1].is_settled {
+    is_whole = step is :stage(_) or plan.mix_ends.has(at + 1)
+    if is_whole and not waits[at + 1].is_settled {
       waits[at + 1] = rehearse(outline(steps, at + 1), waits[at + 1].silence, effort)
     }
   }

@@ -25,16 +25,14 @@ test "so does one whose pattern is too long to count" {
 
 fn plan_of(route: Route<Int>) -> Plan<Int> { Plan.new(route, channels: 1, pass_frames: 64) }
 
-fn silence_of(plan: Plan<Int>, effort: Size) -> Size {
-  least_silence(plan.steps, plan.signals, effort)
-}
-
 fn three_effects() -> List<Route<Int>> { [effect(0, 480), effect(1, 512), effect(2, 480)] }
 
 fn expect_silence_of_three_effects(route: Route<Int>) {
   plan = plan_of(route)
   plain = plan_of(:series(three_effects()))
-  for effort in 0..=1000 { expect silence_of(plan, effort) == silence_of(plain, effort) }
+  for effort in 0..=1000 {
+    expect least_silence(plan, effort) == least_silence(plain, effort)
+  }
 }
 
 test "bypasses don't change where a rehearsal runs out of effort" {
@@ -64,11 +62,11 @@ test "with any effort, a sum is no later than its slowest path, or than if it's 
   alone = paths.map(path => plan_of(path))
   timing = sum.signals[sum.steps.size].timing
   for effort in 0..=600 by 3 {
-    silence = silence_of(sum, effort)
+    silence = least_silence(sum, effort)
     expect silence <= rehearse(outline(sum.steps, sum.steps.size), timing.lag, effort).silence
     expect alone.any(path => {
       timing.shift + silence
-        <= path.signals[path.steps.size].timing.shift + silence_of(path, effort)
+        <= path.signals[path.steps.size].timing.shift + least_silence(path, effort)
     })
   }
 }
