@@ -39,15 +39,28 @@ pub spec fn is_enough_before<Id: Plain>(steps: [Step<Id>], silence: Int, end: In
   every supplied in 0..end { finished(steps, steps.size, supplied) + silence >= supplied }
 }
 
-// The same, for a host that only delivers whole frames.
+// Whether a signal never runs short with this much silence, if the host only delivers whole frames.
 pub spec fn is_enough_for_frames<Id: Plain>(
   steps: [Step<Id>],
+  signal: Int,
   silence: Int,
   channels: Int,
 ) -> Bool {
   every supplied: Int {
-    if is_multiple(supplied, channels) {
-      finished(steps, steps.size, supplied) + silence >= supplied
+    if is_multiple(supplied, channels) { finished(steps, signal, supplied) + silence >= supplied }
+  }
+}
+
+// Whether two signals have always finished as many samples as each other.
+pub spec fn finish_alike<Id: Plain>(
+  steps: [Step<Id>],
+  signal: Int,
+  other_steps: [Step<Id>],
+  other: Int,
+) -> Bool {
+  every supplied: Int {
+    if supplied >= 0 {
+      finished(steps, signal, supplied) == finished(other_steps, other, supplied)
     }
   }
 }
@@ -109,6 +122,20 @@ pub proof fn keeps_to_pacer<Id: Plain>(steps: [Step<Id>], signal: Size, supplied
     if leads_to(steps, join.fork, join.second.signal) {
       never_overtakes(steps, join.fork, join.second.signal, supplied)
     }
+  }
+}
+
+// The same, for any count that the host may have supplied.
+pub proof fn always_keeps_to_pacer<Id: Plain>(steps: [Step<Id>], signal: Size) {
+  require is_in_order(steps), pacers_fit(steps), signal <= steps.size
+  claim finish_alike(steps, signal, steps, pacer_of(steps, signal))
+
+  prove every supplied: Int {
+    if supplied >= 0 {
+      finished(steps, signal, supplied) == finished(steps, pacer_of(steps, signal), supplied)
+    }
+  } by {
+    keeps_to_pacer(steps, signal, supplied)
   }
 }
 
@@ -230,22 +257,23 @@ pub proof fn keeps_to_burst<Id: Plain>(
   }
 }
 
-// Adding up the longest waits along a whole route always gives enough silence.
+// Adding up the longest waits on the way to a signal always gives enough silence.
 pub proof fn lag_is_enough<Id: Plain>(
   steps: [Step<Id>],
   signals: [Signal],
   channels: Int,
   pass_size: Int,
+  signal: Int,
 ) {
-  require is_wired(steps, signals, channels, pass_size)
-  claim is_in_order(steps) and is_enough_for_frames(steps, signals[steps.size].timing.lag, channels)
+  require is_wired(steps, signals, channels, pass_size), 0 <= signal <= steps.size
+  claim is_enough_for_frames(steps, signal, signals[signal].timing.lag, channels)
 
   prove every supplied: Int {
     if is_multiple(supplied, channels) {
-      finished(steps, steps.size, supplied) + signals[steps.size].timing.lag >= supplied
+      finished(steps, signal, supplied) + signals[signal].timing.lag >= supplied
     }
   } by {
-    keeps_time(steps, signals, channels, pass_size, steps.size, supplied)
+    keeps_time(steps, signals, channels, pass_size, signal, supplied)
   }
 }
 
@@ -258,9 +286,10 @@ pub proof fn whole_frames_are_enough<Id: Plain>(
   wait: Int,
   silence: Int,
 ) {
-  require is_wired(steps, signals, channels, pass_size), is_enough_for_frames(steps, wait, channels)
+  require is_wired(steps, signals, channels, pass_size)
+  require is_enough_for_frames(steps, steps.size, wait, channels)
   require is_multiple(silence, channels), wait < silence + channels
-  claim is_enough_for_frames(steps, silence, channels)
+  claim is_enough_for_frames(steps, steps.size, silence, channels)
 
   prove every supplied: Int {
     if is_multiple(supplied, channels) {

@@ -105,7 +105,6 @@ pub fn Plan.new<Id: Plain + Equal>(route: Route<Id>, channels: Int, pass_frames:
   }
 
   // The host and the steps both move in whole frames, so nobody waits for part of one.
-  proof counts.lag_is_enough(plan.steps, plan.signals, channels, pass_size)
   wait = least_silence(plan, default_effort)
   silence = wait.round_down(channels)
   proof counts.whole_frames_are_enough(plan.steps, plan.signals, channels, pass_size, wait, silence)
@@ -359,7 +358,7 @@ pub spec fn Plan.never_runs_short(self) -> Bool {
   @output.signal == @steps.size
     and is_multiple(@output.silence, @channels)
     and last.history >= @output.silence + last.timing.burst
-    and counts.is_enough_for_frames(@steps, @output.silence, @channels)
+    and counts.is_enough_for_frames(@steps, @steps.size, @output.silence, @channels)
 }
 
 pub spec fn Plan.fits_scratch(self, size: Int) -> Bool {

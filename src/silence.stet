@@ -7,9 +7,12 @@
 // Parallel paths can have a far longer pattern together than apart. So if the whole route is a mix
 // or a sum, its paths are rehearsed one at a time.
 
-import ./counts { finished, is_enough, is_enough_before, is_in_order, is_period }
+import ./counts {
+  finished, is_enough, is_enough_before, is_enough_for_frames, is_in_order, is_period,
+}
 import ./outline { outline }
 import ./plan { Join, Plan, Step, Tap, pacer_of }
+import ./wiring
 
 // How many steps a rehearsal may run, which takes some tens of milliseconds. The pattern is only
 // longer than this if many hops have few factors in common.
@@ -21,12 +24,30 @@ data Wait { silence: Size, is_settled: Bool }
 
 // The least silence that works for any deliveries, or more if that takes too long to find.
 pub fn least_silence<Id: Plain>(plan: Plan<Id>, effort: Size) -> Size {
+  claim is_enough_for_frames(plan.steps, plan.steps.size, result, plan.channels)
+  claim result <= plan.signals[plan.steps.size].timing.lag
+
   steps = plan.steps
   is_path = find_paths(steps)
   var waits = plan.signals.map(signal => Wait { silence: signal.timing.lag, is_settled: false })
+  prove every signal, wait in waits {
+    is_enough_for_frames(steps, signal, wait.silence, plan.channels)
+  } by {
+    counts.lag_is_enough(steps, plan.signals, plan.channels, plan.pass_size, signal)
+  }
+
   for at, step in steps {
+    invariant waits.size == plan.signals.size
+    invariant every signal, wait in waits {
+      is_enough_for_frames(steps, signal, wait.silence, plan.channels)
+    }
+
+    invariant every signal, wait in waits { wait.silence <= plan.signals[signal].timing.lag }
+
     if not is_path[at + 1] { continue }
     if step is :join(join) and forks_at_input(steps, join) {
+      proof counts.always_keeps_to_pacer(steps, join.first.signal)
+      proof counts.always_keeps_to_pacer(steps, join.second.signal)
       waits[at + 1] = slower_side(steps, join, waits)
     }
 
@@ -38,11 +59,16 @@ pub fn least_silence<Id: Plain>(plan: Plan<Id>, effort: Size) -> Size {
     }
   }
 
+  proof counts.always_keeps_to_pacer(steps, steps.size)
   waits[pacer_of(steps, steps.size)].silence
 }
 
 // Whether each signal sets the pace of the whole route, or of one of the paths that it consists of.
 fn find_paths<Id: Plain>(steps: [Step<Id>]) -> List<Bool> {
+  proved require is_in_order(steps), wiring.pacers_fit(steps)
+  claim result.size == steps.size + 1
+  claim every signal, is_marked in result { not is_marked or pacer_of(steps, signal) == signal }
+
   var is_path = List.filled(steps.size + 1, false)
   is_path[pacer_of(steps, steps.size)] = true
   for at, step in reverse steps {
@@ -61,6 +87,10 @@ fn forks_at_input<Id: Plain>(steps: [Step<Id>], join: Join) -> Bool {
 
 // A join waits for as long as its slower side, less the silence that lines that side up.
 fn slower_side<Id: Plain>(steps: [Step<Id>], join: Join, waits: [Wait]) -> Wait {
+  proved require max(pacer_of(steps, join.first.signal), pacer_of(steps, join.second.signal))
+    < waits.size
+  proved require min(join.first.silence, join.second.silence) == 0
+
   first = waits[pacer_of(steps, join.first.signal)]
   second = waits[pacer_of(steps, join.second.signal)]
   (silence, is_settled) = max(

@@ -30,9 +30,11 @@ pub spec fn pacers_fit<Id: Plain>(steps: [Step<Id>]) -> Bool {
 // A join only has a pacer if one of its paths is dry.
 pub spec fn pacer_fits<Id: Plain>(step: Step<Id>, steps: [Step<Id>]) -> Bool {
   :join(join) = step else return true
-  join.pacer is none
-    or follows(steps, join, join.second, dry: join.first)
-    or follows(steps, join, join.first, dry: join.second)
+  some(pacer) = join.pacer else return true
+  pacer <= max(join.first.signal, join.second.signal)
+    and pacer_of(steps, pacer) == pacer
+    and (follows(steps, join, join.second, dry: join.first)
+      or follows(steps, join, join.first, dry: join.second))
 }
 
 // Whether the join has the pacer of a side that's made from its fork, while the other side keeps
@@ -134,6 +136,7 @@ spec fn join_fits(join: Join, signals: [Signal], out: Signal, channels: Int) -> 
       pacer <= max(join.first.signal, join.second.signal) and out.timing == signals[pacer].timing
     } else {
       out.timing.covers_join(first.timing, join.first.silence, second.timing, join.second.silence)
+        and out.timing.delay() == max(first.timing.delay(), second.timing.delay())
     })
     and join.shift == out.timing.shift
     and out.draft_size == 0
