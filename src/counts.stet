@@ -115,11 +115,14 @@ pub proof fn keeps_to_pacer<Id: Plain>(steps: [Step<Id>], signal: Size, supplied
     keeps_to_pacer(steps, join.fork, supplied)
     keeps_to_pacer(steps, join.first.signal, supplied)
     keeps_to_pacer(steps, join.second.signal, supplied)
+
+    // Either side may be the one with the effects, and it's never ahead of the fork.
     if leads_to(steps, join.fork, join.first.signal) {
       never_overtakes(steps, join.fork, join.first.signal, supplied)
     }
 
     if leads_to(steps, join.fork, join.second.signal) {
+      // The same goes for the other side.
       never_overtakes(steps, join.fork, join.second.signal, supplied)
     }
   }

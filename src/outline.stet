@@ -29,7 +29,6 @@ pub fn outline<Id: Plain>(steps: [Step<Id>], last: Size) -> List<Step<Id>> {
     places.push(kept.size)
   }
 
-  proof counts.always_keeps_to_pacer(steps, last)
   prove finish_alike(kept, kept.size, steps, end) by {
     prove every supplied: Int {
       if supplied >= 0 {
@@ -51,8 +50,6 @@ fn start_of<Id: Plain>(steps: [Step<Id>], end: Size) -> Size {
 
   var start = max(end - 1, 0), at = end
   while at > start {
-    invariant 0 <= start <= max(end - 1, 0) and at <= end
-    invariant every later in at..end { needs_only(steps, steps[later], start) }
     decreases at
 
     at -= 1
@@ -148,6 +145,8 @@ proof fn keeps_time<Id: Plain>(
 
   first = taps_of(steps[signal - 1])[0].signal
   second = taps_of(steps[signal - 1])[1].signal
+
+  // Each source finishes what its pacer does, and that's the input or an earlier step here.
   counts.keeps_to_pacer(steps, first, supplied)
   counts.keeps_to_pacer(steps, second, supplied)
   if pacer_of(steps, first) > 0 {

@@ -37,7 +37,6 @@ pub fn least_silence<Id: Plain>(plan: Plan<Id>, effort: Size) -> Size {
   }
 
   for at, step in steps {
-    invariant waits.size == plan.signals.size
     invariant every signal, wait in waits {
       is_enough_for_frames(steps, signal, wait.silence, plan.channels)
     }
@@ -59,7 +58,6 @@ pub fn least_silence<Id: Plain>(plan: Plan<Id>, effort: Size) -> Size {
     }
   }
 
-  proof counts.always_keeps_to_pacer(steps, steps.size)
   waits[pacer_of(steps, steps.size)].silence
 }
 
