@@ -1,12 +1,7 @@
 # Notes
 
 ## Open questions about the spec
-- **Should a limit mute a block that's still my own input?** If the input is itself too loud or has a
-  NaN, and no effect changes it, a limit would mute it, but rule 2 says that it's heard. Rule 2 is
-  kept. So a block isn't muted or counted if its effect handed it back as it was given, *and* it's
-  still the input, bit for bit (both late by any latency). An effect that changes nothing thus stops
-  what earlier effects ruin, but not what the sound card delivers. To stop that too, rule 2 would
-  need an exception for limits.
+None.
 
 ## What must always hold
 1. I get back exactly as many samples as I supplied, whatever the size of the delivery.
@@ -66,6 +61,7 @@
   with no controls.
 - A bypass mixes its part with the part's own input, lined up. Its effects get all their blocks, at
   the same times, even when they aren't heard.
+- Bypasses may take many times the memory of the route that they're in. README.md has an example.
 - A change belongs to the next frame that's delivered, and starts on that frame as it passes the
   control. Earlier sound passes as if there had been no change.
 - A change with a ramp of 0, while no frame has been delivered since the start or the last reset,
@@ -86,7 +82,9 @@
   refused with a reason when the adapter is made.
 - If an effect with a limit hands back a block in which any sample is a NaN, or is further from 0 than
   the limit, all of that block becomes zeros, in every channel. A sample exactly at the limit is fine.
-  The one exception is in the open question above.
+- The one exception keeps rule 2. A block isn't muted or counted if its effect handed it back as it was
+  given, *and* it's still the input, bit for bit (both late by any latency). So a block of NaNs from
+  the sound card can pass even a gain. Cleaning the input is the host's job.
 - The zeros are merged, mixed and given to later effects as the result would have been. The effect
   still gets its next blocks as usual.
 - A limit is on each block as it's handed back. Results that are then added as they are may total more.

@@ -93,7 +93,7 @@ Make changes in the audio callback, between deliveries, and as many as you like.
 - Controls can stand anywhere, also inside each other. Names have the type of your ids and may equal one, but two controls can't share a name.
 - Controls add no delay, and effects get all their blocks even when they aren't heard.
 - A change with an unknown name, the wrong kind of control, the wrong count of weights, weights that a mix would refuse or a negative ramp is refused, and changes nothing.
-- A bypass, and each path of a named mix after the first, keeps a share for every sample on its way from the input. So a control late in a long route takes more memory than an early one.
+- A bypass, and each path of a named mix after the first, keeps a share for every sample on its way from the input. So a control late in a long route takes more memory than an early one. With 16 channels and 32 effects in series, with blocks of 512 and latencies of 4,096, a program that took about 14 MB took about 150 MB with a bypass around each effect. Without the bypasses, under 4 MB of that is the adapter's.
 
 ### A limit
 ```stet
@@ -119,6 +119,7 @@ If an effect with a limit hands back a block with a NaN, or with a sample that's
 - A limit is finite and above 0, or `Adapter.new` fails. It adds no delay.
 - A block counts even if it isn't heard. Effects that share an id share a count, and any other id gives 0. The count is an `i128`, so that no total can overflow.
 - **A limit doesn't clean your input.** Effects that change nothing always give it back, so a block isn't muted if its effect left it alone and it's still the input, bit for bit. What an earlier effect has ruined *is* muted.
+- So a block of NaNs from the sound card can pass even an effect that changes its sound, such as a gain, since a NaN times a gain is the same NaN. Cleaning the input is your job.
 - To tell those apart, the adapter keeps the input until it has passed the last effect with a limit.
 
 demo/main.stet is a stereo program to start from, with a knob, a bypass and a callback that's proved not to allocate.
@@ -149,7 +150,7 @@ The host gets back as many samples as it supplied, because `process` works in pl
 - **An effect only gets whole blocks.**
 - **Parallel paths arrive together.** That the delay is as short as it can be is only tested, and isn't true of every route, as "Using it" says.
 - **An effect with a limit passes on no NaN, and no sample past the limit,** unless it's the very sample that you delivered. That's before its results are crossfaded or mixed. The rest is only tested: that good blocks are left alone, that bad ones become all zeros, and that `muted_blocks` counts them.
-- **A change is accepted if it fits its control, and refused if not.** A refused one changes nothing, and an accepted one leaves earlier sound alone. Which weights are bad is only tested.
+- **A change is accepted if it fits its control, and refused if not.** A refused one changes nothing, and an accepted one leaves earlier sound alone, except that a preset covers what's ahead of the first frame. Which weights are bad is only tested.
 - **A ramp moves one step for each frame,** in every channel, however the deliveries are divided. That a change starts the right ramp, and how loud each path is along it, is only tested.
 - **A control's path isn't heard on a frame where it has no share,** even if it carries NaNs. That a weight of 0 or a bypass gives a path no share is only tested, and so is this rule for a fixed `:mix`.
 - **A mix, a bypass or a crossfade of two finite samples stays between them,** for any share from 0 to 1. More samples are combined two at a time. That the shares are in that range, and that the right samples are combined, is only tested.
@@ -171,7 +172,8 @@ claim terminates
 - That sound matches a plain model that uses no rings, including the weights, the crossfades and the plain sums. The way that deliveries are divided doesn't change a bit of it.
 - Effects that delay the sound by their `latency` give the input, late by the reported delay.
 - Each channel sounds as it would alone, and `reset` forgets sound that effects have changed.
-- With any less silence, some delivery would run short. NOTES.md has the one exception, and even there no stage waits for samples that always come together.
+- With any less silence, some delivery would run short. NOTES.md has the one exception, and even there, effects in series whose hops line up don't wait for each other.
+- A whole route of mixes, bypasses and crossfades stays within the range of its samples.
 - A path with a weight of 0 doesn't change a bit of a mix.
 - No ring is much larger than 1,024 frames and all of the route's blocks and latencies.
 - Random changes sound like the plain model, down to which frames a NaN reaches, and the same in every channel and for any deliveries.
@@ -182,4 +184,4 @@ claim terminates
 - Limits sound like the plain model and count the same blocks. They also give the same bits and counts as effects that mute themselves, for any channels and deliveries, and don't change the delay.
 - The system doesn't have to find any pages of memory while sound is flowing. test/page_faults.stet counts them in a built program, on Linux.
 
-The first three use both tiny blocks and real ones, with hops of up to 4,096 frames. The next three use tiny blocks, and a few fixed series check the least delay at real sizes. Controls are compared with the model, and their delay is checked, at both sizes, and the rest of their tests use tiny blocks. Limits are compared with the model on tiny blocks, and with effects that mute themselves at both sizes. Fixed routes also try 128 channels, 300 paths and a hop of 1.
+The first three use both tiny blocks and real ones, with hops of up to 4,096 frames. The next four use tiny blocks, and a few fixed series check the least delay at real sizes. The delays of dry paths and parallel paths are checked at both sizes. Controls are compared with the model, and their delay is checked, at both sizes, and the rest of their tests use tiny blocks. Limits are compared with the model on tiny blocks, and with effects that mute themselves at both sizes. Fixed routes also try 128 channels, 300 paths and a hop of 1.

@@ -124,6 +124,14 @@ test "effects that change nothing give the input, even if it's past their limits
   expect host.adapter.muted_blocks(0) == 0 and host.adapter.muted_blocks(1) == 0
 }
 
+test "a block of NaNs from the host passes even a gain, since it keeps its bits" {
+  nan = F32.nan()
+  var host = Host.new(limited(0, 2, 10.0), [1.0, 1.0, nan, nan, 1.0, nan, 0.0])
+  host.deliver(7, (_, edit block) => scale(edit block, 2.0))
+  expect bits(host.output) == bits([0.0, 2.0, 2.0, nan, nan, 0.0, 0.0])
+  expect host.adapter.muted_blocks(0) == 1
+}
+
 test "a loud input is muted if the effect changes any bit of its block" {
   var host = Host.new(limited(0, 2, 10.0), [100.0, 0.0, 100.0, -0.0, 0.0])
   host.deliver(5, (_, edit block) => block[1] = 0.0)
