@@ -40,8 +40,8 @@ None.
   changes the delay, whatever the block sizes.
 - When the whole route is a mix or a sum, the search is made for each path, so it may take as long as
   making an adapter for each. Bypasses and dry paths around it don't matter. If the slowest path's
-  search is cut short, it's tried once more on the whole mix. A mix that's in series with
-  an effect is searched as a whole, so its faster paths can still add delay.
+  search is cut short, it's tried once more on the whole mix. A mix that's in series with an
+  effect is searched as a whole, so its faster paths can still add delay.
 - The order of calls between *different* effects can depend on the deliveries, so rule 3 only covers
   effects that don't share state.
 - If two effects in a route have the same id, the caller can't tell their blocks apart.

@@ -26,6 +26,7 @@ data Wait { silence: Size, is_settled: Bool }
 pub fn least_silence<Id: Plain>(plan: Plan<Id>, effort: Size) -> Size {
   claim is_enough_for_frames(plan.steps, plan.steps.size, result, plan.channels)
   claim result <= plan.signals[plan.steps.size].timing.lag
+  claim terminates
 
   steps = plan.steps
   is_path = find_paths(steps)
