@@ -2,31 +2,14 @@ import random
 import sim
 import tasks
 
-import ./tests/helpers { bits, delayed, effect, ramp }
+import ./tests/helpers { bits, delayed, effect, counting }
+import ./tests/host { perform, play }
 import ./tests/model
 import ./tests/rigs { Change, Rig }
 
-// Plays the input in deliveries of so many frames, and then delivers whatever is left.
-fn play(
-  edit adapter: Adapter<Int>,
-  input: [F32],
-  deliveries: [Size],
-  effects: fn(Int, edit [F32]),
-) -> List<F32> {
-  var samples = copy input, done: Size = 0
-  for size in deliveries {
-    end = min(done + size * adapter.channels(), samples.size)
-    adapter.process(edit samples[done..end], effects)
-    done = end
-  }
-
-  adapter.process(edit samples[done..], effects)
-  samples
-}
-
 test "an effect gets whole blocks, however they were delivered" {
   var adapter = Adapter.new(effect(0, 3)), seen = List<List<F32>>()
-  output = play(edit adapter, ramp(8), [1, 0, 4, 2], (_, edit block) => {
+  output = play(edit adapter, counting(8), [1, 0, 4, 2], (_, edit block) => {
     seen.push(copy block)
     block.reverse()
   })
@@ -37,7 +20,7 @@ test "an effect gets whole blocks, however they were delivered" {
 
 test "effects in series run in order" {
   var adapter = Adapter.new(:series([effect(1, 2), effect(2, 3)]))
-  output = play(edit adapter, ramp(6), [], (id, edit block) => {
+  output = play(edit adapter, counting(6), [], (id, edit block) => {
     for edit sample in block { sample = sample * 10.0 + F32(id) }
   })
 
@@ -47,14 +30,15 @@ test "effects in series run in order" {
 test "a route with no effects has no delay" {
   var adapter = Adapter<Int>.new(each(Route<Int>.dry, :series([])))
   expect adapter.delay() == 0
-  expect play(edit adapter, ramp(3000), [1], (_, edit block) => block.fill(0.0)) == ramp(3000)
+  expect play(edit adapter, counting(3000), [1], (_, edit block) => block.fill(0.0))
+    == counting(3000)
 }
 
 test "unchanged blocks in series give the input, late by the delay" {
   route: Route<Int> = :series([effect(0, each(1..6)), effect(1, each(1..6)), effect(2, 4)])
   var adapter = Adapter.with_passes(route, each(1, 3, 50))
-  output = play(edit adapter, ramp(150), [1, 7, 0, 2, 40], (_, _) => {})
-  expect output == delayed(ramp(150), adapter.delay())
+  output = play(edit adapter, counting(150), [1, 7, 0, 2, 40], (_, _) => {})
+  expect output == delayed(counting(150), adapter.delay())
 }
 
 test "a block size that's empty or absurd is refused" {
@@ -66,7 +50,7 @@ test "a block size that's empty or absurd is refused" {
 
 test "each block repeats the end of the one before, and the first repeats silence" {
   var adapter = Adapter.new(effect(0, 5, overlap: 3)), seen = List<List<F32>>()
-  _ = play(edit adapter, ramp(7), [3, 3], (_, edit block) => {
+  _ = play(edit adapter, counting(7), [3, 3], (_, edit block) => {
     seen.push(copy block)
     block.fill(-1.0)  // The next block mustn't see this.
   })
@@ -78,7 +62,7 @@ test "each block repeats the end of the one before, and the first repeats silenc
 test "unchanged blocks give back the input with any overlap" {
   size = each(1..10)
   var adapter = Adapter.with_passes(effect(0, size, overlap: each(0..size)), each(1, 4))
-  input = ramp(60).map(sample => 1.0 / sample)
+  input = counting(60).map(sample => 1.0 / sample)
   expect play(edit adapter, input, [1, 7, 0, 2], (_, _) => {}) == delayed(input, size - 1)
   expect adapter.delay() == size - 1
 }
@@ -93,13 +77,14 @@ test "unchanged blocks keep even the oddest floats" {
 
 test "results that are added as they are sum up" {
   var adapter = Adapter.new(:effect(0, Blocks { size: 3, overlap: 2, merge: :add }))
-  output = play(edit adapter, ramp(5), [], (_, edit block) => block.copy_from([1.0, 10.0, 100.0]))
+  output =
+    play(edit adapter, counting(5), [], (_, edit block) => block.copy_from([1.0, 10.0, 100.0]))
   expect output == [1.0, 11.0, 111.0, 111.0, 111.0]
 }
 
 test "a crossfade hides a jump between blocks" {
   var adapter = Adapter.new(effect(0, 256, overlap: 128)), level = F32(0)
-  output = play(edit adapter, ramp(2000), [], (_, edit block) => {
+  output = play(edit adapter, counting(2000), [], (_, edit block) => {
     level = 1.0 - level
     block.fill(level)
   })
@@ -110,12 +95,12 @@ test "a crossfade hides a jump between blocks" {
 
 test "a bad result doesn't outlast its block" {
   var adapter = Adapter.new(effect(0, 4, overlap: 2)), is_first = true
-  output = play(edit adapter, ramp(20), [], (_, edit block) => {
+  output = play(edit adapter, counting(20), [], (_, edit block) => {
     if is_first { block.fill(F32.nan()) }
     is_first = false
   })
 
-  expect output[5..] == delayed(ramp(20), 3)[5..]
+  expect output[5..] == delayed(counting(20), 3)[5..]
 }
 
 test "an overlap has to leave something new in each block" {
@@ -137,7 +122,7 @@ test "a click on parallel paths comes out once, as late as the slowest path alon
 
 test "a mix scales its weights to total one" {
   var adapter = Adapter.new(:mix([(effect(8, 2), 2.0), (effect(16, 3), 2.0), (effect(64, 1), 4.0)]))
-  output = play(edit adapter, ramp(4), [], (id, edit block) => block.fill(F32(id)))
+  output = play(edit adapter, counting(4), [], (id, edit block) => block.fill(F32(id)))
   expect output == [0.0, 0.0, 38.0, 38.0]
 }
 
@@ -145,7 +130,8 @@ test "a path with no weight isn't heard, but still sets the delay" {
   muted: (Route<Int>, F32) = (effect(0, 4), 0.0)
   heard: (Route<Int>, F32) = (:dry, 0.3)
   var adapter = Adapter.new(:mix(each([muted, muted, heard], [heard, muted, muted])))
-  expect play(edit adapter, ramp(9), [], (_, edit block) => block.fill(1e9)) == delayed(ramp(9), 3)
+  expect play(edit adapter, counting(9), [], (_, edit block) => block.fill(1e9))
+    == delayed(counting(9), 3)
 }
 
 test "a path with no weight isn't heard even if its effect blows up" {
@@ -153,8 +139,8 @@ test "a path with no weight isn't heard even if its effect blows up" {
   heard: (Route<Int>, F32) = (:dry, 1.0)
   var adapter = Adapter.new(:mix(each([muted, heard], [heard, muted])))
   noise = each(F32.infinity(), F32.nan())
-  expect play(edit adapter, ramp(9), [], (_, edit block) => block.fill(noise))
-    == delayed(ramp(9), 3)
+  expect play(edit adapter, counting(9), [], (_, edit block) => block.fill(noise))
+    == delayed(counting(9), 3)
 }
 
 test "a mix needs a path, and weights that can total one" {
@@ -167,11 +153,11 @@ test "a mix needs a path, and weights that can total one" {
 test "a dry path waits for an effect that looks ahead" {
   var adapter = Adapter<Int>.new(:sum([:dry, :effect(0, Blocks { size: 4, latency: 1 })]))
   var held = F32(0)
-  output = play(edit adapter, ramp(20), [3, 6], (_, edit block) => {
+  output = play(edit adapter, counting(20), [3, 6], (_, edit block) => {
     for edit sample in block { swap(edit sample, edit held) }
   })
 
-  expect adapter.delay() == 4 and output == delayed(ramp(20), 4).map(sample => 2.0 * sample)
+  expect adapter.delay() == 4 and output == delayed(counting(20), 4).map(sample => 2.0 * sample)
 }
 
 test "a latency that's negative or absurd is refused" {
@@ -334,7 +320,7 @@ test "a delivery that ends partway through a frame panics" {
 
 fn deliver_once(route: Route<Int>, channels: Int, size: Size) {
   tasks.isolated(() => {
-    var adapter = Adapter.new(route, channels), samples = ramp(size)
+    var adapter = Adapter.new(route, channels), samples = counting(size)
     adapter.process(edit samples, (_, _) => {})
   })
 }
@@ -391,7 +377,7 @@ fn nine_primes() -> Route<Int> {
 
 test "a route whose pattern is too long to rehearse still keeps its delay" {
   var adapter = Adapter.new(nine_primes(), channels: 2)
-  input = ramp(2 * 5000)
+  input = counting(2 * 5000)
   expect play(edit adapter, input, [1, 999], (_, _) => {}) == delayed(input, 2 * adapter.delay())
 }
 
@@ -446,7 +432,7 @@ test "routes far larger than the random ones are accepted, and give the input" {
   )
 
   var adapter = Adapter.new(route, channels)
-  input = ramp(1500 * channels)
+  input = counting(1500 * channels)
   expect adapter.delay() == delay
   expect play(edit adapter, input, [1, 70], (_, _) => {}) == delayed(input, delay * channels)
 }
@@ -455,7 +441,8 @@ test "only the ratios of a mix's weights matter, however large or small they are
   // With the largest unit, the total is more than an F32 can hold.
   unit = F32(2.0.powi(each(-149, -20, 20, 126)))
   var adapter = Adapter.new(:mix([(effect(8, 1), 3.0 * unit), (effect(16, 1), unit)]))
-  expect play(edit adapter, ramp(2), [], (id, edit block) => block.fill(F32(id))) == [10.0, 10.0]
+  expect play(edit adapter, counting(2), [], (id, edit block) => block.fill(F32(id)))
+    == [10.0, 10.0]
 }
 
 // The claims only say that each buffer is large enough.
@@ -524,27 +511,6 @@ test "parallel paths are no later than the slowest would be alone" (seed: u64) {
   mix: Route<Int> = :mix(paths.map(path => (path, F32(1))))
   route = each(:sum(paths), rigs.random_panel(edit rng, rigs.with_dry_paths(edit rng, mix)).route)
   expect Adapter.new(route, channels).delay() <= slowest
-}
-
-// Like `play`, but a delivery is also cut short wherever there's a change to make.
-fn perform(
-  edit adapter: Adapter<Int>,
-  input: [F32],
-  changes: [Change],
-  deliveries: [Size],
-  effects: fn(Int, edit [F32]),
-) -> List<F32> {
-  var output = List<F32>()
-  for at, change in changes {
-    part = input[output.size..change.frame * adapter.channels()]
-    output.extend(play(edit adapter, part, deliveries[min(at, deliveries.size)..], effects))
-    match change.setting {
-      :weights(weights) => adapter.set_weights(change.name, weights, change.ramp)
-      :switch(switch) => adapter.set_bypass(change.name, switch, change.ramp)
-    }
-  }
-
-  output + play(edit adapter, input[output.size..], deliveries, effects)
 }
 
 // A random route with controls, and what the host does to them over a sound of so many frames.
@@ -792,7 +758,7 @@ test "no change is lost, even with one on every frame of a long delay" {
   })
 
   // The first effect plays a steady 1, and the second mutes it.
-  input = ramp(changes.size + adapter.delay())
+  input = counting(changes.size + adapter.delay())
   output = perform(edit adapter, input, changes, [], (id, edit block) => block.fill(F32(1 - id)))
   expect output[adapter.delay()..] == changes.map(change => F32(change.frame % 3 % 2))
 }

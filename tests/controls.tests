@@ -3,7 +3,8 @@
 import random
 import reblock { Adapter, Blocks, Refusal, Route, Switch }
 
-import ./helpers { Host, bits, delayed, effect, ones, ramp }
+import ./helpers { bits, delayed, effect, ones, counting }
+import ./host { Host }
 import ./rigs
 
 const knob_name = 100
@@ -13,7 +14,7 @@ fn knob() -> Route<Int> { :named_mix(knob_name, [(:dry, 1.0), (effect(0, 4), 0.0
 
 test "a named mix starts with the weights in its route" {
   var adapter = Adapter<Int>.new(:named_mix(1, [(effect(8, 2), 3.0), (effect(16, 3), 1.0)]))
-  var samples = ramp(4)
+  var samples = counting(4)
   adapter.process(edit samples, (id, edit block) => block.fill(F32(id)))
   expect adapter.delay() == 2 and samples == [0.0, 0.0, 10.0, 10.0]
 }
@@ -42,12 +43,12 @@ test "a name may equal an effect's id" {
 
 test "a bypass starts as its part or as that part's input, and is as late either way" {
   (switch, gain) = each((Switch.active, F32(-1)), (:bypassed, 1.0))
-  var adapter = Adapter<Int>.new(:bypass(1, switch, effect(0, 4))), samples = ramp(9)
+  var adapter = Adapter<Int>.new(:bypass(1, switch, effect(0, 4))), samples = counting(9)
   adapter.process(edit samples, (_, edit block) => {
     for edit sample in block { sample = -sample }
   })
 
-  expect adapter.delay() == 3 and samples == delayed(ramp(9).map(sample => gain * sample), 3)
+  expect adapter.delay() == 3 and samples == delayed(counting(9).map(sample => gain * sample), 3)
 }
 
 test "a bypass doesn't make later blocks wait, even after odd sizes" {
@@ -103,7 +104,7 @@ test "three paths ramp evenly, from shares that were set at once" {
 }
 
 test "a bypass keeps time with an effect that looks ahead, which still gets every block" {
-  var host = Host.new(:bypass(1, :active, :effect(0, Blocks { size: 4, latency: 2 })), ramp(14))
+  var host = Host.new(:bypass(1, :active, :effect(0, Blocks { size: 4, latency: 2 })), counting(14))
   var given = List<List<F32>>(), held = [F32(0); 2]
   for (switch, frames) in [(Switch.active, 3), (:bypassed, 3), (:active, 8)] {
     host.adapter.set_bypass(1, switch, ramp: 0)
@@ -120,7 +121,7 @@ test "a bypass keeps time with an effect that looks ahead, which still gets ever
 
 test "a change on every frame is heard, in the middle of a stereo series" {
   route: Route<Int> = :series([effect(1, 4, overlap: 2), knob(), effect(2, 5)])
-  var host = Host.new(route, ramp(16).flat_map(sample => [sample, -sample].list()), channels: 2)
+  var host = Host.new(route, counting(16).flat_map(sample => [sample, -sample].list()), channels: 2)
   for frame in 1..=16 {
     dry = F32(frame % 2)
     host.adapter.set_weights(knob_name, [dry, 1.0 - dry], ramp: 0)
@@ -134,7 +135,7 @@ test "a change on every frame is heard, in the middle of a stereo series" {
 
 test "a broken effect is heard only on the frames where it has a share" {
   nan = F32.nan()
-  var host = Host.new(:bypass(1, :bypassed, effect(0, 2)), ramp(9))
+  var host = Host.new(:bypass(1, :bypassed, effect(0, 2)), counting(9))
   host.deliver(3, (_, edit block) => block.fill(nan))
   host.adapter.set_bypass(1, :active, ramp: 2)
   host.deliver(2, (_, edit block) => block.fill(nan))
@@ -230,7 +231,7 @@ test "an effect that's bypassed before the first frame is never heard" {
 // The changes are made after so many of the eight frames.
 fn switched(start: Switch, frames: Size, changes: List<(Switch, Int)>) -> List<F32> {
   var host = Host.new(:bypass(1, start, spectral()), ones(8))
-  host.deliver(frames, (_, edit block) => block.fill(5.0))
+  if frames > 0 { host.deliver(frames, (_, edit block) => block.fill(5.0)) }
   for (switch, length) in changes { host.adapter.set_bypass(1, switch, ramp: length) }
   host.deliver(8 - frames, (_, edit block) => block.fill(5.0))
   host.output

@@ -2,7 +2,8 @@
 
 import reblock { Adapter, Blocks, Route }
 
-import ./helpers { Host, delayed, effect, ramp }
+import ./helpers { delayed, effect, counting }
+import ./host { Host }
 
 fn series(sizes: List<Int>) -> Route<Int> { :series(sizes.map(size => effect(0, size))) }
 
@@ -10,7 +11,7 @@ fn even_mix(paths: [Route<Int>]) -> Route<Int> { :mix(paths.map(path => (path, F
 
 fn expect_late_by(route: Route<Int>, delay: Size, channels: Size = 1) {
   frames = delay + 10_000
-  var host = Host.new(route, ramp(frames * channels), channels)
+  var host = Host.new(route, counting(frames * channels), channels)
   expect host.adapter.delay() == delay
   host.deliver(frames, (_, _) => {})
   expect host.output == delayed(host.input, delay * channels)
@@ -67,7 +68,7 @@ test "faster paths don't make a mix later than its slowest" {
 }
 
 test "a path that's slowest by its latency sets the delay" {
-  var host = Host.new(even_mix(four_paths(latency: 2000)), ramp(10_000))
+  var host = Host.new(even_mix(four_paths(latency: 2000)), counting(10_000))
   var held = List.filled(2000, F32(0)), next = 0
   host.deliver(10_000, (id, edit block) => {
     if id != 1 { return }

@@ -2,7 +2,8 @@
 
 import reblock { Adapter, Blocks, Route }
 
-import ./helpers { Host, bits, delayed, effect, ones, ramp }
+import ./helpers { bits, delayed, effect, ones, counting }
+import ./host { Host }
 import ./rigs
 
 fn limited(id: Int, size: Int, limit: F32) -> Route<Int> { :effect(id, Blocks { size, limit }) }
@@ -26,7 +27,7 @@ test "a block that's too loud is muted, and one at the limit isn't" {
 
 // Plays seven stereo frames, and spoils the very last sample of the second block.
 fn with_one_bad_sample(route: Route<Int>, bad: F32) -> Host {
-  var host = Host.new(route, ramp(7).flat_map(sample => [sample, -sample].list()), channels: 2)
+  var host = Host.new(route, counting(7).flat_map(sample => [sample, -sample].list()), channels: 2)
   var blocks = 0
   host.deliver(7, (_, edit block) => {
     blocks += 1
@@ -139,7 +140,7 @@ test "a loud input is muted if the effect changes any bit of its block" {
 }
 
 test "an effect that changes nothing still mutes what an earlier one ruined" {
-  var host = Host.new(:series([effect(0, 2), limited(1, 2, 10.0)]), ramp(5))
+  var host = Host.new(:series([effect(0, 2), limited(1, 2, 10.0)]), counting(5))
   gain = each(F32(4), 100.0, F32.nan())
   host.deliver(5, (id, edit block) => {
     if id == 0 and block[0] == 3.0 { scale(edit block, gain) }
@@ -149,7 +150,7 @@ test "an effect that changes nothing still mutes what an earlier one ruined" {
 }
 
 test "an effect that brings a loud input back is muted" {
-  var host = Host.new(:series([effect(0, 2), limited(1, 2, 3.0)]), ramp(5))
+  var host = Host.new(:series([effect(0, 2), limited(1, 2, 3.0)]), counting(5))
   host.deliver(5, (id, edit block) => scale(edit block, if id == 0 { 0.5 } else { 2.0 }))
   expect host.output == [0.0, 1.0, 2.0, 0.0, 0.0] and host.adapter.muted_blocks(1) == 1
 }

@@ -2,7 +2,8 @@
 
 import reblock { Blocks, Route }
 
-import ./helpers { Host, delayed, effect }
+import ./helpers { delayed, effect }
+import ./host { Host }
 
 // No F32 lies between these.
 const high: F32 = 0.8
