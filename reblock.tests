@@ -2,7 +2,7 @@ import random
 import sim
 import tasks
 
-import ./tests/helpers { bits, delayed, effect, counting }
+import ./tests/helpers { bits, counting, delayed, effect, even_mix, nine_primes, series_of }
 import ./tests/host { perform, play }
 import ./tests/model
 import ./tests/rigs { Change, Rig }
@@ -250,9 +250,7 @@ fn expect_like_model(route: Route<Int>, delay: Size, input: [F32], output: [F32]
   for at, sample in output { expect F64(sample).is_near(expected[at], 1e-5 * peak) }
 }
 
-fn delay_of_series(sizes: List<Int>) -> Size {
-  Adapter<Int>.new(:series(sizes.map(size => effect(0, size)))).delay()
-}
+fn delay_of_series(sizes: List<Int>) -> Size { Adapter.new(series_of(sizes)).delay() }
 
 test delay_of_series {
   [256, 256, 256]    => 255
@@ -368,11 +366,6 @@ test "any route of real sizes sounds like the plain model, however it's delivere
 
   adapter.reset()
   expect bits(play(edit adapter, input, [], scramble)) == bits(output)
-}
-
-// A series with this in it has a pattern that's too long to rehearse.
-fn nine_primes() -> Route<Int> {
-  :series([101, 103, 107, 109, 113, 127, 131, 137, 139].map(size => effect(0, size)))
 }
 
 test "a route whose pattern is too long to rehearse still keeps its delay" {
@@ -508,7 +501,7 @@ test "parallel paths are no later than the slowest would be alone" (seed: u64) {
 
   channels = rng.below(2) + 1
   slowest = try paths.map(path => Adapter.new(path, channels).delay()).max()
-  mix: Route<Int> = :mix(paths.map(path => (path, F32(1))))
+  mix = even_mix(paths)
   route = each(:sum(paths), rigs.random_panel(edit rng, rigs.with_dry_paths(edit rng, mix)).route)
   expect Adapter.new(route, channels).delay() <= slowest
 }

@@ -3,7 +3,7 @@
 import random
 import reblock { Adapter, Blocks, Refusal, Route, Switch }
 
-import ./helpers { bits, delayed, effect, ones, counting }
+import ./helpers { bits, counting, delayed, effect, expect_near, ones, series_of }
 import ./host { Host }
 import ./rigs
 
@@ -52,7 +52,7 @@ test "a bypass starts as its part or as that part's input, and is as late either
 }
 
 test "a bypass doesn't make later blocks wait, even after odd sizes" {
-  odd: Route<Int> = :series([441, 1000, 1023].map(size => effect(0, size)))
+  odd = series_of([441, 1000, 1023])
   large = effect(0, 4096)
   expect Adapter<Int>.new(:series([odd, :bypass(1, :active, large), large])).delay() == 6556
 }
@@ -98,9 +98,7 @@ test "three paths ramp evenly, from shares that were set at once" {
   })
 
   expect host.adapter.delay() == 1
-  for at, expected in [F32(0), 1.5, 2.0, 2.5, 3.0, 3.0] {
-    expect host.output[at].is_near(expected, 1e-6)
-  }
+  expect_near(host.output, [0.0, 1.5, 2.0, 2.5, 3.0, 3.0], 1e-6)
 }
 
 test "a bypass keeps time with an effect that looks ahead, which still gets every block" {
@@ -206,11 +204,6 @@ test "a refused change says what's wrong" {
 // It spreads each sound two frames ahead, and its delay is 3.
 fn spectral() -> Route<Int> { effect(0, 4, overlap: 2) }
 
-fn expect_near(output: [F32], expected: [F32]) {
-  expect output.size == expected.size
-  for at, sample in output { expect sample.is_near(expected[at], 1e-5) }
-}
-
 test "an effect that's bypassed before the first frame is never heard" {
   var host = Host.new(:bypass(1, :active, spectral()), ones(17))
   if each(false, true) {
@@ -238,25 +231,33 @@ fn switched(start: Switch, frames: Size, changes: List<(Switch, Int)>) -> List<F
 }
 
 test "an effect that's made active before the first frame is heard ahead of it" {
-  expect_near(switched(:bypassed, 0, [(:active, 0)]), [
-    0.0, 0.73223, 4.26777, 5.0, 5.0, 5.0, 5.0, 5.0,
-  ])
+  expect_near(
+    switched(:bypassed, 0, [(:active, 0)]),
+    [0.0, 0.73223, 4.26777, 5.0, 5.0, 5.0, 5.0, 5.0],
+    1e-5,
+  )
 }
 
 test "what's ahead of the first frame gets the setting that a ramp starts from" {
-  expect_near(switched(:active, 0, [(:bypassed, 0), (:active, 4)]), [
-    0.0, 0.0, 0.0, 2.0, 3.0, 4.0, 5.0, 5.0,
-  ])
+  expect_near(
+    switched(:active, 0, [(:bypassed, 0), (:active, 4)]),
+    [0.0, 0.0, 0.0, 2.0, 3.0, 4.0, 5.0, 5.0],
+    1e-5,
+  )
 
-  expect_near(switched(:active, 0, [(:bypassed, 4)]), [
-    0.0, 0.73223, 4.26777, 4.0, 3.0, 2.0, 1.0, 1.0,
-  ])
+  expect_near(
+    switched(:active, 0, [(:bypassed, 4)]),
+    [0.0, 0.73223, 4.26777, 4.0, 3.0, 2.0, 1.0, 1.0],
+    1e-5,
+  )
 }
 
 test "a change after the first frame leaves what's ahead of it alone" {
-  expect_near(switched(:active, 1, [(:bypassed, 0)]), [
-    0.0, 0.73223, 4.26777, 5.0, 1.0, 1.0, 1.0, 1.0,
-  ])
+  expect_near(
+    switched(:active, 1, [(:bypassed, 0)]),
+    [0.0, 0.73223, 4.26777, 5.0, 1.0, 1.0, 1.0, 1.0],
+    1e-5,
+  )
 }
 
 test "a preset also covers what an earlier effect spreads ahead of the first frame" {
@@ -269,5 +270,5 @@ test "a preset also covers what an earlier effect spreads ahead of the first fra
     }
   })
 
-  expect_near(host.output, [0.0, -0.73223, -4.26777, -5.0, -5.0, -5.0, -5.0, -5.0])
+  expect_near(host.output, [0.0, -0.73223, -4.26777, -5.0, -5.0, -5.0, -5.0, -5.0], 1e-5)
 }

@@ -2,12 +2,8 @@
 
 import reblock { Adapter, Blocks, Route }
 
-import ./helpers { delayed, effect, counting }
+import ./helpers { counting, delayed, effect, even_mix, series_of }
 import ./host { Host }
-
-fn series(sizes: List<Int>) -> Route<Int> { :series(sizes.map(size => effect(0, size))) }
-
-fn even_mix(paths: [Route<Int>]) -> Route<Int> { :mix(paths.map(path => (path, F32(1)))) }
 
 fn expect_late_by(route: Route<Int>, delay: Size, channels: Size = 1) {
   frames = delay + 10_000
@@ -20,7 +16,7 @@ fn expect_late_by(route: Route<Int>, delay: Size, channels: Size = 1) {
 fn four(part: Route<Int>) -> Route<Int> { :series(List.filled(4, part)) }
 
 test "wet and dry mixes are as late as their effects alone, beside odd sizes" {
-  odd = series([441, 1000, 1023])
+  odd = series_of([441, 1000, 1023])
   wet = effect(0, 4096)
   mixes = each(
     four(even_mix([:dry, wet])),
@@ -36,7 +32,7 @@ test "wet and dry mixes are as late as their effects alone, beside odd sizes" {
 }
 
 test "so are sums" {
-  odd = series([441, 1000, 1023])
+  odd = series_of([441, 1000, 1023])
   wet = effect(0, 4096)
   expect Adapter<Int>.new(:series([odd, four(:sum([:dry, wet]))])).delay()
     == Adapter<Int>.new(:series([odd, four(wet)])).delay()
@@ -51,7 +47,7 @@ test "wet and dry mixes add no delay in parallel with odd sizes" {
 // The first path is the slowest, unless the second has a long latency.
 fn four_paths(latency: Int = 0) -> List<Route<Int>> {
   second: Route<Int> = :effect(1, Blocks { size: 441, latency })
-  [series([960, 1024, 960]), second, effect(0, 1023), effect(0, 1000)]
+  [series_of([960, 1024, 960]), second, effect(0, 1023), effect(0, 1000)]
 }
 
 test "faster paths don't make a mix later than its slowest" {
@@ -62,7 +58,7 @@ test "faster paths don't make a mix later than its slowest" {
     :bypass(1, :active, even_mix(paths)),
   )
 
-  expect Adapter.new(series([960, 1024, 960])).delay() == 1919
+  expect Adapter.new(series_of([960, 1024, 960])).delay() == 1919
   expect_late_by(route, 1919)
   expect Adapter<Int>.new(:sum(paths)).delay() == 1919
 }
@@ -82,7 +78,7 @@ test "a path that's slowest by its latency sets the delay" {
 }
 
 test "a mix can be less late than a path that's too long to rehearse alone" {
-  long = series([960, 2048, 882, 1023].repeat(3))
+  long = series_of([960, 2048, 882, 1023].repeat(3))
   expect Adapter.new(long).delay() == 14_525
   expect Adapter.new(even_mix([long, effect(0, 14_336)])).delay() == 14_335
 }

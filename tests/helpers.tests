@@ -6,8 +6,20 @@ pub fn effect(id: Int, size: Int, overlap: Int = 0) -> Route<Int> {
   :effect(id, Blocks { size, overlap })
 }
 
+pub fn limited(id: Int, size: Int, limit: F32) -> Route<Int> { :effect(id, Blocks { size, limit }) }
+
+// Effects with blocks of these sizes, one after another.
+pub fn series_of(sizes: List<Int>) -> Route<Int> { :series(sizes.map(size => effect(0, size))) }
+
+// A series with this in it has a pattern that's too long to rehearse.
+pub fn nine_primes() -> Route<Int> { series_of([101, 103, 107, 109, 113, 127, 131, 137, 139]) }
+
+pub fn even_mix(paths: [Route<Int>]) -> Route<Int> { :mix(paths.map(path => (path, F32(1)))) }
+
 // The samples 1, 2, 3 and so on, which can be told from each other and from silence.
 pub fn counting(size: Size) -> List<F32> { List.filled_by(size, i => F32(i + 1)) }
+
+pub fn ones(size: Size) -> List<F32> { List.filled(size, F32(1)) }
 
 pub fn delayed(samples: [F32], delay: Size) -> List<F32> {
   List.filled_by(samples.size, i => if i < delay { 0.0 } else { samples[i - delay] })
@@ -17,4 +29,7 @@ pub fn delayed(samples: [F32], delay: Size) -> List<F32> {
 // doesn't.
 pub fn bits(samples: [F32]) -> List<u32> { samples.map(sample => sample.bits()) }
 
-pub fn ones(size: Size) -> List<F32> { List.filled(size, F32(1)) }
+pub fn expect_near(output: [F32], expected: [F32], tolerance: F32) {
+  expect output.size == expected.size
+  for at, sample in output { expect sample.is_near(expected[at], tolerance) }
+}

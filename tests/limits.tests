@@ -2,11 +2,9 @@
 
 import reblock { Adapter, Blocks, Route }
 
-import ./helpers { bits, delayed, effect, ones, counting }
+import ./helpers { bits, counting, delayed, effect, expect_near, limited, ones }
 import ./host { Host }
 import ./rigs
-
-fn limited(id: Int, size: Int, limit: F32) -> Route<Int> { :effect(id, Blocks { size, limit }) }
 
 test "a limit has to be finite and above 0" {
   bad = each(F32(0), -0.0, -1.0, F32.nan(), F32.infinity(), -F32.infinity())
@@ -61,7 +59,7 @@ test "a muted block is crossfaded, and the next block overlaps the input as usua
 
   expect host.adapter.delay() == 3 and given[3] == ones(4) and host.adapter.muted_blocks(0) == 1
   expected = [F32(0), 0.0, 0.0, 1.0, 1.0, 0.853553, 0.146447, 0.146447, 0.853553, 1.0, 1.0, 1.0]
-  for at, sample in host.output { expect sample.is_near(expected[at], 1e-6) }
+  expect_near(host.output, expected, 1e-6)
 }
 
 test "a later effect is given the zeros" {

@@ -1,8 +1,8 @@
 // Mixes, bypasses and crossfades stay between the samples that they combine.
 
-import reblock { Blocks, Route }
+import reblock { Route }
 
-import ./helpers { delayed, effect }
+import ./helpers { delayed, effect, expect_near, limited }
 import ./host { Host }
 
 // No F32 lies between these.
@@ -18,11 +18,9 @@ fn shaped(id: Int, sample: F32) -> F32 {
   if id == saturator { 0.8 * F32((10.0 * F64(sample)).tanh()) } else { sample }
 }
 
-fn limited(id: Int, size: Int) -> Route<Int> { :effect(id, Blocks { size, limit: 0.8 }) }
-
 fn tone_through(mix: Route<Int>) -> Host {
   tone = List.filled_by(48_000, i => F32((0.0576 * F64(i)).sin()))
-  Host.new(:series([mix, limited(meter, 256)]), tone)
+  Host.new(:series([mix, limited(meter, 256, 0.8)]), tone)
 }
 
 // `wet` gives the saturator's share of each frame.
@@ -37,17 +35,20 @@ fn expect_mixed_tone(edit host: Host, wet: fn(Int) -> F32) {
   })
 
   expect host.adapter.delay() == 255
-  for at, expected in delayed(mixed, 255) { expect host.output[at].is_near(expected, 1e-6) }
+  expect_near(host.output, delayed(mixed, 255), 1e-6)
 }
 
 test "a mix of paths that keep to a limit isn't muted by the same limit later on" {
-  var host = tone_through(:mix([(limited(clipper, 64), 0.8), (limited(saturator, 64), 0.2)]))
+  var host =
+    tone_through(:mix([(limited(clipper, 64, 0.8), 0.8), (limited(saturator, 64, 0.8), 0.2)]))
   expect_mixed_tone(edit host, _ => 0.2)
 }
 
 test "nor is a ramp from one such path to the other" {
-  var host =
-    tone_through(:named_mix(9, [(limited(clipper, 64), 1.0), (limited(saturator, 64), 0.0)]))
+  var host = tone_through(:named_mix(9, [
+    (limited(clipper, 64, 0.8), 1.0),
+    (limited(saturator, 64, 0.8), 0.0),
+  ]))
   host.adapter.set_weights(9, [0.0, 1.0], ramp: 48_000)
   expect_mixed_tone(edit host, frame => F32(frame + 1) / 48_000.0)
 }

@@ -3,6 +3,8 @@
 import random { Rng }
 import reblock { Blocks, Route, Switch }
 
+import ./helpers { even_mix }
+
 // Effect number n of the route wants `effects[n]`.
 pub data Rig { route: Route<Int>, effects: List<Blocks> }
 
@@ -117,7 +119,7 @@ fn in_parallel(edit rng: Rng, take paths: List<Route<Int>>) -> Route<Int> {
 
   match rng.below(3) {
     0 => :sum(paths)
-    1 => :mix(paths.map(path => (path, F32(1))))
+    1 => even_mix(paths)
     else => :named_mix(rng.below(1 << 60), paths.map(path => (path, F32(1))))
   }
 }
