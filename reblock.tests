@@ -2,10 +2,11 @@ import random
 import sim
 import tasks
 
+import ./tests/checks { expect_like_model, expect_only_delayed }
 import ./tests/helpers { bits, counting, delayed, effect, even_mix, nine_primes, series_of }
 import ./tests/host { perform, play }
 import ./tests/model
-import ./tests/rigs { Change, Rig }
+import ./tests/rigs { Change, Show }
 
 test "an effect gets whole blocks, however they were delivered" {
   var adapter = Adapter.new(effect(0, 3)), seen = List<List<F32>>()
@@ -169,28 +170,10 @@ test "a latency that's negative or absurd is refused" {
 
 test "any route of unchanged blocks gives the input, late by the delay" (seed: u64) {
   var rng = random.new(seed)
-  rig = rigs.random_rig(edit rng, has_plain_sums: false)
-  var adapter = Adapter.with_passes(rig.route, rng.below(12) + 1)
-  input = rigs.odd_noise(edit rng, adapter.delay() + 200)
-  expect_only_delayed(edit adapter, rig, input, rigs.random_deliveries(edit rng))
-}
-
-// Each effect checks its blocks, and only delays what it has heard, by the latency that it
-// declared.
-fn expect_only_delayed(edit adapter: Adapter<Int>, rig: Rig, input: [F32], deliveries: [Size]) {
-  channels = adapter.channels()
-  var heard =
-    rig.effects.map(blocks => List.filled((blocks.overlap + blocks.latency) * channels, F32(0)))
-  output = play(edit adapter, input, deliveries, (id, edit block) => {
-    blocks = rig.effects[id]
-    overlap = blocks.overlap * channels
-    expect block.size == blocks.size * channels
-    expect bits(block[..overlap]) == bits(heard[id].last_items(overlap))
-    heard[id].extend(block[overlap..])
-    block.copy_from(heard[id].last_items(block.size + blocks.latency * channels)[..block.size])
-  })
-
-  expect bits(output) == bits(delayed(input, adapter.delay() * channels))
+  show = rigs.plain_show(rigs.random_rig(edit rng, has_plain_sums: false), outlasts: 200)
+  var adapter = Adapter.with_passes(show.route, rng.below(12) + 1)
+  input = rigs.odd_noise(edit rng, show.frames)
+  expect_only_delayed(edit adapter, show, input, rigs.random_deliveries(edit rng))
 }
 
 // Each result depends on the effect, on the place in the block, and on the block's other samples.
@@ -233,21 +216,11 @@ test "paths with no weight never change a bit of a mix, whatever they carry" (se
 
 test "any route sounds like the plain model" (seed: u64) {
   var rng = random.new(seed)
-  route = rigs.random_rig(edit rng, has_plain_sums: true).route
-  var adapter = Adapter.with_passes(route, rng.below(12) + 1)
-  input = rigs.noise(edit rng, adapter.delay() + 100)
-  output = play(edit adapter, input, rigs.random_deliveries(edit rng), scramble)
-  expect_like_model(route, adapter.delay(), input, output)
-}
-
-fn expect_like_model(route: Route<Int>, delay: Size, input: [F32], output: [F32]) {
-  silence = List.filled(delay - model.shift(route), 0.0)
-  expected = silence + model.play(route, input, scramble).0
-
-  // The model rounds less often, so allow for rounding at the level of the loudest sample.
-  var peak = 1.0
-  for sample in expected { peak = max(peak, sample.abs()) }
-  for at, sample in output { expect F64(sample).is_near(expected[at], 1e-5 * peak) }
+  show = rigs.plain_show(rigs.random_rig(edit rng, has_plain_sums: true), outlasts: 100)
+  var adapter = Adapter.with_passes(show.route, rng.below(12) + 1)
+  input = rigs.noise(edit rng, show.frames)
+  output = expect_like_model(edit adapter, show, input, rigs.random_deliveries(edit rng), scramble)
+  expect not output.any(sample => sample.is_nan())
 }
 
 fn delay_of_series(sizes: List<Int>) -> Size { Adapter.new(series_of(sizes)).delay() }
@@ -351,18 +324,20 @@ test "real sizes and deliveries give the input, late by the delay" {
 test "any route of real sizes gives the input, late by the delay" (seed: u64) {
   var rng = random.new(seed)
   rig = rigs.random_rig(edit rng, has_plain_sums: false, scale: :real)
-  var adapter = Adapter.new(rig.route, channels: rng.below(2) + 1)
-  input = rigs.odd_noise(edit rng, (adapter.delay() + 12_000) * adapter.channels())
-  expect_only_delayed(edit adapter, rig, input, rigs.real_deliveries(edit rng))
+  show = rigs.plain_show(rig, outlasts: 12_000)
+  var adapter = Adapter.new(show.route, channels: rng.below(2) + 1)
+  input = rigs.odd_noise(edit rng, show.frames * adapter.channels())
+  expect_only_delayed(edit adapter, show, input, rigs.real_deliveries(edit rng))
 }
 
 test "any route of real sizes sounds like the plain model, however it's delivered" (seed: u64) {
   var rng = random.new(seed)
-  route = rigs.random_rig(edit rng, has_plain_sums: true, scale: :real).route
-  var adapter = Adapter.new(route)
-  input = rigs.noise(edit rng, adapter.delay() + 12_000)
-  output = play(edit adapter, input, rigs.real_deliveries(edit rng), scramble)
-  expect_like_model(route, adapter.delay(), input, output)
+  rig = rigs.random_rig(edit rng, has_plain_sums: true, scale: :real)
+  show = rigs.plain_show(rig, outlasts: 12_000)
+  var adapter = Adapter.new(show.route)
+  input = rigs.noise(edit rng, show.frames)
+  output = expect_like_model(edit adapter, show, input, rigs.real_deliveries(edit rng), scramble)
+  expect not output.any(sample => sample.is_nan())
 
   adapter.reset()
   expect bits(play(edit adapter, input, [], scramble)) == bits(output)
@@ -506,49 +481,19 @@ test "parallel paths are no later than the slowest would be alone" (seed: u64) {
   expect Adapter.new(route, channels).delay() <= slowest
 }
 
-// A random route with controls, and what the host does to them over a sound of so many frames.
-data Show { rig: Rig, route: Route<Int>, frames: Size, changes: List<Change> }
-
-fn random_show(edit rng: random.Rng, has_plain_sums: Bool, scale: rigs.Scale = :tiny) -> Show {
-  rig = rigs.random_rig(edit rng, has_plain_sums, scale)
-  panel = rigs.random_panel(edit rng, rig.route)
-  frames = Adapter.new(rig.route).delay() + if scale is :tiny { 150 } else { 3000 }
-  Show { rig, route: panel.route, frames, changes: rigs.random_changes(edit rng, panel, frames) }
-}
-
 test "unchanged blocks give the input, whatever is done to the controls" (seed: u64) {
   var rng = random.new(seed)
-  show = random_show(edit rng, has_plain_sums: false, scale: each(rigs.Scale.all))
+  show = rigs.random_show(edit rng, has_plain_sums: false, scale: each(rigs.Scale.all))
   channels = rng.below(3) + 1
   var adapter = Adapter.with_passes(show.route, rng.below(show.frames / 8) + 1, channels)
   input = rigs.odd_noise(edit rng, show.frames * channels)
-  expect_show_only_delayed(edit adapter, show, input, rigs.random_deliveries(edit rng))
-}
-
-fn expect_show_only_delayed(
-  edit adapter: Adapter<Int>,
-  show: Show,
-  input: [F32],
-  deliveries: [Size],
-) {
-  channels = adapter.channels()
-
-  // Each effect only delays the sound, by the latency that it declared.
-  effects = show.rig.effects
-  var heard =
-    effects.map(blocks => List.filled((blocks.overlap + blocks.latency) * channels, F32(0)))
-  output = perform(edit adapter, input, show.changes, deliveries, (id, edit block) => {
-    heard[id].extend(block[effects[id].overlap * channels..])
-    block.copy_from(heard[id].last_items(block.size + effects[id].latency * channels)[..block.size])
-  })
-
-  expect bits(output) == bits(delayed(input, adapter.delay() * channels))
+  expect_only_delayed(edit adapter, show, input, rigs.random_deliveries(edit rng))
 }
 
 // A range that's only a few floats wide shows any rounding, and may be of any size.
 test "mixes, bypasses and crossfades never leave the range of their samples" (seed: u64) {
   var rng = random.new(seed)
-  show = random_show(edit rng, has_plain_sums: false)
+  show = rigs.random_show(edit rng, has_plain_sums: false)
   levels = rigs.close_levels(edit rng)
   var adapter = Adapter.with_passes(show.route, rng.below(12) + 1)
 
@@ -565,34 +510,13 @@ test "mixes, bypasses and crossfades never leave the range of their samples" (se
   for sample in output[settled..] { expect levels.has(sample) }
 }
 
-fn expect_show_like_model(
-  edit adapter: Adapter<Int>,
-  show: Show,
-  input: [F32],
-  deliveries: [Size],
-  effects: fn(Int, edit [F32]),
-) {
-  output = perform(edit adapter, input, show.changes, deliveries, effects)
-  (sound, muted) = model.play(show.route, input, effects, show.changes)
-  for id in 0..=show.rig.effects.size {
-    expect adapter.muted_blocks(id) == muted.count(each => each == id)
-  }
-
-  expected = List.filled(adapter.delay() - model.shift(show.route), 0.0) + sound
-  peak = expected.filter(sample => not sample.is_nan()).map(sample => sample.abs()).max() else 0.0
-  for at, sample in output {
-    expect sample.is_nan() == expected[at].is_nan()
-    expect sample.is_nan() or F64(sample).is_near(expected[at], 1e-5 * max(peak, 1.0))
-  }
-}
-
 test "any changes sound like the plain model, down to which frames a NaN reaches" (seed: u64) {
   var rng = random.new(seed)
-  show = random_show(edit rng, has_plain_sums: true)
+  show = rigs.random_show(edit rng, has_plain_sums: true)
   var adapter = Adapter.with_passes(show.route, rng.below(12) + 1)
   input = rigs.noise(edit rng, show.frames)
   has_broken_effect = each(false, true)
-  expect_show_like_model(
+  _ = expect_like_model(
     edit adapter,
     show,
     input,
@@ -606,15 +530,15 @@ test "any changes sound like the plain model, down to which frames a NaN reaches
 test "changes on routes of real sizes sound like the plain model" (seed: u64) {
   set_time_limit(120s)
   var rng = random.new(seed)
-  show = random_show(edit rng, has_plain_sums: true, scale: :real)
+  show = rigs.random_show(edit rng, has_plain_sums: true, scale: :real)
   var adapter = Adapter.new(show.route)
   input = rigs.noise(edit rng, show.frames)
-  expect_show_like_model(edit adapter, show, input, rigs.real_deliveries(edit rng), scramble)
+  _ = expect_like_model(edit adapter, show, input, rigs.real_deliveries(edit rng), scramble)
 }
 
 test "changes sound the same in every channel, however the deliveries are divided" (seed: u64) {
   var rng = random.new(seed)
-  show = random_show(edit rng, has_plain_sums: true)
+  show = rigs.random_show(edit rng, has_plain_sums: true)
   channels = rng.below(3) + 1
   var divided = Adapter.with_passes(show.route, rng.below(12) + 1, channels)
   input = rigs.noise(edit rng, show.frames * channels)
@@ -658,7 +582,7 @@ fn latest(name: Int, changes: [Change]) -> rigs.Setting? {
 
 test "after a reset, controls give the bits of fixed mixes with their latest settings" (seed: u64) {
   var rng = random.new(seed)
-  show = random_show(edit rng, has_plain_sums: true)
+  show = rigs.random_show(edit rng, has_plain_sums: true)
   var used = Adapter.with_passes(show.route, rng.below(12) + 1)
   var fixed = Adapter.new(frozen(show.route, show.changes))
   input = rigs.noise(edit rng, show.frames)
@@ -687,7 +611,7 @@ fn preset(route: Route<Int>, changes: [Change]) -> Route<Int> {
 
 test "setting controls at once, before any sound, is the same as starting that way" (seed: u64) {
   var rng = random.new(seed)
-  show = random_show(edit rng, has_plain_sums: true)
+  show = rigs.random_show(edit rng, has_plain_sums: true)
   channels = rng.below(3) + 1
   var used = Adapter.with_passes(show.route, rng.below(12) + 1, channels), earlier = List<Change>()
   input = rigs.odd_noise(edit rng, show.frames * channels)
@@ -712,7 +636,7 @@ test "setting controls at once, before any sound, is the same as starting that w
 
 test "once their ramps have ended, controls give the bits of fixed mixes" (seed: u64) {
   var rng = random.new(seed)
-  show = random_show(edit rng, has_plain_sums: true)
+  show = rigs.random_show(edit rng, has_plain_sums: true)
   var moved = Adapter.with_passes(show.route, rng.below(12) + 1)
   var fixed = Adapter.new(frozen(show.route, show.changes))
 
@@ -725,7 +649,7 @@ test "once their ramps have ended, controls give the bits of fixed mixes" (seed:
 
 test "effects get their blocks on the same frames, whether or not they're heard" (seed: u64) {
   var rng = random.new(seed)
-  show = random_show(edit rng, has_plain_sums: true)
+  show = rigs.random_show(edit rng, has_plain_sums: true)
   var with_controls = Adapter.new(show.route), without = Adapter.new(show.rig.route)
   for frame in 0..show.frames {
     due = show.changes.filter(change => change.frame == frame)
@@ -767,29 +691,29 @@ test "a control keeps no more shares than a pass and all of the route's blocks" 
 
 test "unchanged blocks give the input with the same delay, whatever their limits" (seed: u64) {
   var rng = random.new(seed)
-  show = random_show(edit rng, has_plain_sums: false, scale: each(rigs.Scale.all))
+  show = rigs.random_show(edit rng, has_plain_sums: false, scale: each(rigs.Scale.all))
   route = rigs.with_limits(show.route, rigs.random_limits(edit rng, show.rig, [0.01, 0.9]))
   channels = rng.below(3) + 1
   var adapter = Adapter.with_passes(route, rng.below(show.frames / 8) + 1, channels)
   input = rigs.odd_noise(edit rng, show.frames * channels)
-  expect_show_only_delayed(edit adapter, show, input, rigs.random_deliveries(edit rng))
+  expect_only_delayed(edit adapter, show, input, rigs.random_deliveries(edit rng))
   expect adapter.delay() == Adapter.new(show.route, channels).delay()
   for id in 0..show.rig.effects.size { expect adapter.muted_blocks(id) == 0 }
 }
 
-// A show's whole route is in a bypass, which keeps the input for just as long as a limit needs it.
+// A random show is all in a bypass, which keeps the input for just as long as a limit needs it.
 test "limits also find the input in a route with no controls" (seed: u64) {
   var rng = random.new(seed)
-  rig = rigs.random_rig(edit rng, has_plain_sums: false)
-  route = rigs.with_limits(rig.route, rigs.random_limits(edit rng, rig, [0.01]))
+  show = rigs.plain_show(rigs.random_rig(edit rng, has_plain_sums: false), outlasts: 200)
+  route = rigs.with_limits(show.route, rigs.random_limits(edit rng, show.rig, [0.01]))
   var adapter = Adapter.with_passes(route, rng.below(12) + 1, channels: rng.below(3) + 1)
-  input = rigs.odd_noise(edit rng, (adapter.delay() + 200) * adapter.channels())
-  expect_only_delayed(edit adapter, rig, input, rigs.random_deliveries(edit rng))
+  input = rigs.odd_noise(edit rng, show.frames * adapter.channels())
+  expect_only_delayed(edit adapter, show, input, rigs.random_deliveries(edit rng))
 }
 
 test "any limits sound like the plain model, and count the same blocks" (seed: u64) {
   var rng = random.new(seed)
-  show = random_show(edit rng, has_plain_sums: true)
+  show = rigs.random_show(edit rng, has_plain_sums: true)
 
   // The model rounds differently, so these limits are far from any sample.
   limits = rigs.random_limits(edit rng, show.rig, [1e-30, 1e30])
@@ -798,7 +722,7 @@ test "any limits sound like the plain model, and count the same blocks" (seed: u
   input = rigs.noise(edit rng, show.frames)
   kinds = List.filled_by(limits.size, _ => rng.below(4))
   deliveries = rigs.random_deliveries(edit rng)
-  expect_show_like_model(edit adapter, limited, input, deliveries, (id, edit block) => {
+  _ = expect_like_model(edit adapter, limited, input, deliveries, (id, edit block) => {
     // Half of the effects change nothing, and a quarter spoil one sample in each block.
     if kinds[id] == 0 { scramble(id, edit block) }
     if kinds[id] == 1 { block[id % block.size] = F32.nan() }
@@ -814,7 +738,7 @@ fn unstable(id: Int, edit block: [F32]) {
 
 test "a limit gives the bits and the blocks of an effect that mutes itself" (seed: u64) {
   var rng = random.new(seed)
-  show = random_show(edit rng, has_plain_sums: true, scale: each(rigs.Scale.all))
+  show = rigs.random_show(edit rng, has_plain_sums: true, scale: each(rigs.Scale.all))
   limits = rigs.random_limits(edit rng, show.rig, [0.5, 0.75, 2.0, F32.max_value()])
   channels = rng.below(3) + 1
   input = rigs.noise(edit rng, show.frames * channels)

@@ -1,7 +1,7 @@
 // Random routes, sounds and deliveries.
 
 import random { Rng }
-import reblock { Blocks, Route, Switch }
+import reblock { Adapter, Blocks, Route, Switch }
 
 import ./helpers { even_mix }
 
@@ -186,6 +186,21 @@ fn random_setting(edit rng: Rng, like: Setting) -> Setting {
   :weights(List.filled_by(paths.size, at => {
     if at == heard or rng.below(2) == 0 { F32(5.0 * rng.float() + 0.01) } else { 0.0 }
   }))
+}
+
+// A rig's route as it's played, and what the host does to its controls over so many frames.
+pub data Show { rig: Rig, route: Route<Int>, frames: Size, changes: List<Change> }
+
+pub fn random_show(edit rng: Rng, has_plain_sums: Bool, scale: Scale = :tiny) -> Show {
+  rig = random_rig(edit rng, has_plain_sums, scale)
+  panel = random_panel(edit rng, rig.route)
+  frames = Adapter.new(rig.route).delay() + if scale is :tiny { 150 } else { 3000 }
+  Show { rig, route: panel.route, frames, changes: random_changes(edit rng, panel, frames) }
+}
+
+// A show with no controls, whose sound outlasts the delay by so many frames.
+pub fn plain_show(rig: Rig, outlasts: Size) -> Show {
+  Show { rig, route: rig.route, frames: Adapter.new(rig.route).delay() + outlasts, changes: [] }
 }
 
 pub fn noise(edit rng: Rng, size: Size) -> List<F32> {
