@@ -557,56 +557,15 @@ test "changes sound the same in every channel, however the deliveries are divide
   }
 }
 
-// The route with a fixed mix in place of each control, at its latest setting.
-fn frozen(route: Route<Int>, changes: [Change]) -> Route<Int> {
-  match route {
-    :dry | :effect(_, _) => route
-    :series(parts) => :series(parts.map(part => frozen(part, changes)))
-    :sum(paths) => :sum(paths.map(path => frozen(path, changes)))
-    :mix(paths) => :mix(paths.map(((path, weight)) => (frozen(path, changes), weight)))
-    :named_mix(name, paths) => {
-      :weights(weights) = latest(name, changes) else return frozen(:mix(paths), changes)
-      :mix(List.filled_by(paths.size, at => (frozen(paths[at].0, changes), weights[at])))
-    }
-    :bypass(name, start, part) => {
-      switch = if latest(name, changes) is some(:switch(last)) { last } else { start }
-      wet: F32 = if switch is :active { 1.0 } else { 0.0 }
-      :mix([(frozen(part, changes), wet), (:dry, 1.0 - wet)])
-    }
-  }
-}
-
-fn latest(name: Int, changes: [Change]) -> rigs.Setting? {
-  changes.last_where(change => change.name == name)?.setting
-}
-
 test "after a reset, controls give the bits of fixed mixes with their latest settings" (seed: u64) {
   var rng = random.new(seed)
   show = rigs.random_show(edit rng, has_plain_sums: true)
   var used = Adapter.with_passes(show.route, rng.below(12) + 1)
-  var fixed = Adapter.new(frozen(show.route, show.changes))
+  var fixed = Adapter.new(rigs.with_fixed_mixes(rigs.with_settings(show.route, show.changes)))
   input = rigs.noise(edit rng, show.frames)
   _ = perform(edit used, input, show.changes, [], scramble)
   used.reset()
   expect bits(play(edit used, input, [], scramble)) == bits(play(edit fixed, input, [], scramble))
-}
-
-// The route as it would be written with each control's latest setting.
-fn preset(route: Route<Int>, changes: [Change]) -> Route<Int> {
-  match route {
-    :dry | :effect(_, _) => route
-    :series(parts) => :series(parts.map(part => preset(part, changes)))
-    :sum(paths) => :sum(paths.map(path => preset(path, changes)))
-    :mix(paths) => :mix(paths.map(((path, weight)) => (preset(path, changes), weight)))
-    :named_mix(name, paths) => :named_mix(name, List.filled_by(paths.size, at => {
-      weight = if latest(name, changes) is some(:weights(last)) { last[at] } else { paths[at].1 }
-      (preset(paths[at].0, changes), weight)
-    }))
-    :bypass(name, start, part) => {
-      switch = if latest(name, changes) is some(:switch(last)) { last } else { start }
-      :bypass(name, switch, preset(part, changes))
-    }
-  }
 }
 
 test "setting controls at once, before any sound, is the same as starting that way" (seed: u64) {
@@ -629,7 +588,7 @@ test "setting controls at once, before any sound, is the same as starting that w
     earlier.push(change)
   }
 
-  var made = Adapter.new(preset(show.route, earlier), channels)
+  var made = Adapter.new(rigs.with_settings(show.route, earlier), channels)
   expect bits(perform(edit used, input, show.changes, [], scramble))
     == bits(perform(edit made, input, show.changes, [], scramble))
 }
@@ -638,7 +597,7 @@ test "once their ramps have ended, controls give the bits of fixed mixes" (seed:
   var rng = random.new(seed)
   show = rigs.random_show(edit rng, has_plain_sums: true)
   var moved = Adapter.with_passes(show.route, rng.below(12) + 1)
-  var fixed = Adapter.new(frozen(show.route, show.changes))
+  var fixed = Adapter.new(rigs.with_fixed_mixes(rigs.with_settings(show.route, show.changes)))
 
   // The last ramp has ended by then, and nothing is left of it in any block.
   settled = 3 * show.frames + moved.delay() + show.rig.effects.sum(blocks => 2 * blocks.size)

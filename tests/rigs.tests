@@ -67,6 +67,19 @@ fn real_sizes(edit rng: Rng) -> (Int, Int, Int) {
   (hop, overlaps[rng.below(overlaps.size)], rng.below(2) * rng.below(2000))
 }
 
+// The same route, with a change to each part or path that's directly inside it.
+fn map_parts(route: Route<Int>, change: fn(Route<Int>) -> Route<Int>) -> Route<Int> {
+  match route {
+    :dry | :effect(_, _) => route
+    :series(parts) => :series(parts.map(part => change(part)))
+    :sum(paths) => :sum(paths.map(path => change(path)))
+    :mix(paths) => :mix(paths.map(((path, weight)) => (change(path), weight)))
+    :named_mix(name, paths) =>
+      :named_mix(name, paths.map(((path, weight)) => (change(path), weight)))
+    :bypass(name, switch, part) => :bypass(name, switch, change(part))
+  }
+}
+
 // A limit for each of a rig's effects, though about one in three has none.
 pub fn random_limits(edit rng: Rng, rig: Rig, choices: [F32]) -> List<F32?> {
   List.filled_by(rig.effects.size, _ => if rng.below(3) == 0 { none } else { rng.choice(choices) })
@@ -74,16 +87,8 @@ pub fn random_limits(edit rng: Rng, rig: Rig, choices: [F32]) -> List<F32?> {
 
 // Gives effect number n the limit `limits[n]`.
 pub fn with_limits(route: Route<Int>, limits: [F32?]) -> Route<Int> {
-  match route {
-    :dry => route
-    :effect(id, blocks) => :effect(id, Blocks { ..blocks, limit: limits[id] })
-    :series(parts) => :series(parts.map(part => with_limits(part, limits)))
-    :sum(paths) => :sum(paths.map(path => with_limits(path, limits)))
-    :mix(paths) => :mix(paths.map(((path, weight)) => (with_limits(path, limits), weight)))
-    :named_mix(name, paths) =>
-      :named_mix(name, paths.map(((path, weight)) => (with_limits(path, limits), weight)))
-    :bypass(name, switch, part) => :bypass(name, switch, with_limits(part, limits))
-  }
+  if route is :effect(id, blocks) { return :effect(id, Blocks { ..blocks, limit: limits[id] }) }
+  map_parts(route, part => with_limits(part, limits))
 }
 
 // Gives dry paths to some of a route's parts, to some runs of its series, and to some of its mixes.
@@ -138,14 +143,7 @@ pub fn random_panel(edit rng: Rng, route: Route<Int>) -> Panel {
 }
 
 fn with_controls(edit rng: Rng, edit settings: List<Setting>, route: Route<Int>) -> Route<Int> {
-  var part: Route<Int> = match route {
-    :series(parts) => :series(parts.map(part => with_controls(edit rng, edit settings, part)))
-    :sum(paths) => :sum(paths.map(path => with_controls(edit rng, edit settings, path)))
-    :mix(paths) =>
-      :mix(paths.map(((path, weight)) => (with_controls(edit rng, edit settings, path), weight)))
-    else => route
-  }
-
+  var part = map_parts(route, inner => with_controls(edit rng, edit settings, inner))
   if part is :mix(paths) and rng.below(4) > 0 {
     settings.push(:weights(paths.map(((_, weight)) => weight)))
     part = :named_mix(settings.size - 1, paths)
@@ -186,6 +184,33 @@ fn random_setting(edit rng: Rng, like: Setting) -> Setting {
   :weights(List.filled_by(paths.size, at => {
     if at == heard or rng.below(2) == 0 { F32(5.0 * rng.float() + 0.01) } else { 0.0 }
   }))
+}
+
+// The route as it would be written with each control's latest setting.
+pub fn with_settings(route: Route<Int>, changes: [Change]) -> Route<Int> {
+  inner = map_parts(route, part => with_settings(part, changes))
+  match inner {
+    :named_mix(name, paths) if latest_setting(name, changes) is some(:weights(weights)) =>
+      :named_mix(name, List.filled_by(paths.size, at => (paths[at].0, weights[at])))
+    :bypass(name, _, part) if latest_setting(name, changes) is some(:switch(switch)) =>
+      :bypass(name, switch, part)
+    else => inner
+  }
+}
+
+fn latest_setting(name: Int, changes: [Change]) -> Setting? {
+  changes.last_where(change => change.name == name)?.setting
+}
+
+// The route with a fixed mix in place of each control.
+pub fn with_fixed_mixes(route: Route<Int>) -> Route<Int> {
+  inner = map_parts(route, part => with_fixed_mixes(part))
+  match inner {
+    :named_mix(_, paths) => :mix(paths)
+    :bypass(_, :active, part) => :mix([(part, 1.0), (:dry, 0.0)])
+    :bypass(_, :bypassed, part) => :mix([(part, 0.0), (:dry, 1.0)])
+    else => inner
+  }
 }
 
 // A rig's route as it's played, and what the host does to its controls over so many frames.
