@@ -2,11 +2,20 @@ import random
 import sim
 import tasks
 
-import ./tests/checks { expect_like_model, expect_only_delayed }
-import ./tests/helpers { bits, counting, delayed, effect, even_mix, nine_primes, series_of }
-import ./tests/host { perform, play }
-import ./tests/model
-import ./tests/rigs { Change, Show }
+import ./tests/support/checks { expect_like_model, expect_only_delayed }
+import ./tests/support/helpers {
+  bits, counting, delayed, effect, even_mix, nine_primes, one_channel, scramble, scramble_channels,
+  series_of,
+}
+import ./tests/support/host { perform, play }
+import ./tests/support/model
+import ./tests/support/rigs { Change, Show }
+
+// Short passes make the rings small enough to wrap many times in a short sound.
+pub fn with_passes(route: Route<Int>, pass_frames: Size, channels: Int = 1) -> Adapter<Int>
+    fails Problem {
+  Adapter.with_passes(route, pass_frames, channels)
+}
 
 test "an effect gets whole blocks, however they were delivered" {
   var adapter = Adapter.new(effect(0, 3)), seen = List<List<F32>>()
@@ -37,7 +46,7 @@ test "a route with no effects has no delay" {
 
 test "unchanged blocks in series give the input, late by the delay" {
   route: Route<Int> = :series([effect(0, each(1..6)), effect(1, each(1..6)), effect(2, 4)])
-  var adapter = Adapter.with_passes(route, each(1, 3, 50))
+  var adapter = with_passes(route, each(1, 3, 50))
   output = play(edit adapter, counting(150), [1, 7, 0, 2, 40], (_, _) => {})
   expect output == delayed(counting(150), adapter.delay())
 }
@@ -62,7 +71,7 @@ test "each block repeats the end of the one before, and the first repeats silenc
 
 test "unchanged blocks give back the input with any overlap" {
   size = each(1..10)
-  var adapter = Adapter.with_passes(effect(0, size, overlap: each(0..size)), each(1, 4))
+  var adapter = with_passes(effect(0, size, overlap: each(0..size)), each(1, 4))
   input = counting(60).map(sample => 1.0 / sample)
   expect play(edit adapter, input, [1, 7, 0, 2], (_, _) => {}) == delayed(input, size - 1)
   expect adapter.delay() == size - 1
@@ -116,7 +125,7 @@ fn click(size: Size) -> List<F32> {
 test "a click on parallel paths comes out once, as late as the slowest path alone" {
   slow = effect(0, 16, overlap: 12)
   fast = effect(1, 5, overlap: each(0, 2))
-  var adapter = Adapter.with_passes(:sum(each([slow, fast, :dry], [Route<Int>.dry, fast, slow])), 3)
+  var adapter = with_passes(:sum(each([slow, fast, :dry], [Route<Int>.dry, fast, slow])), 3)
   output = play(edit adapter, click(50), [2, 9], (_, _) => {})
   expect adapter.delay() == 15 and output == delayed(click(50), 15).map(sample => 3.0 * sample)
 }
@@ -166,26 +175,18 @@ test "a latency that's negative or absurd is refused" {
   expect Adapter.new(:effect(0, Blocks { size: 4, latency: Int.max_value() })) fails :too_large
 }
 
-// The tests below use short passes, which make the rings small enough to wrap many times.
-
 test "any route of unchanged blocks gives the input, late by the delay" (seed: u64) {
   var rng = random.new(seed)
   show = rigs.plain_show(rigs.random_rig(edit rng, has_plain_sums: false), outlasts: 200)
-  var adapter = Adapter.with_passes(show.route, rng.below(12) + 1)
+  var adapter = with_passes(show.route, rng.below(12) + 1)
   input = rigs.odd_noise(edit rng, show.frames)
   expect_only_delayed(edit adapter, show, input, rigs.random_deliveries(edit rng))
-}
-
-// Each result depends on the effect, on the place in the block, and on the block's other samples.
-fn scramble(id: Int, edit block: [F32]) {
-  block.reverse()
-  for at, edit sample in block { sample = 0.5 * sample + F32((id + at) % 7) / 16.0 }
 }
 
 test "the deliveries never change the output" (seed: u64) {
   var rng = random.new(seed)
   route = rigs.random_rig(edit rng, has_plain_sums: true).route
-  var whole = Adapter.new(route), divided = Adapter.with_passes(route, rng.below(12) + 1)
+  var whole = Adapter.new(route), divided = with_passes(route, rng.below(12) + 1)
   input = rigs.noise(edit rng, whole.delay() + 200)
   deliveries = rigs.random_deliveries(edit rng)
   expected = play(edit whole, input, [], scramble)
@@ -217,7 +218,7 @@ test "paths with no weight never change a bit of a mix, whatever they carry" (se
 test "any route sounds like the plain model" (seed: u64) {
   var rng = random.new(seed)
   show = rigs.plain_show(rigs.random_rig(edit rng, has_plain_sums: true), outlasts: 100)
-  var adapter = Adapter.with_passes(show.route, rng.below(12) + 1)
+  var adapter = with_passes(show.route, rng.below(12) + 1)
   input = rigs.noise(edit rng, show.frames)
   output = expect_like_model(edit adapter, show, input, rigs.random_deliveries(edit rng), scramble)
   expect not output.any(sample => sample.is_nan())
@@ -244,23 +245,11 @@ test "with any less delay, some delivery would run short" (seed: u64) {
   expect Adapter.new(route).delay() == model.shift(route) + try shortfalls.max()
 }
 
-fn one_channel(samples: [F32], channel: Size, channels: Size) -> List<F32> {
-  List.filled_by(samples.size / channels, frame => samples[frame * channels + channel])
-}
-
-fn scramble_channels(id: Int, edit block: [F32], channels: Size) {
-  for channel in 0..channels {
-    var part = one_channel(block, channel, channels)
-    scramble(id, edit part)
-    for frame, sample in part { block[frame * channels + channel] = sample }
-  }
-}
-
 test "each channel sounds as it would alone" (seed: u64) {
   var rng = random.new(seed)
   route = rigs.random_rig(edit rng, has_plain_sums: true).route
   channels = rng.below(4) + 2
-  var adapter = Adapter.with_passes(route, rng.below(12) + 1, channels)
+  var adapter = with_passes(route, rng.below(12) + 1, channels)
   input = rigs.noise(edit rng, (adapter.delay() + 100) * channels)
   output = play(edit adapter, input, rigs.random_deliveries(edit rng), (id, edit block) => {
     scramble_channels(id, edit block, channels)
@@ -299,7 +288,7 @@ fn deliver_once(route: Route<Int>, channels: Int, size: Size) {
 test "after a reset, nothing of the old sound is heard" (seed: u64) {
   var rng = random.new(seed)
   route = rigs.random_rig(edit rng, has_plain_sums: true).route
-  var used = Adapter.with_passes(route, rng.below(12) + 1), fresh = Adapter.new(route)
+  var used = with_passes(route, rng.below(12) + 1), fresh = Adapter.new(route)
   _ = play(edit used, rigs.noise(edit rng, rng.below(100)), [], scramble)
   used.reset()
 
@@ -317,9 +306,6 @@ test "real sizes and deliveries give the input, late by the delay" {
   output = play(edit adapter, input, deliveries, (_, _) => {})
   expect bits(output) == bits(delayed(input, 2 * adapter.delay()))
 }
-
-// The tests below use the passes of `Adapter.new`. Each sound outlasts the delay by about three of
-// the longest hops.
 
 test "any route of real sizes gives the input, late by the delay" (seed: u64) {
   var rng = random.new(seed)
@@ -485,7 +471,7 @@ test "unchanged blocks give the input, whatever is done to the controls" (seed: 
   var rng = random.new(seed)
   show = rigs.random_show(edit rng, has_plain_sums: false, scale: each(rigs.Scale.all))
   channels = rng.below(3) + 1
-  var adapter = Adapter.with_passes(show.route, rng.below(show.frames / 8) + 1, channels)
+  var adapter = with_passes(show.route, rng.below(show.frames / 8) + 1, channels)
   input = rigs.odd_noise(edit rng, show.frames * channels)
   expect_only_delayed(edit adapter, show, input, rigs.random_deliveries(edit rng))
 }
@@ -495,7 +481,7 @@ test "mixes, bypasses and crossfades never leave the range of their samples" (se
   var rng = random.new(seed)
   show = rigs.random_show(edit rng, has_plain_sums: false)
   levels = rigs.close_levels(edit rng)
-  var adapter = Adapter.with_passes(show.route, rng.below(12) + 1)
+  var adapter = with_passes(show.route, rng.below(12) + 1)
 
   // Until then, the sound is also mixed with the silence that it started from.
   settled = adapter.delay() + show.rig.effects.sum(blocks => 2 * blocks.size)
@@ -513,7 +499,7 @@ test "mixes, bypasses and crossfades never leave the range of their samples" (se
 test "any changes sound like the plain model, down to which frames a NaN reaches" (seed: u64) {
   var rng = random.new(seed)
   show = rigs.random_show(edit rng, has_plain_sums: true)
-  var adapter = Adapter.with_passes(show.route, rng.below(12) + 1)
+  var adapter = with_passes(show.route, rng.below(12) + 1)
   input = rigs.noise(edit rng, show.frames)
   has_broken_effect = each(false, true)
   _ = expect_like_model(
@@ -540,7 +526,7 @@ test "changes sound the same in every channel, however the deliveries are divide
   var rng = random.new(seed)
   show = rigs.random_show(edit rng, has_plain_sums: true)
   channels = rng.below(3) + 1
-  var divided = Adapter.with_passes(show.route, rng.below(12) + 1, channels)
+  var divided = with_passes(show.route, rng.below(12) + 1, channels)
   input = rigs.noise(edit rng, show.frames * channels)
   output = perform(
     edit divided,
@@ -560,7 +546,7 @@ test "changes sound the same in every channel, however the deliveries are divide
 test "after a reset, controls give the bits of fixed mixes with their latest settings" (seed: u64) {
   var rng = random.new(seed)
   show = rigs.random_show(edit rng, has_plain_sums: true)
-  var used = Adapter.with_passes(show.route, rng.below(12) + 1)
+  var used = with_passes(show.route, rng.below(12) + 1)
   var fixed = Adapter.new(rigs.with_fixed_mixes(rigs.with_settings(show.route, show.changes)))
   input = rigs.noise(edit rng, show.frames)
   _ = perform(edit used, input, show.changes, [], scramble)
@@ -572,7 +558,7 @@ test "setting controls at once, before any sound, is the same as starting that w
   var rng = random.new(seed)
   show = rigs.random_show(edit rng, has_plain_sums: true)
   channels = rng.below(3) + 1
-  var used = Adapter.with_passes(show.route, rng.below(12) + 1, channels), earlier = List<Change>()
+  var used = with_passes(show.route, rng.below(12) + 1, channels), earlier = List<Change>()
   input = rigs.odd_noise(edit rng, show.frames * channels)
   if each(false, true) {
     earlier = copy show.changes
@@ -596,7 +582,7 @@ test "setting controls at once, before any sound, is the same as starting that w
 test "once their ramps have ended, controls give the bits of fixed mixes" (seed: u64) {
   var rng = random.new(seed)
   show = rigs.random_show(edit rng, has_plain_sums: true)
-  var moved = Adapter.with_passes(show.route, rng.below(12) + 1)
+  var moved = with_passes(show.route, rng.below(12) + 1)
   var fixed = Adapter.new(rigs.with_fixed_mixes(rigs.with_settings(show.route, show.changes)))
 
   // The last ramp has ended by then, and nothing is left of it in any block.
@@ -653,7 +639,7 @@ test "unchanged blocks give the input with the same delay, whatever their limits
   show = rigs.random_show(edit rng, has_plain_sums: false, scale: each(rigs.Scale.all))
   route = rigs.with_limits(show.route, rigs.random_limits(edit rng, show.rig, [0.01, 0.9]))
   channels = rng.below(3) + 1
-  var adapter = Adapter.with_passes(route, rng.below(show.frames / 8) + 1, channels)
+  var adapter = with_passes(route, rng.below(show.frames / 8) + 1, channels)
   input = rigs.odd_noise(edit rng, show.frames * channels)
   expect_only_delayed(edit adapter, show, input, rigs.random_deliveries(edit rng))
   expect adapter.delay() == Adapter.new(show.route, channels).delay()
@@ -665,7 +651,7 @@ test "limits also find the input in a route with no controls" (seed: u64) {
   var rng = random.new(seed)
   show = rigs.plain_show(rigs.random_rig(edit rng, has_plain_sums: false), outlasts: 200)
   route = rigs.with_limits(show.route, rigs.random_limits(edit rng, show.rig, [0.01]))
-  var adapter = Adapter.with_passes(route, rng.below(12) + 1, channels: rng.below(3) + 1)
+  var adapter = with_passes(route, rng.below(12) + 1, channels: rng.below(3) + 1)
   input = rigs.odd_noise(edit rng, show.frames * adapter.channels())
   expect_only_delayed(edit adapter, show, input, rigs.random_deliveries(edit rng))
 }
@@ -677,7 +663,7 @@ test "any limits sound like the plain model, and count the same blocks" (seed: u
   // The model rounds differently, so these limits are far from any sample.
   limits = rigs.random_limits(edit rng, show.rig, [1e-30, 1e30])
   limited = Show { ..show, route: rigs.with_limits(show.route, limits) }
-  var adapter = Adapter.with_passes(limited.route, rng.below(12) + 1)
+  var adapter = with_passes(limited.route, rng.below(12) + 1)
   input = rigs.noise(edit rng, show.frames)
   kinds = List.filled_by(limits.size, _ => rng.below(4))
   deliveries = rigs.random_deliveries(edit rng)
@@ -714,7 +700,7 @@ test "a limit gives the bits and the blocks of an effect that mutes itself" (see
   })
 
   route = rigs.with_limits(show.route, limits)
-  var adapter = Adapter.with_passes(route, rng.below(show.frames / 8) + 1, channels)
+  var adapter = with_passes(route, rng.below(show.frames / 8) + 1, channels)
   deliveries = rigs.random_deliveries(edit rng)
   output = perform(edit adapter, input, show.changes, deliveries, (id, edit block) => {
     blocks[id].extend(block)

@@ -2,8 +2,8 @@ import random
 
 import ./plan { Plan, Stage }
 import ./route { Route }
-import /tests/helpers { effect }
-import /tests/rigs
+import /tests/support/helpers { effect }
+import /tests/support/rigs
 
 fn chain(hops: [Size]) -> List<Step<Int>> {
   List.filled_by(hops.size, at => {

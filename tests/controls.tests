@@ -3,9 +3,9 @@
 import random
 import reblock { Adapter, Blocks, Refusal, Route, Switch }
 
-import ./helpers { bits, counting, delayed, effect, expect_near, ones, series_of }
-import ./host { Host }
-import ./rigs
+import ./support/helpers { bits, counting, delayed, effect, expect_near, ones, series_of }
+import ./support/host { Host }
+import ./support/rigs
 
 const knob_name = 100
 

@@ -2,8 +2,8 @@
 
 import reblock { Adapter, Blocks, Route }
 
-import ./helpers { counting, delayed, effect, even_mix, series_of }
-import ./host { Host }
+import ./support/helpers { counting, delayed, effect, even_mix, series_of }
+import ./support/host { Host }
 
 fn expect_late_by(route: Route<Int>, delay: Size, channels: Size = 1) {
   frames = delay + 10_000

@@ -2,9 +2,9 @@
 
 import reblock { Adapter, Blocks, Route }
 
-import ./helpers { bits, counting, delayed, effect, expect_near, limited, ones }
-import ./host { Host }
-import ./rigs
+import ./support/helpers { bits, counting, delayed, effect, expect_near, limited, ones }
+import ./support/host { Host }
+import ./support/rigs
 
 test "a limit has to be finite and above 0" {
   bad = each(F32(0), -0.0, -1.0, F32.nan(), F32.infinity(), -F32.infinity())

@@ -2,8 +2,8 @@
 
 import reblock { Route }
 
-import ./helpers { delayed, effect, expect_near, limited }
-import ./host { Host }
+import ./support/helpers { delayed, effect, expect_near, limited }
+import ./support/host { Host }
 
 // No F32 lies between these.
 const high: F32 = 0.8

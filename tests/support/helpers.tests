@@ -1,4 +1,4 @@
-// Short ways to write routes and sounds, and to compare them.
+// Short ways to write routes, sounds and effects, and to compare them.
 
 import reblock { Blocks, Route }
 
@@ -32,4 +32,22 @@ pub fn bits(samples: [F32]) -> List<u32> { samples.map(sample => sample.bits()) 
 pub fn expect_near(output: [F32], expected: [F32], tolerance: F32) {
   expect output.size == expected.size
   for at, sample in output { expect sample.is_near(expected[at], tolerance) }
+}
+
+// Each result depends on the effect, on the place in the block, and on the block's other samples.
+pub fn scramble(id: Int, edit block: [F32]) {
+  block.reverse()
+  for at, edit sample in block { sample = 0.5 * sample + F32((id + at) % 7) / 16.0 }
+}
+
+pub fn one_channel(samples: [F32], channel: Size, channels: Size) -> List<F32> {
+  List.filled_by(samples.size / channels, frame => samples[frame * channels + channel])
+}
+
+pub fn scramble_channels(id: Int, edit block: [F32], channels: Size) {
+  for channel in 0..channels {
+    var part = one_channel(block, channel, channels)
+    scramble(id, edit part)
+    for frame, sample in part { block[frame * channels + channel] = sample }
+  }
 }
