@@ -4,11 +4,9 @@ import tasks
 
 import ./tests/support/checks { expect_like_model, expect_only_delayed }
 import ./tests/support/helpers {
-  bits, counting, delayed, effect, even_mix, nine_primes, one_channel, scramble, scramble_channels,
-  series_of,
+  bits, counting, delayed, effect, one_channel, scramble, scramble_channels,
 }
 import ./tests/support/host { perform, play }
-import ./tests/support/model
 import ./tests/support/rigs { Change, Show }
 
 // Short passes make the rings small enough to wrap many times in a short sound.
@@ -35,13 +33,6 @@ test "effects in series run in order" {
   })
 
   expect output == [0.0, 0.0, 0.0, 112.0, 212.0, 312.0]
-}
-
-test "a route with no effects has no delay" {
-  var adapter = Adapter<Int>.new(each(Route<Int>.dry, :series([])))
-  expect adapter.delay() == 0
-  expect play(edit adapter, counting(3000), [1], (_, edit block) => block.fill(0.0))
-    == counting(3000)
 }
 
 test "unchanged blocks in series give the input, late by the delay" {
@@ -224,27 +215,6 @@ test "any route sounds like the plain model" (seed: u64) {
   expect not output.any(sample => sample.is_nan())
 }
 
-fn delay_of_series(sizes: List<Int>) -> Size { Adapter.new(series_of(sizes)).delay() }
-
-test delay_of_series {
-  [256, 256, 256]    => 255
-  [512, 64, 512]     => 511
-  [64, 1024]         => 1023
-  [480, 512]         => 959
-  [480, 512, 480]    => 959
-  [441, 512]         => 951
-  [262_144, 262_144] => 262_143
-}
-
-test "with any less delay, some delivery would run short" (seed: u64) {
-  var rng = random.new(seed)
-  route = rigs.random_rig(edit rng, has_plain_sums: true).route
-
-  // A rig's hops are from 1 to 6, so its pattern repeats every 60 samples.
-  shortfalls = List.filled_by(180, supplied => supplied - model.finished(route, supplied))
-  expect Adapter.new(route).delay() == model.shift(route) + try shortfalls.max()
-}
-
 test "each channel sounds as it would alone" (seed: u64) {
   var rng = random.new(seed)
   route = rigs.random_rig(edit rng, has_plain_sums: true).route
@@ -329,47 +299,6 @@ test "any route of real sizes sounds like the plain model, however it's delivere
   expect bits(play(edit adapter, input, [], scramble)) == bits(output)
 }
 
-test "a route whose pattern is too long to rehearse still keeps its delay" {
-  var adapter = Adapter.new(nine_primes(), channels: 2)
-  input = counting(2 * 5000)
-  expect play(edit adapter, input, [1, 999], (_, _) => {}) == delayed(input, 2 * adapter.delay())
-}
-
-test "fast paths with odd sizes don't add to the delay of a slow one" {
-  slow: Route<Int> = :series([effect(0, 4096), effect(1, 4096)])
-  sizes: List<Int> = each([441, 1000, 1023], [1009, 1013])
-  expect Adapter.new(slow).delay() == 4095
-  expect Adapter.new(:sum([slow] + sizes.map(size => effect(2, size)))).delay() == 4095
-}
-
-test "blocks that line up don't wait for each other, even after odd sizes" {
-  expect delay_of_series([441, 1000, 1023, 4096, 4096, 4096, 4096])
-    == delay_of_series([441, 1000, 1023, 4096])
-}
-
-test "more channels don't add to the delay of odd sizes" {
-  expect Adapter.new(nine_primes(), channels: each(1, 2, 8)).delay() == 1058
-}
-
-test "without a rehearsal, any route has the same delay for any count of channels" (seed: u64) {
-  var rng = random.new(seed)
-  rig = rigs.random_rig(edit rng, has_plain_sums: true)
-  route: Route<Int> = :series([nine_primes(), rig.route])
-  expect Adapter.new(route, channels: rng.below(7) + 2).delay() == Adapter.new(route).delay()
-}
-
-test "without a rehearsal, no series waits for samples that always come together" (seed: u64) {
-  var rng = random.new(seed)
-  effects = rigs.random_rig(edit rng, has_plain_sums: true).effects
-  chain: Route<Int> = :series(effects.map(blocks => Route.effect(0, blocks)))
-
-  // Every hop from 1 to 6 divides 60.
-  feeder: Route<Int> = :series([nine_primes(), effect(0, 60)])
-  paths: Route<Int> = :sum([:dry, effect(0, rng.below(6) + 1)])
-  expect Adapter<Int>.new(:series([feeder, paths, chain])).delay()
-    == Adapter.new(feeder).delay() + model.shift(chain)
-}
-
 // The claims on `Adapter.new` would let it refuse any route, and the random ones are all modest.
 test "routes far larger than the random ones are accepted, and give the input" {
   var nested = effect(0, 3)
@@ -429,42 +358,6 @@ test "a refusal says what's wrong" {
   )
 
   expect "{problem.0}".contains(problem.1)
-}
-
-test "controls never change a route's delay" (seed: u64) {
-  var rng = random.new(seed)
-  rig = rigs.random_rig(edit rng, has_plain_sums: true, scale: each(rigs.Scale.all))
-  fixed = each(rig.route, :series([nine_primes(), rig.route, effect(0, 60)]))
-  channels = rng.below(2) + 1
-  expect Adapter.new(rigs.random_panel(edit rng, fixed).route, channels).delay()
-    == Adapter.new(fixed, channels).delay()
-}
-
-test "dry paths never change a route's delay" (seed: u64) {
-  var rng = random.new(seed)
-  rig = rigs.random_rig(edit rng, has_plain_sums: true, scale: each(rigs.Scale.all))
-  route = each(
-    rig.route,
-    :series([nine_primes(), rig.route, effect(0, 60)]),
-    :sum([rig.route, nine_primes()]),
-  )
-
-  channels = rng.below(2) + 1
-  expect Adapter.new(rigs.with_dry_paths(edit rng, route), channels).delay()
-    == Adapter.new(route, channels).delay()
-}
-
-test "parallel paths are no later than the slowest would be alone" (seed: u64) {
-  var rng = random.new(seed)
-  paths = List.filled_by(rng.below(4) + 2, _ => {
-    rigs.random_rig(edit rng, has_plain_sums: true, scale: :real).route
-  })
-
-  channels = rng.below(2) + 1
-  slowest = try paths.map(path => Adapter.new(path, channels).delay()).max()
-  mix = even_mix(paths)
-  route = each(:sum(paths), rigs.random_panel(edit rng, rigs.with_dry_paths(edit rng, mix)).route)
-  expect Adapter.new(route, channels).delay() <= slowest
 }
 
 test "unchanged blocks give the input, whatever is done to the controls" (seed: u64) {

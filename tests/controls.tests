@@ -3,7 +3,7 @@
 import random
 import reblock { Adapter, Blocks, Refusal, Route, Switch }
 
-import ./support/helpers { bits, counting, delayed, effect, expect_near, ones, series_of }
+import ./support/helpers { bits, counting, delayed, effect, expect_near, ones }
 import ./support/host { Host }
 import ./support/rigs
 
@@ -49,12 +49,6 @@ test "a bypass starts as its part or as that part's input, and is as late either
   })
 
   expect adapter.delay() == 3 and samples == delayed(counting(9).map(sample => gain * sample), 3)
-}
-
-test "a bypass doesn't make later blocks wait, even after odd sizes" {
-  odd = series_of([441, 1000, 1023])
-  large = effect(0, 4096)
-  expect Adapter<Int>.new(:series([odd, :bypass(1, :active, large), large])).delay() == 6556
 }
 
 // The knob's effect writes zeros, and the others change nothing.

@@ -1,9 +1,12 @@
-// The delays of parallel paths, with sizes whose pattern is too long to rehearse.
+// How late a route is. src/silence.tests tries the search behind that with less effort.
 
+import random
 import reblock { Adapter, Blocks, Route }
 
-import ./support/helpers { counting, delayed, effect, even_mix, series_of }
-import ./support/host { Host }
+import ./support/helpers { counting, delayed, effect, even_mix, nine_primes, series_of }
+import ./support/host { Host, play }
+import ./support/model
+import ./support/rigs
 
 fn expect_late_by(route: Route<Int>, delay: Size, channels: Size = 1) {
   frames = delay + 10_000
@@ -11,6 +14,101 @@ fn expect_late_by(route: Route<Int>, delay: Size, channels: Size = 1) {
   expect host.adapter.delay() == delay
   host.deliver(frames, (_, _) => {})
   expect host.output == delayed(host.input, delay * channels)
+}
+
+test "a route with no effects has no delay" {
+  var adapter = Adapter<Int>.new(each(Route<Int>.dry, :series([])))
+  expect adapter.delay() == 0
+  expect play(edit adapter, counting(3000), [1], (_, edit block) => block.fill(0.0))
+    == counting(3000)
+}
+
+fn delay_of_series(sizes: List<Int>) -> Size { Adapter.new(series_of(sizes)).delay() }
+
+test delay_of_series {
+  [256, 256, 256]    => 255
+  [512, 64, 512]     => 511
+  [64, 1024]         => 1023
+  [480, 512]         => 959
+  [480, 512, 480]    => 959
+  [441, 512]         => 951
+  [262_144, 262_144] => 262_143
+}
+
+test "with any less delay, some delivery would run short" (seed: u64) {
+  var rng = random.new(seed)
+  route = rigs.random_rig(edit rng, has_plain_sums: true).route
+
+  // A rig's hops are from 1 to 6, so its pattern repeats every 60 samples.
+  shortfalls = List.filled_by(180, supplied => supplied - model.finished(route, supplied))
+  expect Adapter.new(route).delay() == model.shift(route) + try shortfalls.max()
+}
+
+// Series whose pattern is too long to rehearse.
+
+test "a route whose pattern is too long to rehearse still keeps its delay" {
+  var adapter = Adapter.new(nine_primes(), channels: 2)
+  input = counting(2 * 5000)
+  expect play(edit adapter, input, [1, 999], (_, _) => {}) == delayed(input, 2 * adapter.delay())
+}
+
+test "blocks that line up don't wait for each other, even after odd sizes" {
+  expect delay_of_series([441, 1000, 1023, 4096, 4096, 4096, 4096])
+    == delay_of_series([441, 1000, 1023, 4096])
+}
+
+test "more channels don't add to the delay of odd sizes" {
+  expect Adapter.new(nine_primes(), channels: each(1, 2, 8)).delay() == 1058
+}
+
+test "without a rehearsal, any route has the same delay for any count of channels" (seed: u64) {
+  var rng = random.new(seed)
+  rig = rigs.random_rig(edit rng, has_plain_sums: true)
+  route: Route<Int> = :series([nine_primes(), rig.route])
+  expect Adapter.new(route, channels: rng.below(7) + 2).delay() == Adapter.new(route).delay()
+}
+
+test "without a rehearsal, no series waits for samples that always come together" (seed: u64) {
+  var rng = random.new(seed)
+  effects = rigs.random_rig(edit rng, has_plain_sums: true).effects
+  chain: Route<Int> = :series(effects.map(blocks => Route.effect(0, blocks)))
+
+  // Every hop from 1 to 6 divides 60.
+  feeder: Route<Int> = :series([nine_primes(), effect(0, 60)])
+  paths: Route<Int> = :sum([:dry, effect(0, rng.below(6) + 1)])
+  expect Adapter<Int>.new(:series([feeder, paths, chain])).delay()
+    == Adapter.new(feeder).delay() + model.shift(chain)
+}
+
+// Dry paths and controls.
+
+test "dry paths never change a route's delay" (seed: u64) {
+  var rng = random.new(seed)
+  rig = rigs.random_rig(edit rng, has_plain_sums: true, scale: each(rigs.Scale.all))
+  route = each(
+    rig.route,
+    :series([nine_primes(), rig.route, effect(0, 60)]),
+    :sum([rig.route, nine_primes()]),
+  )
+
+  channels = rng.below(2) + 1
+  expect Adapter.new(rigs.with_dry_paths(edit rng, route), channels).delay()
+    == Adapter.new(route, channels).delay()
+}
+
+test "controls never change a route's delay" (seed: u64) {
+  var rng = random.new(seed)
+  rig = rigs.random_rig(edit rng, has_plain_sums: true, scale: each(rigs.Scale.all))
+  fixed = each(rig.route, :series([nine_primes(), rig.route, effect(0, 60)]))
+  channels = rng.below(2) + 1
+  expect Adapter.new(rigs.random_panel(edit rng, fixed).route, channels).delay()
+    == Adapter.new(fixed, channels).delay()
+}
+
+test "a bypass doesn't make later blocks wait, even after odd sizes" {
+  odd = series_of([441, 1000, 1023])
+  large = effect(0, 4096)
+  expect Adapter<Int>.new(:series([odd, :bypass(1, :active, large), large])).delay() == 6556
 }
 
 fn four(part: Route<Int>) -> Route<Int> { :series(List.filled(4, part)) }
@@ -31,7 +129,7 @@ test "wet and dry mixes are as late as their effects alone, beside odd sizes" {
   expect_late_by(:series(route), delay, channels)
 }
 
-test "so are sums" {
+test "wet and dry sums are as late as their effects alone, after odd sizes" {
   odd = series_of([441, 1000, 1023])
   wet = effect(0, 4096)
   expect Adapter<Int>.new(:series([odd, four(:sum([:dry, wet]))])).delay()
@@ -42,6 +140,28 @@ test "wet and dry mixes add no delay in parallel with odd sizes" {
   mixes = four(even_mix([:dry, effect(0, 4096)]))
   route: Route<Int> = :sum([mixes, effect(0, 441), effect(0, 1000), effect(0, 1023)])
   expect Adapter.new(route).delay() == 4095
+}
+
+// Parallel paths.
+
+test "parallel paths are no later than the slowest would be alone" (seed: u64) {
+  var rng = random.new(seed)
+  paths = List.filled_by(rng.below(4) + 2, _ => {
+    rigs.random_rig(edit rng, has_plain_sums: true, scale: :real).route
+  })
+
+  channels = rng.below(2) + 1
+  slowest = try paths.map(path => Adapter.new(path, channels).delay()).max()
+  mix = even_mix(paths)
+  route = each(:sum(paths), rigs.random_panel(edit rng, rigs.with_dry_paths(edit rng, mix)).route)
+  expect Adapter.new(route, channels).delay() <= slowest
+}
+
+test "fast paths with odd sizes don't add to the delay of a slow one" {
+  slow: Route<Int> = :series([effect(0, 4096), effect(1, 4096)])
+  sizes: List<Int> = each([441, 1000, 1023], [1009, 1013])
+  expect Adapter.new(slow).delay() == 4095
+  expect Adapter.new(:sum([slow] + sizes.map(size => effect(2, size)))).delay() == 4095
 }
 
 // The first path is the slowest, unless the second has a long latency.
