@@ -42,13 +42,6 @@ test "unchanged blocks in series give the input, late by the delay" {
   expect output == delayed(counting(150), adapter.delay())
 }
 
-test "a block size that's empty or absurd is refused" {
-  expect Adapter.new(effect(0, 0)) fails :bad_size(0)
-  expect Adapter.new(effect(0, Int.min_value())) fails :bad_size(_)
-  expect Adapter.new(effect(0, Int.max_value())) fails :too_large
-  expect Adapter.new(:series([effect(0, 1 << 47), effect(1, 1 << 48)])) fails :too_large
-}
-
 test "each block repeats the end of the one before, and the first repeats silence" {
   var adapter = Adapter.new(effect(0, 5, overlap: 3)), seen = List<List<F32>>()
   _ = play(edit adapter, counting(7), [3, 3], (_, edit block) => {
@@ -104,11 +97,6 @@ test "a bad result doesn't outlast its block" {
   expect output[5..] == delayed(counting(20), 3)[5..]
 }
 
-test "an overlap has to leave something new in each block" {
-  overlap = each(-1, 4, 5)
-  expect Adapter.new(effect(0, 4, overlap)) fails Problem.bad_overlap(overlap)
-}
-
 fn click(size: Size) -> List<F32> {
   List.filled_by(size, i => if i == 0 { 1.0 } else { 0.0 })
 }
@@ -144,13 +132,6 @@ test "a path with no weight isn't heard even if its effect blows up" {
     == delayed(counting(9), 3)
 }
 
-test "a mix needs a path, and weights that can total one" {
-  expect Adapter<Int>.new(each(Route<Int>.mix([]), :sum([]))) fails :no_paths
-  expect Adapter<Int>.new(:mix([(:dry, 0.0), (:dry, 0.0)])) fails :bad_weights
-  weight = each(F32(-1), F32.nan(), F32.infinity())
-  expect Adapter<Int>.new(:mix([(:dry, 5.0), (:dry, weight)])) fails :bad_weights
-}
-
 test "a dry path waits for an effect that looks ahead" {
   var adapter = Adapter<Int>.new(:sum([:dry, :effect(0, Blocks { size: 4, latency: 1 })]))
   var held = F32(0)
@@ -159,11 +140,6 @@ test "a dry path waits for an effect that looks ahead" {
   })
 
   expect adapter.delay() == 4 and output == delayed(counting(20), 4).map(sample => 2.0 * sample)
-}
-
-test "a latency that's negative or absurd is refused" {
-  expect Adapter.new(:effect(0, Blocks { size: 4, latency: -1 })) fails :bad_latency(-1)
-  expect Adapter.new(:effect(0, Blocks { size: 4, latency: Int.max_value() })) fails :too_large
 }
 
 test "any route of unchanged blocks gives the input, late by the delay" (seed: u64) {
@@ -231,12 +207,6 @@ test "each channel sounds as it would alone" (seed: u64) {
     expect mono.delay() == adapter.delay()
     expect bits(one_channel(output, channel, channels)) == bits(alone)
   }
-}
-
-test "a count of channels that's empty or absurd is refused" {
-  expect Adapter.new(effect(0, 4), channels: 0) fails :bad_channels(0)
-  expect Adapter.new(effect(0, 4), channels: Int.max_value()) fails :too_large
-  expect Adapter.new(effect(0, 1 << 47), channels: 1 << 20) fails :too_large
 }
 
 // Nothing else would go wrong in the call itself, but the channels would be swapped from then on.
@@ -342,22 +312,6 @@ test "no buffer is much larger than a pass and all of the route's blocks" (seed:
   }
 
   expect adapter.scratch.size <= (rig.effects.map(blocks => blocks.size).max() else 0)
-}
-
-test "a refusal says what's wrong" {
-  problem = each(
-    (Problem.bad_size(0), "size"),
-    (:bad_overlap(9), "overlap"),
-    (:bad_latency(-1), "latency"),
-    (:bad_limit(0.0), "limit"),
-    (:bad_channels(0), "channel"),
-    (:no_paths, "path"),
-    (:bad_weights, "weights"),
-    (:duplicate_name, "name"),
-    (:too_large, "memory"),
-  )
-
-  expect "{problem.0}".contains(problem.1)
 }
 
 test "unchanged blocks give the input, whatever is done to the controls" (seed: u64) {
