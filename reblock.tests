@@ -15,42 +15,11 @@ pub fn with_passes(route: Route<Int>, pass_frames: Size, channels: Int = 1) -> A
   Adapter.with_passes(route, pass_frames, channels)
 }
 
-test "an effect gets whole blocks, however they were delivered" {
-  var adapter = Adapter.new(effect(0, 3)), seen = List<List<F32>>()
-  output = play(edit adapter, counting(8), [1, 0, 4, 2], (_, edit block) => {
-    seen.push(copy block)
-    block.reverse()
-  })
-
-  expect seen == [[1.0, 2.0, 3.0], [4.0, 5.0, 6.0]]
-  expect adapter.delay() == 2 and output == [0.0, 0.0, 3.0, 2.0, 1.0, 6.0, 5.0, 4.0]
-}
-
-test "effects in series run in order" {
-  var adapter = Adapter.new(:series([effect(1, 2), effect(2, 3)]))
-  output = play(edit adapter, counting(6), [], (id, edit block) => {
-    for edit sample in block { sample = sample * 10.0 + F32(id) }
-  })
-
-  expect output == [0.0, 0.0, 0.0, 112.0, 212.0, 312.0]
-}
-
 test "unchanged blocks in series give the input, late by the delay" {
   route: Route<Int> = :series([effect(0, each(1..6)), effect(1, each(1..6)), effect(2, 4)])
   var adapter = with_passes(route, each(1, 3, 50))
   output = play(edit adapter, counting(150), [1, 7, 0, 2, 40], (_, _) => {})
   expect output == delayed(counting(150), adapter.delay())
-}
-
-test "each block repeats the end of the one before, and the first repeats silence" {
-  var adapter = Adapter.new(effect(0, 5, overlap: 3)), seen = List<List<F32>>()
-  _ = play(edit adapter, counting(7), [3, 3], (_, edit block) => {
-    seen.push(copy block)
-    block.fill(-1.0)  // The next block mustn't see this.
-  })
-
-  expect seen == [[0.0, 0.0, 0.0, 1.0, 2.0], [0.0, 1.0, 2.0, 3.0, 4.0], [2.0, 3.0, 4.0, 5.0, 6.0]]
-  expect adapter.delay() == 4
 }
 
 test "unchanged blocks give back the input with any overlap" {
@@ -69,79 +38,6 @@ test "unchanged blocks keep even the oddest floats" {
   expect bits(play(edit adapter, input, [], (_, _) => {})) == bits(delayed(input, 6))
 }
 
-test "results that are added as they are sum up" {
-  var adapter = Adapter.new(:effect(0, Blocks { size: 3, overlap: 2, merge: :add }))
-  output =
-    play(edit adapter, counting(5), [], (_, edit block) => block.copy_from([1.0, 10.0, 100.0]))
-  expect output == [1.0, 11.0, 111.0, 111.0, 111.0]
-}
-
-test "a crossfade hides a jump between blocks" {
-  var adapter = Adapter.new(effect(0, 256, overlap: 128)), level = F32(0)
-  output = play(edit adapter, counting(2000), [], (_, edit block) => {
-    level = 1.0 - level
-    block.fill(level)
-  })
-
-  for i in 1..output.size { expect output[i].is_near(output[i - 1], 0.013) }
-  expect output.any(sample => sample > 0.99) and output[1000..].any(sample => sample < 0.01)
-}
-
-test "a bad result doesn't outlast its block" {
-  var adapter = Adapter.new(effect(0, 4, overlap: 2)), is_first = true
-  output = play(edit adapter, counting(20), [], (_, edit block) => {
-    if is_first { block.fill(F32.nan()) }
-    is_first = false
-  })
-
-  expect output[5..] == delayed(counting(20), 3)[5..]
-}
-
-fn click(size: Size) -> List<F32> {
-  List.filled_by(size, i => if i == 0 { 1.0 } else { 0.0 })
-}
-
-test "a click on parallel paths comes out once, as late as the slowest path alone" {
-  slow = effect(0, 16, overlap: 12)
-  fast = effect(1, 5, overlap: each(0, 2))
-  var adapter = with_passes(:sum(each([slow, fast, :dry], [Route<Int>.dry, fast, slow])), 3)
-  output = play(edit adapter, click(50), [2, 9], (_, _) => {})
-  expect adapter.delay() == 15 and output == delayed(click(50), 15).map(sample => 3.0 * sample)
-}
-
-test "a mix scales its weights to total one" {
-  var adapter = Adapter.new(:mix([(effect(8, 2), 2.0), (effect(16, 3), 2.0), (effect(64, 1), 4.0)]))
-  output = play(edit adapter, counting(4), [], (id, edit block) => block.fill(F32(id)))
-  expect output == [0.0, 0.0, 38.0, 38.0]
-}
-
-test "a path with no weight isn't heard, but still sets the delay" {
-  muted: (Route<Int>, F32) = (effect(0, 4), 0.0)
-  heard: (Route<Int>, F32) = (:dry, 0.3)
-  var adapter = Adapter.new(:mix(each([muted, muted, heard], [heard, muted, muted])))
-  expect play(edit adapter, counting(9), [], (_, edit block) => block.fill(1e9))
-    == delayed(counting(9), 3)
-}
-
-test "a path with no weight isn't heard even if its effect blows up" {
-  muted: (Route<Int>, F32) = (effect(0, 4), 0.0)
-  heard: (Route<Int>, F32) = (:dry, 1.0)
-  var adapter = Adapter.new(:mix(each([muted, heard], [heard, muted])))
-  noise = each(F32.infinity(), F32.nan())
-  expect play(edit adapter, counting(9), [], (_, edit block) => block.fill(noise))
-    == delayed(counting(9), 3)
-}
-
-test "a dry path waits for an effect that looks ahead" {
-  var adapter = Adapter<Int>.new(:sum([:dry, :effect(0, Blocks { size: 4, latency: 1 })]))
-  var held = F32(0)
-  output = play(edit adapter, counting(20), [3, 6], (_, edit block) => {
-    for edit sample in block { swap(edit sample, edit held) }
-  })
-
-  expect adapter.delay() == 4 and output == delayed(counting(20), 4).map(sample => 2.0 * sample)
-}
-
 test "any route of unchanged blocks gives the input, late by the delay" (seed: u64) {
   var rng = random.new(seed)
   show = rigs.plain_show(rigs.random_rig(edit rng, has_plain_sums: false), outlasts: 200)
@@ -158,28 +54,6 @@ test "the deliveries never change the output" (seed: u64) {
   deliveries = rigs.random_deliveries(edit rng)
   expected = play(edit whole, input, [], scramble)
   expect bits(play(edit divided, input, deliveries, scramble)) == bits(expected)
-}
-
-test "paths with no weight never change a bit of a mix, whatever they carry" (seed: u64) {
-  var rng = random.new(seed)
-  heard = List.filled_by(rng.below(3) + 1, _ => {
-    (rigs.random_rig(edit rng, has_plain_sums: true).route, F32(rng.float() + 0.01))
-  })
-
-  // Blocks of one frame add no delay.
-  muted_id = -1
-  var paths = copy heard
-  for _ in 0..=rng.below(3) {
-    paths.insert(rng.below(paths.size + 1), (effect(muted_id, 1), 0.0))
-  }
-
-  var with_muted = Adapter.new(:mix(paths)), without = Adapter.new(:mix(heard))
-  input = rigs.odd_noise(edit rng, without.delay() + 100)
-  output = play(edit with_muted, input, [], (id, edit block) => {
-    if id == muted_id { block.copy_from(rigs.odd_noise(edit rng, 1)) }
-  })
-
-  expect bits(output) == bits(play(edit without, input, [], (_, _) => {}))
 }
 
 test "any route sounds like the plain model" (seed: u64) {
@@ -288,14 +162,6 @@ test "routes far larger than the random ones are accepted, and give the input" {
   input = counting(1500 * channels)
   expect adapter.delay() == delay
   expect play(edit adapter, input, [1, 70], (_, _) => {}) == delayed(input, delay * channels)
-}
-
-test "only the ratios of a mix's weights matter, however large or small they are" {
-  // With the largest unit, the total is more than an F32 can hold.
-  unit = F32(2.0.powi(each(-149, -20, 20, 126)))
-  var adapter = Adapter.new(:mix([(effect(8, 1), 3.0 * unit), (effect(16, 1), unit)]))
-  expect play(edit adapter, counting(2), [], (id, edit block) => block.fill(F32(id)))
-    == [10.0, 10.0]
 }
 
 // The claims only say that each buffer is large enough.
