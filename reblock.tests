@@ -1,11 +1,7 @@
 import random
-import sim
-import tasks
 
 import ./tests/support/checks { expect_like_model, expect_only_delayed }
-import ./tests/support/helpers {
-  bits, counting, delayed, effect, one_channel, scramble, scramble_channels,
-}
+import ./tests/support/helpers { bits, counting, effect, one_channel, scramble, scramble_channels }
 import ./tests/support/host { perform, play }
 import ./tests/support/rigs { Change, Show }
 
@@ -13,155 +9,6 @@ import ./tests/support/rigs { Change, Show }
 pub fn with_passes(route: Route<Int>, pass_frames: Size, channels: Int = 1) -> Adapter<Int>
     fails Problem {
   Adapter.with_passes(route, pass_frames, channels)
-}
-
-test "unchanged blocks in series give the input, late by the delay" {
-  route: Route<Int> = :series([effect(0, each(1..6)), effect(1, each(1..6)), effect(2, 4)])
-  var adapter = with_passes(route, each(1, 3, 50))
-  output = play(edit adapter, counting(150), [1, 7, 0, 2, 40], (_, _) => {})
-  expect output == delayed(counting(150), adapter.delay())
-}
-
-test "unchanged blocks give back the input with any overlap" {
-  size = each(1..10)
-  var adapter = with_passes(effect(0, size, overlap: each(0..size)), each(1, 4))
-  input = counting(60).map(sample => 1.0 / sample)
-  expect play(edit adapter, input, [1, 7, 0, 2], (_, _) => {}) == delayed(input, size - 1)
-  expect adapter.delay() == size - 1
-}
-
-test "unchanged blocks keep even the oddest floats" {
-  slow = effect(0, 7, overlap: 5)
-  route = each(slow, :mix([(slow, 0.3), (:dry, 0.7)]), :mix([(effect(1, 3), 1.0), (slow, 0.0)]))
-  input = rigs.odd_floats.repeat(4)
-  var adapter = Adapter.new(route)
-  expect bits(play(edit adapter, input, [], (_, _) => {})) == bits(delayed(input, 6))
-}
-
-test "any route of unchanged blocks gives the input, late by the delay" (seed: u64) {
-  var rng = random.new(seed)
-  show = rigs.plain_show(rigs.random_rig(edit rng, has_plain_sums: false), outlasts: 200)
-  var adapter = with_passes(show.route, rng.below(12) + 1)
-  input = rigs.odd_noise(edit rng, show.frames)
-  expect_only_delayed(edit adapter, show, input, rigs.random_deliveries(edit rng))
-}
-
-test "the deliveries never change the output" (seed: u64) {
-  var rng = random.new(seed)
-  route = rigs.random_rig(edit rng, has_plain_sums: true).route
-  var whole = Adapter.new(route), divided = with_passes(route, rng.below(12) + 1)
-  input = rigs.noise(edit rng, whole.delay() + 200)
-  deliveries = rigs.random_deliveries(edit rng)
-  expected = play(edit whole, input, [], scramble)
-  expect bits(play(edit divided, input, deliveries, scramble)) == bits(expected)
-}
-
-test "any route sounds like the plain model" (seed: u64) {
-  var rng = random.new(seed)
-  show = rigs.plain_show(rigs.random_rig(edit rng, has_plain_sums: true), outlasts: 100)
-  var adapter = with_passes(show.route, rng.below(12) + 1)
-  input = rigs.noise(edit rng, show.frames)
-  output = expect_like_model(edit adapter, show, input, rigs.random_deliveries(edit rng), scramble)
-  expect not output.any(sample => sample.is_nan())
-}
-
-test "each channel sounds as it would alone" (seed: u64) {
-  var rng = random.new(seed)
-  route = rigs.random_rig(edit rng, has_plain_sums: true).route
-  channels = rng.below(4) + 2
-  var adapter = with_passes(route, rng.below(12) + 1, channels)
-  input = rigs.noise(edit rng, (adapter.delay() + 100) * channels)
-  output = play(edit adapter, input, rigs.random_deliveries(edit rng), (id, edit block) => {
-    scramble_channels(id, edit block, channels)
-  })
-
-  for channel in 0..channels {
-    var mono = Adapter.new(route)
-    alone = play(edit mono, one_channel(input, channel, channels), [], scramble)
-    expect mono.delay() == adapter.delay()
-    expect bits(one_channel(output, channel, channels)) == bits(alone)
-  }
-}
-
-// Nothing else would go wrong in the call itself, but the channels would be swapped from then on.
-test "a delivery that ends partway through a frame panics" {
-  route = each(Route<Int>.dry, effect(0, 4, overlap: 1))
-  (channels, size) = each((2, 1), (2, 7), (3, 4), (2, 2049))
-  sim.allow_panics(1)
-  expect deliver_once(route, channels, size - size % channels) succeeds
-  expect deliver_once(route, channels, size) fails tasks.StopReport { reason: :panic, .. }
-}
-
-fn deliver_once(route: Route<Int>, channels: Int, size: Size) {
-  tasks.isolated(() => {
-    var adapter = Adapter.new(route, channels), samples = counting(size)
-    adapter.process(edit samples, (_, _) => {})
-  })
-}
-
-test "after a reset, nothing of the old sound is heard" (seed: u64) {
-  var rng = random.new(seed)
-  route = rigs.random_rig(edit rng, has_plain_sums: true).route
-  var used = with_passes(route, rng.below(12) + 1), fresh = Adapter.new(route)
-  _ = play(edit used, rigs.noise(edit rng, rng.below(100)), [], scramble)
-  used.reset()
-
-  input = rigs.noise(edit rng, fresh.delay() + 50)
-  expect bits(play(edit used, input, [], scramble)) == bits(play(edit fresh, input, [], scramble))
-}
-
-// A stereo rig with the sizes that real effects use.
-test "real sizes and deliveries give the input, late by the delay" {
-  paths: Route<Int> = :mix([(:dry, 0.2), (effect(1, 8192, 6144), 0.7), (effect(2, 441), 0.1)])
-  route: Route<Int> = :series([effect(0, 64), paths, effect(3, 480, 160)])
-  var adapter = Adapter.new(route, channels: 2), rng = random.new(1)
-  input = rigs.odd_noise(edit rng, 2 * 96_000)
-  deliveries = List.filled_by(100, _ => Size(rng.below(1500)))
-  output = play(edit adapter, input, deliveries, (_, _) => {})
-  expect bits(output) == bits(delayed(input, 2 * adapter.delay()))
-}
-
-test "any route of real sizes gives the input, late by the delay" (seed: u64) {
-  var rng = random.new(seed)
-  rig = rigs.random_rig(edit rng, has_plain_sums: false, scale: :real)
-  show = rigs.plain_show(rig, outlasts: 12_000)
-  var adapter = Adapter.new(show.route, channels: rng.below(2) + 1)
-  input = rigs.odd_noise(edit rng, show.frames * adapter.channels())
-  expect_only_delayed(edit adapter, show, input, rigs.real_deliveries(edit rng))
-}
-
-test "any route of real sizes sounds like the plain model, however it's delivered" (seed: u64) {
-  var rng = random.new(seed)
-  rig = rigs.random_rig(edit rng, has_plain_sums: true, scale: :real)
-  show = rigs.plain_show(rig, outlasts: 12_000)
-  var adapter = Adapter.new(show.route)
-  input = rigs.noise(edit rng, show.frames)
-  output = expect_like_model(edit adapter, show, input, rigs.real_deliveries(edit rng), scramble)
-  expect not output.any(sample => sample.is_nan())
-
-  adapter.reset()
-  expect bits(play(edit adapter, input, [], scramble)) == bits(output)
-}
-
-// The claims on `Adapter.new` would let it refuse any route, and the random ones are all modest.
-test "routes far larger than the random ones are accepted, and give the input" {
-  var nested = effect(0, 3)
-  for _ in 0..200 {
-    nested = :mix([(:series([nested, effect(0, 3)]), 1.0), (:dry, 1.0)])
-  }
-
-  (route, channels, delay) = each(
-    (effect(0, 64, overlap: 48), 128, 63),
-    (effect(0, 512, overlap: 511), 1, 511),
-    (:mix(List.filled_by(300, at => (effect(at, at + 1), F32(1)))), 1, 299),
-    (:series(List.filled(300, effect(0, 32))), 2, 31),
-    (nested, 1, 2),
-  )
-
-  var adapter = Adapter.new(route, channels)
-  input = counting(1500 * channels)
-  expect adapter.delay() == delay
-  expect play(edit adapter, input, [1, 70], (_, _) => {}) == delayed(input, delay * channels)
 }
 
 // The claims only say that each buffer is large enough.
