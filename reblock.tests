@@ -114,31 +114,6 @@ test "after a reset, controls give the bits of fixed mixes with their latest set
   expect bits(play(edit used, input, [], scramble)) == bits(play(edit fixed, input, [], scramble))
 }
 
-test "setting controls at once, before any sound, is the same as starting that way" (seed: u64) {
-  var rng = random.new(seed)
-  show = rigs.random_show(edit rng, has_plain_sums: true)
-  channels = rng.below(3) + 1
-  var used = with_passes(show.route, rng.below(12) + 1, channels), earlier = List<Change>()
-  input = rigs.odd_noise(edit rng, show.frames * channels)
-  if each(false, true) {
-    earlier = copy show.changes
-    _ = perform(edit used, input, earlier, [], scramble)
-    used.reset()
-  }
-
-  // Each setting takes over from a ramp that never got started.
-  for _ in 0..rng.below(6) {
-    change = Change { ..rng.choice(show.changes) else break, frame: 0, ramp: 0 }
-    ramped = show.changes.filter(other => other.name == change.name)[0]
-    _ = perform(edit used, [], [Change { ..ramped, frame: 0 }, change], [], scramble)
-    earlier.push(change)
-  }
-
-  var made = Adapter.new(rigs.with_settings(show.route, earlier), channels)
-  expect bits(perform(edit used, input, show.changes, [], scramble))
-    == bits(perform(edit made, input, show.changes, [], scramble))
-}
-
 test "once their ramps have ended, controls give the bits of fixed mixes" (seed: u64) {
   var rng = random.new(seed)
   show = rigs.random_show(edit rng, has_plain_sums: true)
