@@ -1,9 +1,9 @@
 import random
 
 import ./tests/support/checks { expect_like_model, expect_only_delayed }
-import ./tests/support/helpers { bits, counting, effect, one_channel, scramble, scramble_channels }
-import ./tests/support/host { perform, play }
-import ./tests/support/rigs { Change, Show }
+import ./tests/support/helpers { bits, scramble }
+import ./tests/support/host { perform }
+import ./tests/support/rigs { Show }
 
 // Short passes make the rings small enough to wrap many times in a short sound.
 pub fn with_passes(route: Route<Int>, pass_frames: Size, channels: Int = 1) -> Adapter<Int>
@@ -27,15 +27,6 @@ test "no buffer is much larger than a pass and all of the route's blocks" (seed:
   expect adapter.scratch.size <= (rig.effects.map(blocks => blocks.size).max() else 0)
 }
 
-test "unchanged blocks give the input, whatever is done to the controls" (seed: u64) {
-  var rng = random.new(seed)
-  show = rigs.random_show(edit rng, has_plain_sums: false, scale: each(rigs.Scale.all))
-  channels = rng.below(3) + 1
-  var adapter = with_passes(show.route, rng.below(show.frames / 8) + 1, channels)
-  input = rigs.odd_noise(edit rng, show.frames * channels)
-  expect_only_delayed(edit adapter, show, input, rigs.random_deliveries(edit rng))
-}
-
 // A range that's only a few floats wide shows any rounding, and may be of any size.
 test "mixes, bypasses and crossfades never leave the range of their samples" (seed: u64) {
   var rng = random.new(seed)
@@ -54,110 +45,6 @@ test "mixes, bypasses and crossfades never leave the range of their samples" (se
   })
 
   for sample in output[settled..] { expect levels.has(sample) }
-}
-
-test "any changes sound like the plain model, down to which frames a NaN reaches" (seed: u64) {
-  var rng = random.new(seed)
-  show = rigs.random_show(edit rng, has_plain_sums: true)
-  var adapter = with_passes(show.route, rng.below(12) + 1)
-  input = rigs.noise(edit rng, show.frames)
-  has_broken_effect = each(false, true)
-  _ = expect_like_model(
-    edit adapter,
-    show,
-    input,
-    rigs.random_deliveries(edit rng),
-    (id, edit block) => {
-      if has_broken_effect and id == 1 { block.fill(F32.nan()) } else { scramble(id, edit block) }
-    },
-  )
-}
-
-test "changes on routes of real sizes sound like the plain model" (seed: u64) {
-  set_time_limit(120s)
-  var rng = random.new(seed)
-  show = rigs.random_show(edit rng, has_plain_sums: true, scale: :real)
-  var adapter = Adapter.new(show.route)
-  input = rigs.noise(edit rng, show.frames)
-  _ = expect_like_model(edit adapter, show, input, rigs.real_deliveries(edit rng), scramble)
-}
-
-test "changes sound the same in every channel, however the deliveries are divided" (seed: u64) {
-  var rng = random.new(seed)
-  show = rigs.random_show(edit rng, has_plain_sums: true)
-  channels = rng.below(3) + 1
-  var divided = with_passes(show.route, rng.below(12) + 1, channels)
-  input = rigs.noise(edit rng, show.frames * channels)
-  output = perform(
-    edit divided,
-    input,
-    show.changes,
-    rigs.random_deliveries(edit rng),
-    (id, edit block) => { scramble_channels(id, edit block, channels) },
-  )
-
-  for channel in 0..channels {
-    var whole = Adapter.new(show.route)
-    alone = perform(edit whole, one_channel(input, channel, channels), show.changes, [], scramble)
-    expect bits(one_channel(output, channel, channels)) == bits(alone)
-  }
-}
-
-test "after a reset, controls give the bits of fixed mixes with their latest settings" (seed: u64) {
-  var rng = random.new(seed)
-  show = rigs.random_show(edit rng, has_plain_sums: true)
-  var used = with_passes(show.route, rng.below(12) + 1)
-  var fixed = Adapter.new(rigs.with_fixed_mixes(rigs.with_settings(show.route, show.changes)))
-  input = rigs.noise(edit rng, show.frames)
-  _ = perform(edit used, input, show.changes, [], scramble)
-  used.reset()
-  expect bits(play(edit used, input, [], scramble)) == bits(play(edit fixed, input, [], scramble))
-}
-
-test "once their ramps have ended, controls give the bits of fixed mixes" (seed: u64) {
-  var rng = random.new(seed)
-  show = rigs.random_show(edit rng, has_plain_sums: true)
-  var moved = with_passes(show.route, rng.below(12) + 1)
-  var fixed = Adapter.new(rigs.with_fixed_mixes(rigs.with_settings(show.route, show.changes)))
-
-  // The last ramp has ended by then, and nothing is left of it in any block.
-  settled = 3 * show.frames + moved.delay() + show.rig.effects.sum(blocks => 2 * blocks.size)
-  input = rigs.noise(edit rng, settled + 50)
-  expect bits(perform(edit moved, input, show.changes, [], scramble)[settled..])
-    == bits(play(edit fixed, input, [], scramble)[settled..])
-}
-
-test "effects get their blocks on the same frames, whether or not they're heard" (seed: u64) {
-  var rng = random.new(seed)
-  show = rigs.random_show(edit rng, has_plain_sums: true)
-  var with_controls = Adapter.new(show.route), without = Adapter.new(show.rig.route)
-  for frame in 0..show.frames {
-    due = show.changes.filter(change => change.frame == frame)
-    changes = due.map(change => Change { ..change, frame: 0 })
-    var calls = List<(Int, Int)>(), expected = List<(Int, Int)>()
-    _ = perform(
-      edit with_controls,
-      [1.0],
-      changes,
-      [],
-      (id, edit block) => calls.push((id, block.size)),
-    )
-    _ = play(edit without, [1.0], [], (id, edit block) => expected.push((id, block.size)))
-    expect calls == expected
-  }
-}
-
-test "no change is lost, even with one on every frame of a long delay" {
-  late: Route<Int> = :effect(0, Blocks { size: 5000, latency: 7000 })
-  var adapter = Adapter<Int>.new(:series([late, :bypass(1, :active, effect(1, 4096))]))
-  changes = List.filled_by(20_000, frame => {
-    Change { frame, name: 1, setting: :switch(Switch.all[frame % 3 % 2]), ramp: 0 }
-  })
-
-  // The first effect plays a steady 1, and the second mutes it.
-  input = counting(changes.size + adapter.delay())
-  output = perform(edit adapter, input, changes, [], (id, edit block) => block.fill(F32(1 - id)))
-  expect output[adapter.delay()..] == changes.map(change => F32(change.frame % 3 % 2))
 }
 
 test "a control keeps no more shares than a pass and all of the route's blocks" (seed: u64) {

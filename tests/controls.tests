@@ -1,11 +1,14 @@
-// Named mixes and bypasses, on fixed routes. reblock.tests tries them on random ones.
+// Named mixes and bypasses, and changes to them while the sound plays.
 
 import random
-import reblock { Adapter, Blocks, Refusal, Route, Switch }
+import reblock { Adapter, Blocks, Refusal, Route, Switch, with_passes }
 
-import ./support/helpers { bits, counting, delayed, effect, expect_near, ones }
-import ./support/host { Host }
-import ./support/rigs
+import ./support/checks { expect_like_model, expect_only_delayed }
+import ./support/helpers {
+  bits, counting, delayed, effect, expect_near, one_channel, ones, scramble, scramble_channels,
+}
+import ./support/host { Host, perform, play }
+import ./support/rigs { Change }
 
 const knob_name = 100
 
@@ -103,6 +106,19 @@ test "a change on every frame is heard, in the middle of a stereo series" {
     == [1.0, -1.0, 0.0, 0.0, 3.0, -3.0, 0.0, 0.0, 5.0, -5.0, 0.0, 0.0, 7.0, -7.0]
 }
 
+test "no change is lost, even with one on every frame of a long delay" {
+  late: Route<Int> = :effect(0, Blocks { size: 5000, latency: 7000 })
+  var adapter = Adapter<Int>.new(:series([late, :bypass(1, :active, effect(1, 4096))]))
+  changes = List.filled_by(20_000, frame => {
+    Change { frame, name: 1, setting: :switch(Switch.all[frame % 3 % 2]), ramp: 0 }
+  })
+
+  // The first effect plays a steady 1, and the second mutes it.
+  input = counting(changes.size + adapter.delay())
+  output = perform(edit adapter, input, changes, [], (id, edit block) => block.fill(F32(1 - id)))
+  expect output[adapter.delay()..] == changes.map(change => F32(change.frame % 3 % 2))
+}
+
 test "a broken effect is heard only on the frames where it has a share" {
   nan = F32.nan()
   var host = Host.new(:bypass(1, :bypassed, effect(0, 2)), counting(9))
@@ -169,4 +185,106 @@ test "a refused change says what's wrong" {
   )
 
   expect "{refusal}".contains(word)
+}
+
+// The tests below make random changes to random routes.
+
+test "unchanged blocks give the input, whatever is done to the controls" (seed: u64) {
+  var rng = random.new(seed)
+  show = rigs.random_show(edit rng, has_plain_sums: false, scale: each(rigs.Scale.all))
+  channels = rng.below(3) + 1
+  var adapter = with_passes(show.route, rng.below(show.frames / 8) + 1, channels)
+  input = rigs.odd_noise(edit rng, show.frames * channels)
+  expect_only_delayed(edit adapter, show, input, rigs.random_deliveries(edit rng))
+}
+
+test "any changes sound like the plain model, down to which frames a NaN reaches" (seed: u64) {
+  var rng = random.new(seed)
+  show = rigs.random_show(edit rng, has_plain_sums: true)
+  var adapter = with_passes(show.route, rng.below(12) + 1)
+  input = rigs.noise(edit rng, show.frames)
+  has_broken_effect = each(false, true)
+  _ = expect_like_model(
+    edit adapter,
+    show,
+    input,
+    rigs.random_deliveries(edit rng),
+    (id, edit block) => {
+      if has_broken_effect and id == 1 { block.fill(F32.nan()) } else { scramble(id, edit block) }
+    },
+  )
+}
+
+test "changes on routes of real sizes sound like the plain model" (seed: u64) {
+  set_time_limit(120s)
+  var rng = random.new(seed)
+  show = rigs.random_show(edit rng, has_plain_sums: true, scale: :real)
+  var adapter = Adapter.new(show.route)
+  input = rigs.noise(edit rng, show.frames)
+  _ = expect_like_model(edit adapter, show, input, rigs.real_deliveries(edit rng), scramble)
+}
+
+test "changes sound the same in every channel, however the deliveries are divided" (seed: u64) {
+  var rng = random.new(seed)
+  show = rigs.random_show(edit rng, has_plain_sums: true)
+  channels = rng.below(3) + 1
+  var divided = with_passes(show.route, rng.below(12) + 1, channels)
+  input = rigs.noise(edit rng, show.frames * channels)
+  output = perform(
+    edit divided,
+    input,
+    show.changes,
+    rigs.random_deliveries(edit rng),
+    (id, edit block) => { scramble_channels(id, edit block, channels) },
+  )
+
+  for channel in 0..channels {
+    var whole = Adapter.new(show.route)
+    alone = perform(edit whole, one_channel(input, channel, channels), show.changes, [], scramble)
+    expect bits(one_channel(output, channel, channels)) == bits(alone)
+  }
+}
+
+test "after a reset, controls give the bits of fixed mixes with their latest settings" (seed: u64) {
+  var rng = random.new(seed)
+  show = rigs.random_show(edit rng, has_plain_sums: true)
+  var used = with_passes(show.route, rng.below(12) + 1)
+  var fixed = Adapter.new(rigs.with_fixed_mixes(rigs.with_settings(show.route, show.changes)))
+  input = rigs.noise(edit rng, show.frames)
+  _ = perform(edit used, input, show.changes, [], scramble)
+  used.reset()
+  expect bits(play(edit used, input, [], scramble)) == bits(play(edit fixed, input, [], scramble))
+}
+
+test "once their ramps have ended, controls give the bits of fixed mixes" (seed: u64) {
+  var rng = random.new(seed)
+  show = rigs.random_show(edit rng, has_plain_sums: true)
+  var moved = with_passes(show.route, rng.below(12) + 1)
+  var fixed = Adapter.new(rigs.with_fixed_mixes(rigs.with_settings(show.route, show.changes)))
+
+  // The last ramp has ended by then, and nothing is left of it in any block.
+  settled = 3 * show.frames + moved.delay() + show.rig.effects.sum(blocks => 2 * blocks.size)
+  input = rigs.noise(edit rng, settled + 50)
+  expect bits(perform(edit moved, input, show.changes, [], scramble)[settled..])
+    == bits(play(edit fixed, input, [], scramble)[settled..])
+}
+
+test "effects get their blocks on the same frames, whether or not they're heard" (seed: u64) {
+  var rng = random.new(seed)
+  show = rigs.random_show(edit rng, has_plain_sums: true)
+  var with_controls = Adapter.new(show.route), without = Adapter.new(show.rig.route)
+  for frame in 0..show.frames {
+    due = show.changes.filter(change => change.frame == frame)
+    changes = due.map(change => Change { ..change, frame: 0 })
+    var calls = List<(Int, Int)>(), expected = List<(Int, Int)>()
+    _ = perform(
+      edit with_controls,
+      [1.0],
+      changes,
+      [],
+      (id, edit block) => calls.push((id, block.size)),
+    )
+    _ = play(edit without, [1.0], [], (id, edit block) => expected.push((id, block.size)))
+    expect calls == expected
+  }
 }
