@@ -17,7 +17,7 @@ test "a rehearsal that runs out of effort settles for what's known to be enough"
   expect rehearse(chain([480, 512, 480]), enough: 1469, effort: 10).silence == 1469
 }
 
-test "so does one whose pattern is too long to count" {
+test "a rehearsal whose pattern is too long to count settles for what's known to be enough" {
   hops: List<Size> = [1009, 1013, 1019, 1021, 1031, 1033, 1039]
   expect period_of(chain(hops)) is none
   expect rehearse(chain(hops), enough: 7158, effort: default_effort).silence == 7158
@@ -40,7 +40,7 @@ test "bypasses don't change where a rehearsal runs out of effort" {
   expect_silence_of_three_effects(:series(parts))
 }
 
-test "nor do dry paths" (seed: u64) {
+test "dry paths don't change where a rehearsal runs out of effort" (seed: u64) {
   var rng = random.new(seed)
   expect_silence_of_three_effects(rigs.with_dry_paths(edit rng, :series(three_effects())))
 }

@@ -1,10 +1,12 @@
-// Limits, on fixed routes. reblock.tests tries them on random ones.
+// Limits, which mute an effect's ruined blocks and count them.
 
-import reblock { Blocks, Route }
+import random
+import reblock { Adapter, Blocks, Route, with_passes }
 
-import ./support/helpers { bits, counting, delayed, effect, expect_near, limited, ones }
-import ./support/host { Host }
-import ./support/rigs
+import ./support/checks { expect_like_model, expect_only_delayed }
+import ./support/helpers { bits, counting, delayed, effect, expect_near, limited, ones, scramble }
+import ./support/host { Host, perform }
+import ./support/rigs { Show }
 
 fn scale(edit block: [F32], gain: F32) {
   for edit sample in block { sample *= gain }
@@ -145,4 +147,85 @@ test "an effect that brings a loud input back is muted" {
   var host = Host.new(:series([effect(0, 2), limited(1, 2, 3.0)]), counting(5))
   host.deliver(5, (id, edit block) => scale(edit block, if id == 0 { 0.5 } else { 2.0 }))
   expect host.output == [0.0, 1.0, 2.0, 0.0, 0.0] and host.adapter.muted_blocks(1) == 1
+}
+
+// The tests below put random limits on random routes.
+
+test "unchanged blocks give the input with the same delay, whatever their limits" (seed: u64) {
+  var rng = random.new(seed)
+  show = rigs.random_show(edit rng, has_plain_sums: false, scale: each(rigs.Scale.all))
+  route = rigs.with_limits(show.route, rigs.random_limits(edit rng, show.rig, [0.01, 0.9]))
+  channels = rng.below(3) + 1
+  var adapter = with_passes(route, rng.below(show.frames / 8) + 1, channels)
+  input = rigs.odd_noise(edit rng, show.frames * channels)
+  expect_only_delayed(edit adapter, show, input, rigs.random_deliveries(edit rng))
+  expect adapter.delay() == Adapter.new(show.route, channels).delay()
+  for id in 0..show.rig.effects.size { expect adapter.muted_blocks(id) == 0 }
+}
+
+// A random show is all in a bypass, which keeps the input for just as long as a limit needs it.
+test "limits find the input in a route with no controls" (seed: u64) {
+  var rng = random.new(seed)
+  show = rigs.plain_show(rigs.random_rig(edit rng, has_plain_sums: false), outlasts: 200)
+  route = rigs.with_limits(show.route, rigs.random_limits(edit rng, show.rig, [0.01]))
+  var adapter = with_passes(route, rng.below(12) + 1, channels: rng.below(3) + 1)
+  input = rigs.odd_noise(edit rng, show.frames * adapter.channels())
+  expect_only_delayed(edit adapter, show, input, rigs.random_deliveries(edit rng))
+}
+
+test "any limits sound like the plain model, and count the same blocks" (seed: u64) {
+  var rng = random.new(seed)
+  show = rigs.random_show(edit rng, has_plain_sums: true)
+
+  // The model rounds differently, so these limits are far from any sample.
+  limits = rigs.random_limits(edit rng, show.rig, [1e-30, 1e30])
+  with_limits = Show { ..show, route: rigs.with_limits(show.route, limits) }
+  var adapter = with_passes(with_limits.route, rng.below(12) + 1)
+  input = rigs.noise(edit rng, show.frames)
+  kinds = List.filled_by(limits.size, _ => rng.below(4))
+  deliveries = rigs.random_deliveries(edit rng)
+  _ = expect_like_model(edit adapter, with_limits, input, deliveries, (id, edit block) => {
+    // Half of the effects change nothing, and a quarter spoil one sample in each block.
+    if kinds[id] == 0 { scramble(id, edit block) }
+    if kinds[id] == 1 { block[id % block.size] = F32.nan() }
+  })
+}
+
+// Changes every block, and blows up in some.
+fn unstable(id: Int, edit block: [F32]) {
+  scramble(id, edit block)
+  choice = Int(block[0].bits() >> 8)
+  if choice % 5 == 0 { block[choice % block.size] = rigs.odd_floats[choice / 5 % 8] }
+}
+
+test "a limit gives the bits and the blocks of an effect that mutes itself" (seed: u64) {
+  var rng = random.new(seed)
+  show = rigs.random_show(edit rng, has_plain_sums: true, scale: each(rigs.Scale.all))
+  limits = rigs.random_limits(edit rng, show.rig, [0.5, 0.75, 2.0, F32.max_value()])
+  channels = rng.below(3) + 1
+  input = rigs.noise(edit rng, show.frames * channels)
+
+  var plain = Adapter.new(show.route, channels), counts = List.filled(limits.size, 0)
+  var expected_blocks = List.filled(limits.size, List<F32>()), blocks = copy expected_blocks
+  expected = perform(edit plain, input, show.changes, [], (id, edit block) => {
+    expected_blocks[id].extend(block)
+    unstable(id, edit block)
+    if limits[id] is some(limit) and not block.all(sample => -limit <= sample <= limit) {
+      block.fill(0.0)
+      counts[id] += 1
+    }
+  })
+
+  route = rigs.with_limits(show.route, limits)
+  var adapter = with_passes(route, rng.below(show.frames / 8) + 1, channels)
+  deliveries = rigs.random_deliveries(edit rng)
+  output = perform(edit adapter, input, show.changes, deliveries, (id, edit block) => {
+    blocks[id].extend(block)
+    unstable(id, edit block)
+  })
+
+  expect bits(output) == bits(expected)
+  for id, count in counts {
+    expect adapter.muted_blocks(id) == count and bits(blocks[id]) == bits(expected_blocks[id])
+  }
 }

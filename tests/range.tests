@@ -1,9 +1,11 @@
 // Mixes, bypasses and crossfades stay between the samples that they combine.
 
-import reblock { Route }
+import random
+import reblock { Route, with_passes }
 
 import ./support/helpers { delayed, effect, expect_near, limited }
-import ./support/host { Host }
+import ./support/host { Host, perform }
+import ./support/rigs
 
 // No F32 lies between these.
 const high: F32 = 0.8
@@ -44,7 +46,7 @@ test "a mix of paths that keep to a limit isn't muted by the same limit later on
   expect_mixed_tone(edit host, _ => 0.2)
 }
 
-test "nor is a ramp from one such path to the other" {
+test "a ramp between paths that keep to a limit isn't muted by the same limit later on" {
   var host = tone_through(:named_mix(9, [
     (limited(clipper, 64, 0.8), 1.0),
     (limited(saturator, 64, 0.8), 0.0),
@@ -61,7 +63,7 @@ test "a mix of neighbouring samples gives one of them" {
   expect count_strays(host.output) == 0
 }
 
-test "so does a crossfade" {
+test "a crossfade of neighbouring samples gives one of them" {
   var host = Host.new(effect(0, 1024, overlap: 512), List.filled(8192, F32(0))), level = low
   host.deliver(8192, (_, edit block) => {
     level = if level == low { high } else { low }
@@ -71,9 +73,29 @@ test "so does a crossfade" {
   expect count_strays(host.output[1023..]) == 0
 }
 
-test "so does a bypass's ramp" {
+test "a bypass's ramp between neighbouring samples gives one of them" {
   var host = Host.new(:bypass(1, :active, effect(0, 1)), List.filled(1000, high))
   host.adapter.set_bypass(1, :bypassed, ramp: 1000)
   host.deliver(1000, (_, edit block) => block.fill(low))
   expect count_strays(host.output) == 0
+}
+
+// A range that's only a few floats wide shows any rounding, and may be of any size.
+test "mixes, bypasses and crossfades never leave the range of their samples" (seed: u64) {
+  var rng = random.new(seed)
+  show = rigs.random_show(edit rng, has_plain_sums: false)
+  levels = rigs.close_levels(edit rng)
+  var adapter = with_passes(show.route, rng.below(12) + 1)
+
+  // Until then, the sound is also mixed with the silence that it started from.
+  settled = adapter.delay() + show.rig.effects.sum(blocks => 2 * blocks.size)
+  input = List.filled_by(settled + show.frames, _ => levels[rng.below(levels.size)])
+  is_changed = show.rig.effects.map(blocks => blocks.latency > 0 or rng.below(2) == 0)
+  output = perform(edit adapter, input, show.changes, [], (id, edit block) => {
+    if is_changed[id] {
+      for edit sample in block { sample = levels[rng.below(levels.size)] }
+    }
+  })
+
+  for sample in output[settled..] { expect levels.has(sample) }
 }
