@@ -63,6 +63,18 @@ test "a name may equal an effect's id" {
   expect Adapter<Int>.new(:bypass(7, :active, effect(7, 4))) succeeds
 }
 
+test "a route is refused for its channels before its sizes, and for those before its names" {
+  bypass: Route<Int> = :bypass(1, :active, :dry)
+  route: Route<Int> = :series([bypass, bypass, effect(0, 0)])
+  expect Adapter.new(route, channels: 0) fails :bad_channels(0)
+  expect Adapter.new(route, channels: 1) fails :bad_size(0)
+}
+
+test "a mix is refused for its weights before its paths" {
+  paths: List<(Route<Int>, F32)> = [(effect(0, 0), 0.0)]
+  expect Adapter.new(each(Route.mix(paths), :named_mix(1, paths))) fails :bad_weights
+}
+
 test "a refused route says what's wrong" {
   problem = each(
     (Problem.bad_size(0), "size"),

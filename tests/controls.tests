@@ -5,7 +5,8 @@ import reblock { Adapter, Blocks, Refusal, Route, Switch, with_passes }
 
 import ./support/checks { expect_like_model, expect_only_delayed }
 import ./support/helpers {
-  bits, counting, delayed, effect, expect_near, one_channel, ones, scramble, scramble_channels,
+  bits, counting, delayed, effect, expect_near, one_channel, ones, scale, scramble,
+  scramble_channels,
 }
 import ./support/host { Host, perform, play }
 import ./support/rigs { Change }
@@ -25,9 +26,7 @@ test "a named mix starts with the weights in its route" {
 test "a bypass starts as its part or as that part's input, and is as late either way" {
   (switch, gain) = each((Switch.active, F32(-1)), (:bypassed, 1.0))
   var adapter = Adapter<Int>.new(:bypass(1, switch, effect(0, 4))), samples = counting(9)
-  adapter.process(edit samples, (_, edit block) => {
-    for edit sample in block { sample = -sample }
-  })
+  adapter.process(edit samples, (_, edit block) => scale(edit block, -1.0))
 
   expect adapter.delay() == 3 and samples == delayed(counting(9).map(sample => gain * sample), 3)
 }
@@ -63,14 +62,22 @@ test "a change takes over from an unfinished ramp, and a reset ends one" {
   expect host.output[16..] == [0.0, 0.0, 0.0, 0.25, 0.25, 0.25]
 }
 
+fn knob_in_bypass() -> Route<Int> { :bypass(1, :active, knob()) }
+
+test "a mix and the bypass around it can ramp at once" {
+  var host = Host.new(knob_in_bypass(), ones(8))
+  host.adapter.set_weights(knob_name, [0.0, 1.0], ramp: 4)
+  host.adapter.set_bypass(1, :bypassed, ramp: 4)
+  host.deliver(8, mute)
+  expect host.output == [0.0, 0.0, 0.0, 0.8125, 0.75, 0.8125, 1.0, 1.0]
+}
+
 test "three paths ramp evenly, from shares that were set at once" {
   route: Route<Int> = :named_mix(1, [(:dry, 1.0), (effect(2, 2), 1.0), (effect(4, 1), 1.0)])
   var host = Host.new(route, ones(6))
   host.adapter.set_weights(1, [1.0, 0.0, 0.0], ramp: 0)
   host.adapter.set_weights(1, [0.0, 2.0, 2.0], ramp: 4)
-  host.deliver(6, (gain, edit block) => {
-    for edit sample in block { sample *= F32(gain) }
-  })
+  host.deliver(6, (gain, edit block) => scale(edit block, F32(gain)))
 
   expect host.adapter.delay() == 1
   expect_near(host.output, [0.0, 1.5, 2.0, 2.5, 3.0, 3.0], 1e-6)
@@ -173,6 +180,24 @@ test "a bypass refuses weights, and a negative ramp" {
   expect adapter.set_weights(1, [1.0, 0.0], ramp: 0) fails :wrong_kind
   expect adapter.set_bypass(1, :bypassed, ramp: Int.min_value()) fails :bad_ramp(_)
   expect adapter.set_bypass(0, :bypassed, ramp: 0) fails :unknown_name
+}
+
+test "a named mix of one path takes one weight, and is always that path" {
+  var host = Host.new(:named_mix(1, [(effect(0, 2), 3.0)]), counting(4))
+  host.adapter.set_weights(1, [0.5], ramp: 4)
+  expect host.adapter.set_weights(1, [0.0], ramp: 4) fails :bad_weights
+  expect host.adapter.set_weights(1, [1.0, 1.0], ramp: 4) fails :wrong_count(1)
+
+  host.deliver(4, (_, edit block) => scale(edit block, -1.0))
+  expect host.output == [0.0, -1.0, -2.0, -3.0]
+}
+
+test "a change that's wrong in several ways is refused for its name, kind, count or weights first" {
+  var adapter = Adapter.new(knob_in_bypass())
+  expect adapter.set_weights(2, [0.0, 0.0, 0.0], ramp: -1) fails :unknown_name
+  expect adapter.set_weights(1, [0.0, 0.0, 0.0], ramp: -1) fails :wrong_kind
+  expect adapter.set_weights(knob_name, [0.0, 0.0, 0.0], ramp: -1) fails :wrong_count(2)
+  expect adapter.set_weights(knob_name, [0.0, 0.0], ramp: -1) fails :bad_weights
 }
 
 test "a refused change says what's wrong" {

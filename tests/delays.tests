@@ -52,6 +52,10 @@ test "a route whose pattern is too long to rehearse still keeps its delay" {
   expect play(edit adapter, input, [1, 999], (_, _) => {}) == delayed(input, 2 * adapter.delay())
 }
 
+test "a series of odd sizes is later than it need be, by just the delay that it reports" {
+  expect_late_by(series_of([4096, 441, 1000, 960, 1023, 2048]), 9521, channels: each(1, 2))
+}
+
 test "blocks that line up don't wait for each other, even after odd sizes" {
   expect delay_of_series([441, 1000, 1023, 4096, 4096, 4096, 4096])
     == delay_of_series([441, 1000, 1023, 4096])
@@ -181,6 +185,12 @@ test "faster paths don't make a mix later than its slowest" {
   expect Adapter.new(series_of([960, 1024, 960])).delay() == 1919
   expect_late_by(route, 1919)
   expect Adapter<Int>.new(:sum(paths)).delay() == 1919
+}
+
+test "faster paths can add to the delay of a mix that's in series with an effect" {
+  mix = even_mix(four_paths())
+  (parts, delay) = each(([effect(0, 64), mix], 2815), ([mix, effect(0, 64)], 2878))
+  expect_late_by(:series(parts), delay, channels: each(1, 2))
 }
 
 test "a path that's slowest by its latency sets the delay" {

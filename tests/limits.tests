@@ -4,13 +4,11 @@ import random
 import reblock { Adapter, Blocks, Route, with_passes }
 
 import ./support/checks { expect_like_model, expect_only_delayed }
-import ./support/helpers { bits, counting, delayed, effect, expect_near, limited, ones, scramble }
+import ./support/helpers {
+  bits, counting, delayed, effect, expect_near, limited, ones, scale, scramble,
+}
 import ./support/host { Host, perform }
 import ./support/rigs { Show }
-
-fn scale(edit block: [F32], gain: F32) {
-  for edit sample in block { sample *= gain }
-}
 
 test "a block that's too loud is muted, and one at the limit isn't" {
   var host = Host.new(limited(0, 2, 10.0), [1.0, 2.0, 5.0, -5.0, 1.0, -6.0, 3.0, 4.0, 0.0])
@@ -58,7 +56,7 @@ test "a muted block is crossfaded, and the next block overlaps the input as usua
   expect_near(host.output, expected, 1e-6)
 }
 
-test "a later effect is given the zeros" {
+test "an effect after a muted block is given the zeros" {
   var host = Host.new(:series([limited(0, 2, 10.0), effect(1, 3)]), ones(12))
   var blocks = 0, total = F32(0)
   host.deliver(12, (id, edit block) => {
@@ -76,6 +74,19 @@ test "a later effect is given the zeros" {
   expect host.adapter.delay() == 3
   expect host.output == [0.0, 0.0, 0.0, 1.0, 2.0, 2.0, 2.0, 3.0, 4.0, 5.0, 6.0, 7.0]
   expect host.adapter.muted_blocks(0) == 1 and host.adapter.muted_blocks(1) == 0
+}
+
+test "results that are added as they are may pass their limit, but not a later one" {
+  added: Route<Int> = :effect(0, Blocks { size: 4, overlap: 2, merge: :add, limit: 1.0 })
+  (route, total, later_count) =
+    each((added, F32(2), 0), (:series([added, limited(1, 1, 1.0)]), 0.0, 6))
+  var host = Host.new(route, List.filled(8, F32(0)))
+  host.deliver(8, (id, edit block) => {
+    if id == 0 { block.fill(1.0) }
+  })
+
+  expect host.output == [0.0, 1.0, 1.0, total, total, total, total, total]
+  expect host.adapter.muted_blocks(0) == 0 and host.adapter.muted_blocks(1) == later_count
 }
 
 test "other paths play on, and a block counts until a reset, even if it isn't heard" {
@@ -117,6 +128,28 @@ test "effects that change nothing give the input, even if it's past their limits
   host.deliver(input.size, (_, _) => {})
   expect bits(host.output) == bits(delayed(input, host.adapter.delay()))
   expect host.adapter.muted_blocks(0) == 0 and host.adapter.muted_blocks(1) == 0
+}
+
+// The effect delays a loud sound by its latency of one frame, and multiplies it by the gain.
+fn looking_ahead(gain: F32) -> Host {
+  route: Route<Int> = :effect(0, Blocks { size: 2, latency: 1, limit: 1.0 })
+  var host = Host.new(route, [5.0, 6.0, 7.0, 8.0, 9.0, 10.0]), held = F32(0)
+  host.deliver(6, (_, edit block) => {
+    for edit sample in block { sample = replace(edit held, gain * sample) }
+  })
+
+  host
+}
+
+test "an effect that only delays a loud input by its latency isn't muted" {
+  host = looking_ahead(gain: 1.0)
+  expect host.adapter.delay() == 2 and host.adapter.muted_blocks(0) == 0
+  expect host.output == [0.0, 0.0, 5.0, 6.0, 7.0, 8.0]
+}
+
+test "an effect with a latency that changes a loud input is muted" {
+  host = looking_ahead(gain: -1.0)
+  expect bits(host.output) == bits(List.filled(6, F32(0))) and host.adapter.muted_blocks(0) == 3
 }
 
 test "a block of NaNs from the host passes even a gain, since it keeps its bits" {

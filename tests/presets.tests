@@ -3,7 +3,7 @@
 import random
 import reblock { Adapter, Route, Switch, with_passes }
 
-import ./support/helpers { bits, delayed, effect, expect_near, ones, scramble }
+import ./support/helpers { bits, delayed, effect, expect_near, one_channel, ones, scramble }
 import ./support/host { Host, perform }
 import ./support/rigs { Change }
 
@@ -64,6 +64,16 @@ test "a change after the first frame leaves what's ahead of it alone" {
     [0.0, 0.73223, 4.26777, 5.0, 1.0, 1.0, 1.0, 1.0],
     1e-5,
   )
+}
+
+test "a reset before any sound ends a ramp, even for what's ahead of the first frame" {
+  var host = Host.new(:bypass(1, :bypassed, spectral()), ones(12), channels: 2)
+  host.adapter.set_bypass(1, :active, ramp: 1000)
+  host.adapter.reset()
+  host.deliver(6, (_, edit block) => block.fill(5.0))
+  for channel in 0..2 {
+    expect_near(one_channel(host.output, channel, 2), [0.0, 0.73223, 4.26777, 5.0, 5.0, 5.0], 1e-5)
+  }
 }
 
 test "a preset covers what an earlier effect spreads ahead of the first frame" {

@@ -34,6 +34,10 @@ pub fn expect_near(output: [F32], expected: [F32], tolerance: F32) {
   for at, sample in output { expect sample.is_near(expected[at], tolerance) }
 }
 
+pub fn scale(edit block: [F32], gain: F32) {
+  for edit sample in block { sample *= gain }
+}
+
 // Each result depends on the effect, on the place in the block, and on the block's other samples.
 pub fn scramble(id: Int, edit block: [F32]) {
   block.reverse()
