@@ -212,3 +212,11 @@ test "a mix can be less late than a path that's too long to rehearse alone" {
   expect Adapter.new(long).delay() == 14_525
   expect Adapter.new(even_mix([long, effect(0, 14_336)])).delay() == 14_335
 }
+
+// The third path makes the pattern of all three too long to start on.
+test "a mix inside another gets its own retry, even if it ends with a dry path" {
+  slow: List<Route<Int>> = [series_of([960, 2048, 882, 1023].repeat(3)), effect(0, 14_336)]
+  paths = each(slow, slow + [Route<Int>.dry])
+  expect Adapter.new(even_mix([even_mix(paths), effect(0, 1009)])).delay() == 14_335
+  expect Adapter.new(even_mix(paths + [effect(0, 1009)])).delay() == 14_525
+}
