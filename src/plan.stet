@@ -29,7 +29,7 @@ pub data Stage<Id: Plain> {
 
 pub fn Stage.overlaps(self) -> Bool { @hop < @size }
 
-// Merges two paths.
+// Merges two paths. A mix or a sum of more takes them in one at a time.
 pub data Join {
   first: Tap,
   second: Tap,
@@ -38,6 +38,7 @@ pub data Join {
   fork: Size,   // The signal that both paths are made from.
   // If one path is dry, the join never waits for it, and has the other path's pacer.
   pacer: Size?,
+  is_last: Bool,  // Whether it takes in the last path of its mix, sum or bypass.
 }
 
 // How much of their mean a join's second path gets.
@@ -69,7 +70,6 @@ pub type Plan<Id: Plain> {
   pub readonly steps: List<Step<Id>> = [],
   pub readonly controls: List<Control<Id>> = [],
   pub readonly fader_histories: List<Size> = [],  // How many shares each fader has to keep.
-  pub readonly mix_ends: Set<Size> = Set(),       // The pacer of each whole mix or sum.
   pub readonly output: Tap = Tap { signal: 0, silence: 0 },
 } where channels > 0 and pass_size > 0
   claim is_wired(@steps, @signals, @channels, @pass_size)
@@ -211,10 +211,9 @@ fn Plan.add_mix(edit self, name: Id?, paths: [(Route<Id>, F32)], from: Size) -> 
   for at in 1..paths.size {
     next = @add_route(paths[at].0, from)
     share: Share = if name is none { :fixed(shares[at]) } else { :fader(first_fader + at - 1) }
-    mean = @add_join(from, mean, next, share)
+    mean = @add_join(from, mean, next, share, is_last: at == paths.size - 1)
   }
 
-  @mix_ends.add(pacer_of(@steps, mean))
   mean
 }
 
@@ -225,12 +224,11 @@ fn Plan.add_sum(edit self, paths: [Route<Id>], from: Size) -> Size fails Problem
   if paths.is_empty() { fail :no_paths }
 
   var total = @add_route(paths[0], from)
-  for path in paths[1..] {
-    next = @add_route(path, from)
-    total = @add_join(from, total, next, :added)
+  for at in 1..paths.size {
+    next = @add_route(paths[at], from)
+    total = @add_join(from, total, next, :added, is_last: at == paths.size - 1)
   }
 
-  @mix_ends.add(pacer_of(@steps, total))
   total
 }
 
@@ -243,7 +241,7 @@ fn Plan.add_bypass(edit self, name: Id, switch: Switch, part: Route<Id>, from: S
   fader = @fader_histories.size
   @add_control(name, is_bypass: true, switch.weights())
   last = @add_route(part, from)
-  @add_join(from, from, last, :fader(fader))
+  @add_join(from, from, last, :fader(fader), is_last: true)
 }
 
 // The faders are set aside before the paths are added, since those may have controls of their own.
@@ -254,8 +252,14 @@ fn Plan.add_control(edit self, name: Id, is_bypass: Bool, weights: [F32]) {
   @fader_histories.grow_by(weights.size - 1, @pass_size)
 }
 
-fn Plan.add_join(edit self, fork: Size, first: Size, second: Size, share: Share) -> Size
-    fails Problem {
+fn Plan.add_join(
+  edit self,
+  fork: Size,
+  first: Size,
+  second: Size,
+  share: Share,
+  is_last: Bool,
+) -> Size fails Problem {
   proved require @is_fed_by(fork), @is_made_from(first, fork), @is_made_from(second, fork)
   proved require if share is :fader(at) { at < @fader_histories.size } else { true }
   claim if succeeds {
@@ -286,6 +290,7 @@ fn Plan.add_join(edit self, fork: Size, first: Size, second: Size, share: Share)
     shift: timing.shift,
     fork,
     pacer: wet.map(path => pacer_of(@steps, path)),
+    is_last,
   }
 
   @add_step(:join(join), Signal { timing, history: timing.burst })

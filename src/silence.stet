@@ -1,11 +1,18 @@
-// Works out how much silence has to be loaded so that the host never runs short.
+// Chooses how much silence to load, so that the host never runs short. A route's delay is that
+// silence, and the shift that its overlaps and latencies give the sound.
 //
-// Adding up each stage's longest wait is always enough, but it's often too much. With blocks of
-// 480, 512 and 480, the three longest waits never come together. So this rehearses the steps with
-// counts in place of samples, until their pattern repeats, and finds the longest wait that happens.
-//
-// Parallel paths can have a far longer pattern together than apart. So if the whole route is a mix
-// or a sum, its paths are rehearsed one at a time.
+// 1. The plan has already added up each stage's longest wait, as each signal's `lag`. That's always
+//    enough, but often too much. With blocks of 480, 512 and 480, the three never come together.
+// 2. So a path is *rehearsed*. Its steps are run with counts in place of samples, until their
+//    pattern repeats, to find the longest wait that really happens. A rehearsal has only so much
+//    *effort*, and if that won't do, the path keeps its lag.
+// 3. A join with a dry path waits for nothing but its other path, whose end is its *pacer*. The
+//    pacer always stands in for it here, and a path's *outline*, which is the steps that are
+//    rehearsed, leaves it out. So dry paths and bypasses use no effort, and never change a delay.
+// 4. Parallel paths can have a far longer pattern together than apart. So if the route is a mix or
+//    a sum, each path is rehearsed alone, and the slowest sets the wait. The same goes for a path
+//    that's a mix itself. A mix in series with an effect is just part of a longer path.
+// 5. If the slowest path's rehearsal was cut short, its whole mix is rehearsed, once.
 
 import ./counts {
   finished, is_enough, is_enough_before, is_enough_for_frames, is_in_order, is_period,
@@ -18,9 +25,20 @@ import ./wiring
 // longer than this if many hops have few factors in common.
 pub const default_effort = 1 << 22
 
-// Enough silence for a signal. It's settled if no rehearsal could find that less would do, even
-// along with other paths.
-data Wait { silence: Size, is_settled: Bool }
+// Enough silence for a signal, and how the rehearsal that it comes from ended.
+data Wait { silence: Size, outcome: Outcome }
+
+type Outcome =
+  | complete     // No rehearsal could find that less would do.
+  | never_began  // The pattern is too long to start on, and other paths could only lengthen it.
+  | cut_short    // It ran out of effort partway.
+
+// What a signal is to the search. A sum counts as a mix.
+type Role =
+  | unneeded     // It's inside a path, or its pacer stands in for it.
+  | path         // It's the end of a path, which is rehearsed as one.
+  | part_of_mix  // It joins some of a mix's paths, and more are to come.
+  | whole_mix
 
 // The least silence that works for any deliveries, or more if that takes too long to find.
 pub fn least_silence<Id: Plain>(plan: Plan<Id>, effort: Size) -> Size {
@@ -29,8 +47,8 @@ pub fn least_silence<Id: Plain>(plan: Plan<Id>, effort: Size) -> Size {
   claim terminates
 
   steps = plan.steps
-  is_path = find_paths(steps)
-  var waits = plan.signals.map(signal => Wait { silence: signal.timing.lag, is_settled: false })
+  roles = find_roles(steps)
+  var waits = plan.signals.map(signal => Wait { silence: signal.timing.lag, outcome: :never_began })
   prove every signal, wait in waits {
     is_enough_for_frames(steps, signal, wait.silence, plan.channels)
   } by {
@@ -44,44 +62,53 @@ pub fn least_silence<Id: Plain>(plan: Plan<Id>, effort: Size) -> Size {
 
     invariant every signal, wait in waits { wait.silence <= plan.signals[signal].timing.lag }
 
-    if not is_path[at + 1] { continue }
-    if step is :join(join) and forks_at_input(steps, join) {
-      proof counts.always_keeps_to_pacer(steps, join.first.signal)
-      proof counts.always_keeps_to_pacer(steps, join.second.signal)
-      waits[at + 1] = slower_side(steps, join, waits)
+    proof if step is :join(join) {
+      counts.always_keeps_to_pacer(steps, join.first.signal)
+      counts.always_keeps_to_pacer(steps, join.second.signal)
     }
 
-    // A path that ran out of effort alone may still get through with the rest of its mix, whose
-    // silence lets it take longer strides.
-    is_whole = step is :stage(_) or plan.mix_ends.has(at + 1)
-    if is_whole and not waits[at + 1].is_settled {
-      waits[at + 1] = rehearse(outline(steps, at + 1), waits[at + 1].silence, effort)
+    end = at + 1
+    waits[end] = match (roles[end], step) {
+      (:path, _) => rehearse(outline(steps, end), waits[end].silence, effort)
+      (:part_of_mix, :join(join)) => slower_side(steps, join, waits)
+      (:whole_mix, :join(join)) => retry(steps, end, slower_side(steps, join, waits), effort)
+      else => continue
     }
   }
 
   waits[pacer_of(steps, steps.size)].silence
 }
 
-// Whether each signal sets the pace of the whole route, or of one of the paths that it consists of.
-fn find_paths<Id: Plain>(steps: [Step<Id>]) -> List<Bool> {
+// Works back from the output, and takes each mix that's fed by the input apart into its paths.
+fn find_roles<Id: Plain>(steps: [Step<Id>]) -> List<Role> {
   proved require is_in_order(steps), wiring.pacers_fit(steps)
   claim result.size == steps.size + 1
-  claim every signal, is_marked in result { not is_marked or pacer_of(steps, signal) == signal }
+  claim every signal, role in result { role is :unneeded or pacer_of(steps, signal) == signal }
 
-  var is_path = List.filled(steps.size + 1, false)
-  is_path[pacer_of(steps, steps.size)] = true
+  var roles = List.filled(steps.size + 1, Role.unneeded)
+  mark_needed(edit roles, steps, steps.size)
   for at, step in reverse steps {
-    if is_path[at + 1] and step is :join(join) and forks_at_input(steps, join) {
-      is_path[pacer_of(steps, join.first.signal)] = true
-      is_path[pacer_of(steps, join.second.signal)] = true
+    :join(join) = step else continue
+
+    // A mix counts as partial until its last join is met, which may be one with a dry path.
+    pacer = pacer_of(steps, at + 1)
+    if join.is_last and roles[pacer] is :part_of_mix { roles[pacer] = :whole_mix }
+
+    if roles[at + 1] is :part_of_mix | :whole_mix {
+      mark_needed(edit roles, steps, join.first.signal)
+      mark_needed(edit roles, steps, join.second.signal)
     }
   }
 
-  is_path
+  roles
 }
 
-fn forks_at_input<Id: Plain>(steps: [Step<Id>], join: Join) -> Bool {
-  pacer_of(steps, join.fork) == 0
+fn mark_needed<Id: Plain>(edit roles: [Role], steps: [Step<Id>], signal: Size) {
+  proved require pacer_of(steps, signal) < roles.size
+
+  pacer = pacer_of(steps, signal)
+  is_mix = steps.get(pacer - 1) is some(:join(join)) and pacer_of(steps, join.fork) == 0
+  roles[pacer] = if is_mix { :part_of_mix } else { :path }
 }
 
 // A join waits for as long as its slower side, less the silence that lines that side up.
@@ -92,12 +119,24 @@ fn slower_side<Id: Plain>(steps: [Step<Id>], join: Join, waits: [Wait]) -> Wait 
 
   first = waits[pacer_of(steps, join.first.signal)]
   second = waits[pacer_of(steps, join.second.signal)]
-  (silence, is_settled) = max(
-    (first.silence - join.first.silence, first.is_settled),
-    (second.silence - join.second.silence, second.is_settled),
-  )
+  for_first = first.silence - join.first.silence
+  for_second = second.silence - join.second.silence
 
-  Wait { silence, is_settled }
+  // In a tie, a retry can only help if both sides were cut short. So any other outcome wins.
+  if for_first > for_second or (for_first == for_second and first.outcome is not :cut_short) {
+    Wait { ..first, silence: for_first }
+  } else {
+    Wait { ..second, silence: for_second }
+  }
+}
+
+// A path that was cut short alone may still get through with the rest of its mix, whose silence
+// lets it take longer strides.
+fn retry<Id: Plain>(steps: [Step<Id>], mix: Size, slowest: Wait, effort: Size) -> Wait {
+  proved require is_in_order(steps), wiring.pacers_fit(steps), mix <= steps.size
+
+  if slowest.outcome is not :cut_short { return slowest }
+  rehearse(outline(steps, mix), slowest.silence, effort)
 }
 
 // The least silence that these steps need, or `enough` if that takes too long to find.
@@ -107,12 +146,12 @@ fn rehearse<Id: Plain>(steps: [Step<Id>], enough: Size, effort: Size) -> Wait {
   claim result.silence == enough or is_enough(steps, result.silence)
   claim terminates
 
-  if steps.is_empty() { return Wait { silence: 0, is_settled: true } }
+  if steps.is_empty() { return Wait { silence: 0, outcome: :complete } }
 
   // No run gets further than the silence lasts, so a long pattern isn't worth starting on.
   max_runs = effort.ceil_div(steps.size)
-  period = period_of(steps) else return Wait { silence: enough, is_settled: true }
-  if period / (enough + 1) > max_runs { return Wait { silence: enough, is_settled: true } }
+  period = period_of(steps) else return Wait { silence: enough, outcome: :never_began }
+  if period / (enough + 1) > max_runs { return Wait { silence: enough, outcome: :never_began } }
 
   var rehearsal = Rehearsal { counts: List.filled(steps.size + 1, 0) }
   var silence: Size = 0, supplied = 0, runs = 0
@@ -121,7 +160,7 @@ fn rehearse<Id: Plain>(steps: [Step<Id>], enough: Size, effort: Size) -> Wait {
     invariant silence == enough or is_enough_before(steps, silence, supplied)
     decreases if silence < enough { max(period - supplied, 0) + 1 } else { 0 }
 
-    if runs >= max_runs { return Wait { silence: enough, is_settled: false } }
+    if runs >= max_runs { return Wait { silence: enough, outcome: :cut_short } }
     done = rehearsal.run(steps, supplied)
     runs += 1
     if supplied > done + silence {
@@ -149,7 +188,7 @@ fn rehearse<Id: Plain>(steps: [Step<Id>], enough: Size, effort: Size) -> Wait {
   }
 
   proof if silence < enough { counts.one_period_decides(steps, silence, period) }
-  Wait { silence, is_settled: true }
+  Wait { silence, outcome: :complete }
 }
 
 // After this many samples, every stage is between two blocks, as it was at the start.
