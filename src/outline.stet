@@ -1,4 +1,5 @@
 // Picks out the steps that can keep a signal waiting, so that they can be rehearsed alone.
+// src/silence.stet says when and why.
 
 import ./counts { finish_alike, finished, is_in_order }
 import ./plan { Join, Stage, Step, Tap, pacer_of }
@@ -53,20 +54,20 @@ fn start_of<Id: Plain>(steps: [Step<Id>], end: Size) -> Size {
     decreases at
 
     at -= 1
-    for tap in taps_of(steps[at]) {
-      pacer = pacer_of(steps, tap.signal)
-      if pacer > 0 { start = min(start, pacer - 1) }
+    start = match steps[at] {
+      :stage(stage) => reach_back(steps, start, stage.from)
+      :join(join) =>
+        min(reach_back(steps, start, join.first), reach_back(steps, start, join.second))
     }
   }
 
   start
 }
 
-fn taps_of<Id: Plain>(step: Step<Id>) -> [Tap; 2] {
-  match step {
-    :stage(stage) => [stage.from, stage.from]
-    :join(join) => [join.first, join.second]
-  }
+// Moves a start back far enough to take in the step that sets a tap's pace. The input has no step.
+fn reach_back<Id: Plain>(steps: [Step<Id>], start: Size, tap: Tap) -> Size {
+  pacer = pacer_of(steps, tap.signal)
+  if pacer > 0 { min(start, pacer - 1) } else { start }
 }
 
 // A step that keeps the same time, and reads from other taps.
@@ -143,17 +144,19 @@ proof fn keeps_time<Id: Plain>(
   claim finished(kept, places[signal - start], supplied) == finished(steps, signal, supplied)
   decreases signal
 
-  first = taps_of(steps[signal - 1])[0].signal
-  second = taps_of(steps[signal - 1])[1].signal
-
   // Each source finishes what its pacer does, and that's the input or an earlier step here.
-  counts.keeps_to_pacer(steps, first, supplied)
-  counts.keeps_to_pacer(steps, second, supplied)
-  if pacer_of(steps, first) > 0 {
-    keeps_time(kept, steps, start, places, pacer_of(steps, first), supplied)
+  if steps[signal - 1] is :stage(stage) {
+    source = pacer_of(steps, stage.from.signal)
+    counts.keeps_to_pacer(steps, stage.from.signal, supplied)
+    if source > 0 { keeps_time(kept, steps, start, places, source, supplied) }
   }
 
-  if pacer_of(steps, second) > 0 {
-    keeps_time(kept, steps, start, places, pacer_of(steps, second), supplied)
+  if steps[signal - 1] is :join(join) {
+    first = pacer_of(steps, join.first.signal)
+    second = pacer_of(steps, join.second.signal)
+    counts.keeps_to_pacer(steps, join.first.signal, supplied)
+    counts.keeps_to_pacer(steps, join.second.signal, supplied)
+    if first > 0 { keeps_time(kept, steps, start, places, first, supplied) }
+    if second > 0 { keeps_time(kept, steps, start, places, second, supplied) }
   }
 }
