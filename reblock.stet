@@ -12,7 +12,8 @@ import ./src/sound { all_carry, heard_at }
 import ./src/plan { Plan }
 import ./src/ring { Ring, max_position, new_buffer }
 import ./src/route as routes
-import ./src/steps { changes_nothing }
+import ./src/steps
+import ./src/unchanged { changes_nothing }
 import ./src/wiring { is_multiple }
 
 pub type Route<Id: Plain> = routes.Route<Id>

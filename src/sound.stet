@@ -3,7 +3,8 @@
 
 import ./plan { Plan }
 import ./ring { Ring }
-import ./steps { can_pass_on, can_run, has_passed_on, last_tap, ready_count }
+import ./steps { can_pass_on, can_run, last_tap, ready_count }
+import ./unchanged { has_passed_on }
 
 // The input's sample at a position. There's silence before its start.
 pub spec fn heard_at(input: [F32], position: Int) -> F32 {

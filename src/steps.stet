@@ -10,6 +10,7 @@ import ./plan { Join, Stage, Step, Tap }
 import ./ring { Ring, max_position }
 import ./route { Merge }
 import ./timing { whole_hops }
+import ./unchanged { changes_nothing, has_passed_on, imagined_result }
 import ./wiring { is_multiple, reads_before }
 
 // Writes to `out` all that can be finished from what's in the earlier rings, and counts the blocks
@@ -80,7 +81,7 @@ fn hand_over<Id: Plain>(stage: Stage<Id>, edit block: [F32], effects: fn(Id, edi
   claim if changes_nothing(effects) { identical(block, old block) }
 
   // `changes_nothing` speaks of a call on a copy, which does the same as this one.
-  prove if changes_nothing(effects) { identical(result_of(effects, stage.id, block), block) }
+  prove if changes_nothing(effects) { identical(imagined_result(effects, stage.id, block), block) }
   effects(stage.id, edit block)
 }
 
@@ -404,31 +405,6 @@ spec fn stage_is_between_blocks<Id: Plain>(stage: Stage<Id>, out: Ring) -> Bool 
   is_multiple(out.written, stage.hop)
     and (stage.hop < stage.size
       or (is_multiple(out.head, stage.size) and is_multiple(out.history, stage.size)))
-}
-
-// Whether every effect leaves every block as it was.
-pub spec fn changes_nothing<Id: Plain>(effects: fn(Id, edit [F32])) -> Bool {
-  every id: Id, block: List<F32> { identical(result_of(effects, id, block), block) }
-}
-
-fn result_of<Id: Plain>(effects: fn(Id, edit [F32]), id: Id, block: [F32]) -> List<F32> {
-  var samples = copy block
-  effects(id, edit samples)
-  samples
-}
-
-// Whether `out` has kept its history, and all that's newer is a copy of the source, after silence.
-pub spec fn has_passed_on(out: Ring, earlier: Ring, source: Ring, silence: Int) -> Bool {
-  every position in out.written - out.history..out.written + out.draft_size() {
-    identical(
-      out.sample_at(position),
-      if position < earlier.written {
-        earlier.sample_at(position)
-      } else {
-        source.sample_at(position - silence)
-      },
-    )
-  }
 }
 
 pub spec fn last_tap<Id: Plain>(step: Step<Id>) -> Tap {
