@@ -156,6 +156,8 @@ pub spec fn Ring.can_read(self, position: Int, count: Int) -> Bool {
   @written - @history <= position <= @written - count
 }
 
+pub spec fn Ring.still_holds(self, position: Int) -> Bool { @written - @history <= position }
+
 pub spec fn Ring.has_at(self, position: Int, samples: [F32]) -> Bool {
   every i in 0..samples.size { identical(samples[i], @sample_at(position + i)) }
 }

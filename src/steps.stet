@@ -5,8 +5,9 @@
 // their indexes to helpers, whose callers prove what's needed.
 
 import ./fader { Fader }
+import ./joins { can_run_join, join_can_pass_on, join_has_shares, joined_count, run_join }
 import ./mixing
-import ./plan { Join, Stage, Step, Tap }
+import ./plan { Stage, Step, Tap }
 import ./ring { Ring, max_position }
 import ./route { Merge }
 import ./timing { whole_hops }
@@ -67,12 +68,6 @@ fn input_ring(rings: [Ring]) -> read Ring {
   proved require not rings.is_empty()
 
   rings[0]
-}
-
-fn fader_at(at: Size, faders: [Fader]) -> read Fader {
-  proved require at < faders.size
-
-  faders[at]
 }
 
 // Every block reaches its effect through here.
@@ -248,44 +243,6 @@ fn fade_into_draft(newer: [F32], shares: [F32], edit out: Ring) {
   })
 }
 
-fn run_join(join: Join, first: Ring, second: Ring, faders: [Fader], edit out: Ring) {
-  proved require can_run_join(join, first, second, out)
-  proved require join_has_shares(join, first, second, faders, out)
-  claim out.is_sized_like(old out) and out.written == joined_count(join, first, second)
-  claim if join_can_pass_on(join, first, second, old out) {
-    has_passed_on(out, old out, second, join.second.silence)
-  }
-
-  claim follows_fader(join, first, second, faders, out, old out.written)
-
-  ready = min(first.written + join.first.silence, second.written + join.second.silence)
-  while out.written < ready {
-    // Each round leaves the rings fit for the next.
-    invariant out.is_sized_like(old out) and can_run_join(join, first, second, out)
-    invariant out.written >= old out.written
-    decreases ready - out.written
-
-    // Each round goes as far as it can before either ring wraps.
-    firsts = first.piece(out.written - join.first.silence, ready - out.written)
-    seconds = second.piece(out.written - join.second.silence, firsts.size)
-    input_position = out.written - join.shift
-    out.edit_draft(0, seconds.size, (edit draft, start) => {
-      end = start + draft.size
-      match join.share {
-        :fixed(share) =>
-          mixing.blend_pair(edit draft, firsts[start..end], seconds[start..end], share)
-        :fader(at) => {
-          fader_at(at, faders).read(input_position + start, edit draft)
-          mixing.fade_pair(edit draft, firsts[start..end], seconds[start..end])
-        }
-        :added => mixing.add_pair(edit draft, firsts[start..end], seconds[start..end])
-      }
-    })
-
-    out.advance(seconds.size)
-  }
-}
-
 // How many samples a step can finish from what's in these rings.
 pub spec fn ready_count<Id: Plain>(step: Step<Id>, rings: [Ring]) -> Int {
   require reads_before(step, rings.size)
@@ -294,10 +251,6 @@ pub spec fn ready_count<Id: Plain>(step: Step<Id>, rings: [Ring]) -> Int {
     :stage(stage) => whole_hops(rings[stage.from.signal].written, stage.hop)
     :join(join) => joined_count(join, rings[join.first.signal], rings[join.second.signal])
   }
-}
-
-spec fn joined_count(join: Join, first: Ring, second: Ring) -> Int {
-  min(first.written + join.first.silence, second.written + join.second.silence)
 }
 
 // Whether all that the step has yet to read is still in its rings, and what it writes will fit.
@@ -317,7 +270,7 @@ pub spec fn can_run<Id: Plain>(
 
 spec fn can_run_stage<Id: Plain>(stage: Stage<Id>, source: Ring, out: Ring) -> Bool {
   stage.from.silence == stage.size - stage.hop
-    and still_holds(source, stage.from, out)
+    and source.still_holds(out.written - stage.from.silence)
     and out.written <= source.written
     and can_merge(stage.size, stage.hop, stage.merge, stage.shares, out)
     and stage_is_between_blocks(stage, out)
@@ -337,15 +290,6 @@ spec fn is_harmless<Id: Plain>(stage: Stage<Id>, block: [F32], position: Int, in
   every i in 0..block.size { limit.is_harmless(block[i], position + i, input) }
 }
 
-spec fn can_run_join(join: Join, first: Ring, second: Ring, out: Ring) -> Bool {
-  out.draft_size() == 0
-    and still_holds(first, join.first, out)
-    and still_holds(second, join.second, out)
-    and out.written
-      <= joined_count(join, first, second)
-      <= min(out.written + out.history, max_position)
-}
-
 // Whether the step's fader, if it has one, holds a share for all that the step has yet to write.
 pub spec fn has_shares<Id: Plain>(
   step: Step<Id>,
@@ -358,36 +302,6 @@ pub spec fn has_shares<Id: Plain>(
     :join(join) =>
       join_has_shares(join, rings[join.first.signal], rings[join.second.signal], faders, out)
   }
-}
-
-spec fn join_has_shares(join: Join, first: Ring, second: Ring, faders: [Fader], out: Ring) -> Bool {
-  :fader(at) = join.share else return true
-  at < faders.size
-    and faders[at].shares.written - faders[at].shares.history <= out.written - join.shift
-    and joined_count(join, first, second) <= faders[at].shares.written
-}
-
-// Whether a side had no part in each sample from `start` on for which its fader gave it no share.
-// A sample is `shift` further on here than it was in the input, where the fader recorded its share.
-spec fn follows_fader(
-  join: Join,
-  first: Ring,
-  second: Ring,
-  faders: [Fader],
-  out: Ring,
-  start: Int,
-) -> Bool {
-  :fader(at) = join.share else return true
-  at < faders.size and every position in start..out.written {
-    share = faders[at].share_at(position - join.shift)
-    heard = out.sample_at(position)
-    (share != 0.0 or identical(heard, first.sample_at(position - join.first.silence)))
-      and (share != 1.0 or identical(heard, second.sample_at(position - join.second.silence)))
-  }
-}
-
-spec fn still_holds(source: Ring, tap: Tap, out: Ring) -> Bool {
-  source.written - source.history <= out.written - tap.silence
 }
 
 spec fn can_merge(size: Int, hop: Int, merge: Merge, shares: [F32], out: Ring) -> Bool {
@@ -437,15 +351,6 @@ spec fn is_given_input<Id: Plain>(stage: Stage<Id>, source: Ring, input: Ring, o
         input.sample_at(position + limit.source_shift - limit.input_shift),
       )
     }
-}
-
-spec fn join_can_pass_on(join: Join, first: Ring, second: Ring, out: Ring) -> Bool {
-  join.share is not :added and every position in out.written..joined_count(join, first, second) {
-    identical(
-      first.sample_at(position - join.first.silence),
-      second.sample_at(position - join.second.silence),
-    )
-  }
 }
 
 spec fn draft_is(ring: Ring, samples: [F32]) -> Bool {
