@@ -8,9 +8,9 @@ import ./fader { Fader }
 import ./joins { can_run_join, join_can_pass_on, join_has_shares, joined_count, run_join }
 import ./plan { Step, Tap }
 import ./ring { Ring }
+import ./runner { Runner, can_enforce, is_given_input }
 import ./stages {
-  can_enforce, can_run_stage, is_given_input, run_in_place, run_overlapping, stage_can_pass_on,
-  stage_is_between_blocks,
+  can_run_stage, run_in_place, run_overlapping, stage_can_pass_on, stage_is_between_blocks,
 }
 import ./timing { whole_hops }
 import ./unchanged { changes_nothing, has_passed_on }
@@ -41,19 +41,15 @@ pub fn run<Id: Plain>(
       // Most short deliveries complete no block, and needn't pay for setting up the loops below.
       source = ring_at(stage.from, rings)
       if source.written - out.written < stage.hop { return }
+
+      var runner = Runner { source, input: input_ring(rings), muted }
       if stage.overlaps() {
-        run_overlapping(
-          stage,
-          source,
-          input_ring(rings),
-          edit out,
-          edit muted,
-          edit scratch,
-          effects,
-        )
+        run_overlapping(stage, edit runner, edit out, edit scratch, effects)
       } else {
-        run_in_place(stage, source, input_ring(rings), edit out, edit muted, effects)
+        run_in_place(stage, edit runner, edit out, effects)
       }
+
+      muted = runner.muted
     }
     :join(join) =>
       run_join(join, ring_at(join.first, rings), ring_at(join.second, rings), faders, edit out)
