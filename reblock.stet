@@ -9,7 +9,7 @@ must terminate
 import ./src/fader { Fader, are_faders_for, follows_on, new_faders, start_ramp }
 import ./src/flow
 import ./src/sound { all_carry, heard_at }
-import ./src/plan { Plan }
+import ./src/plan { ControlKind, Plan }
 import ./src/ring { Ring, max_position, new_buffer }
 import ./src/route as routes
 import ./src/steps
@@ -145,7 +145,7 @@ fn stream_is_too_long() -> never { panic("an adapter needs a reset after 2^62 sa
 pub fn Adapter.set_weights<Id: Plain + Equal>(edit self, name: Id, weights: [F32], ramp: Int)
     fails Refusal {
   claim succeeds
-    == (@has_control(name, false, weights.size) and routes.can_total_one(weights) and ramp >= 0)
+    == (@has_named_mix(name, weights.size) and routes.can_total_one(weights) and ramp >= 0)
   claim @sounds_on_from(old self)
   claim (ramp == 0 and @heard().is_empty()) or @opens_like(old self)
   claim if fails { identical(self, old self) }
@@ -154,13 +154,13 @@ pub fn Adapter.set_weights<Id: Plain + Equal>(edit self, name: Id, weights: [F32
   claim never panics
   claim terminates
 
-  @change(name, is_bypass: false, weights, ramp)
+  @change(name, :named_mix, weights, ramp)
 }
 
 // The same for a bypass.
 pub fn Adapter.set_bypass<Id: Plain + Equal>(edit self, name: Id, switch: Switch, ramp: Int)
     fails Refusal {
-  claim succeeds == (@has_control(name, true, 2) and ramp >= 0)
+  claim succeeds == (@has_bypass(name) and ramp >= 0)
   claim @sounds_on_from(old self)
   claim (ramp == 0 and @heard().is_empty()) or @opens_like(old self)
   claim if fails { identical(self, old self) }
@@ -169,18 +169,18 @@ pub fn Adapter.set_bypass<Id: Plain + Equal>(edit self, name: Id, switch: Switch
   claim never panics
   claim terminates
 
-  @change(name, is_bypass: true, switch.weights(), ramp)
+  @change(name, :bypass, switch.weights(), ramp)
 }
 
 fn Adapter.change<Id: Plain + Equal>(
   edit self,
   name: Id,
-  is_bypass: Bool,
+  kind: ControlKind,
   weights: [F32],
   ramp: Int,
 ) fails Refusal {
   control = @plan.controls.first_where(control => control.name == name) else fail :unknown_name
-  if control.is_bypass != is_bypass { fail :wrong_kind }
+  if control.kind != kind { fail :wrong_kind }
   if weights.size != control.weights.size { fail :wrong_count(control.weights.size) }
   if not routes.can_total_one(weights) { fail :bad_weights }
   if ramp < 0 { fail :bad_ramp(ramp) }
@@ -308,14 +308,14 @@ pub spec fn Adapter.has_ramped(self, earlier: Adapter<Id>, count: Int) -> Bool {
   }
 }
 
-// Whether the name belongs to a control of this kind, with so many paths.
-pub spec fn Adapter.has_control<Id: Plain + Equal>(
-  self,
-  name: Id,
-  is_bypass: Bool,
-  paths: Int,
-) -> Bool {
+// Whether the name belongs to a mix with so many paths.
+pub spec fn Adapter.has_named_mix<Id: Plain + Equal>(self, name: Id, paths: Int) -> Bool {
   @plan.controls.first_where(control => control.name == name) is some(found)
-    and found.is_bypass == is_bypass
+    and found.kind is :named_mix
     and found.weights.size == paths
+}
+
+pub spec fn Adapter.has_bypass<Id: Plain + Equal>(self, name: Id) -> Bool {
+  @plan.controls.first_where(control => control.name == name) is some(found)
+    and found.kind is :bypass
 }

@@ -57,7 +57,10 @@ pub fn pacer_of<Id: Plain>(steps: [Step<Id>], signal: Size) -> Size {
 
 // A part of the route that the host can change by name, and the weights that its paths start with.
 // Its joins have a fader each, from `first_fader` on.
-pub data Control<Id: Plain> { name: Id, is_bypass: Bool, weights: List<F32>, first_fader: Size }
+pub data Control<Id: Plain> { name: Id, kind: ControlKind, weights: List<F32>, first_fader: Size }
+  where kind is :named_mix or weights.size == 2
+
+pub type ControlKind = named_mix | bypass
 
 pub fn Control.faders_end(self) -> Int { @first_fader + @weights.size - 1 }
 
@@ -204,7 +207,7 @@ fn Plan.add_mix(edit self, name: Id?, paths: [(Route<Id>, F32)], from: Size) -> 
   weights = paths.map(((_, weight)) => weight)
   if not can_total_one(weights) { fail :bad_weights }
   first_fader = @fader_histories.size
-  if name is some(id) { @add_control(id, is_bypass: false, weights) }
+  if name is some(id) { @add_control(id, :named_mix, weights) }
 
   shares = mixing.path_shares(weights)
   var mean = @add_route(paths[0].0, from)
@@ -239,16 +242,16 @@ fn Plan.add_bypass(edit self, name: Id, switch: Switch, part: Route<Id>, from: S
   claim if succeeds and (old self).only_delays() and is_transparent(part) { @only_delays() }
 
   fader = @fader_histories.size
-  @add_control(name, is_bypass: true, switch.weights())
+  @add_control(name, :bypass, switch.weights())
   last = @add_route(part, from)
   @add_join(from, from, last, :fader(fader), is_last: true)
 }
 
 // The faders are set aside before the paths are added, since those may have controls of their own.
-fn Plan.add_control(edit self, name: Id, is_bypass: Bool, weights: [F32]) {
-  require weights.size > 0
+fn Plan.add_control(edit self, name: Id, kind: ControlKind, weights: [F32]) {
+  require weights.size > 0, kind is :named_mix or weights.size == 2
 
-  @controls.push(Control { name, is_bypass, weights, first_fader: @fader_histories.size })
+  @controls.push(Control { name, kind, weights, first_fader: @fader_histories.size })
   @fader_histories.grow_by(weights.size - 1, @pass_size)
 }
 
