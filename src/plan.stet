@@ -145,8 +145,11 @@ fn Plan.add_route(edit self, route: Route<Id>, from: Size) -> Size fails Problem
 
       last
     }
-    :mix(paths) => @add_mix(none, paths, from)
-    :named_mix(name, paths) => @add_mix(name, paths, from)
+    :mix(paths) => @add_mix(paths, fixed_shares(checked_weights(paths)), from)
+    :named_mix(name, paths) => {
+      first_fader = @add_control(name, :named_mix, checked_weights(paths))
+      @add_mix(paths, fader_shares(first_fader, @fader_histories.size), from)
+    }
     :sum(paths) => @add_sum(paths, from)
     :bypass(name, switch, part) => @add_bypass(name, switch, part, from)
   }
@@ -194,8 +197,11 @@ fn Plan.add_stage(edit self, id: Id, blocks: Blocks, from: Size) -> Size fails P
   })
 }
 
-fn Plan.add_mix(edit self, name: Id?, paths: [(Route<Id>, F32)], from: Size) -> Size fails Problem {
-  proved require @is_fed_by(from)
+// Each path after the first has a join, and `shares` has one for each of those.
+fn Plan.add_mix(edit self, paths: [(Route<Id>, F32)], shares: [Share], from: Size) -> Size
+    fails Problem {
+  proved require @is_fed_by(from), shares.size == paths.size - 1
+  proved require every share in shares { share is not :added and @has_fader_for(share) }
   claim if succeeds { @has_led_on(old self, from, result) }
   claim if succeeds
       and (old self).only_delays()
@@ -203,21 +209,34 @@ fn Plan.add_mix(edit self, name: Id?, paths: [(Route<Id>, F32)], from: Size) -> 
     @only_delays()
   }
 
-  if paths.is_empty() { fail :no_paths }
-  weights = paths.map(((_, weight)) => weight)
-  if not can_total_one(weights) { fail :bad_weights }
-  first_fader = @fader_histories.size
-  if name is some(id) { @add_control(id, :named_mix, weights) }
-
-  shares = mixing.path_shares(weights)
   var mean = @add_route(paths[0].0, from)
   for at in 1..paths.size {
     next = @add_route(paths[at].0, from)
-    share: Share = if name is none { :fixed(shares[at]) } else { :fader(first_fader + at - 1) }
-    mean = @add_join(from, mean, next, share, is_last: at == paths.size - 1)
+    mean = @add_join(from, mean, next, shares[at - 1], is_last: at == paths.size - 1)
   }
 
   mean
+}
+
+fn checked_weights<Id: Plain>(paths: [(Route<Id>, F32)]) -> List<F32> fails Problem {
+  claim if succeeds { result.size == paths.size > 0 }
+
+  if paths.is_empty() { fail :no_paths }
+  weights = paths.map(((_, weight)) => weight)
+  if not can_total_one(weights) { fail :bad_weights }
+  weights
+}
+
+fn fixed_shares(weights: [F32]) -> List<Share> {
+  require weights.size > 0
+
+  mixing.path_shares(weights)[1..].map(share => :fixed(share))
+}
+
+fn fader_shares(first: Size, end: Size) -> List<Share> {
+  require first <= end
+
+  List.filled_by(end - first, at => :fader(first + at))
 }
 
 fn Plan.add_sum(edit self, paths: [Route<Id>], from: Size) -> Size fails Problem {
@@ -241,18 +260,20 @@ fn Plan.add_bypass(edit self, name: Id, switch: Switch, part: Route<Id>, from: S
   claim if succeeds { @has_led_on(old self, from, result) }
   claim if succeeds and (old self).only_delays() and is_transparent(part) { @only_delays() }
 
-  fader = @fader_histories.size
-  @add_control(name, :bypass, switch.weights())
+  fader = @add_control(name, :bypass, switch.weights())
   last = @add_route(part, from)
   @add_join(from, from, last, :fader(fader), is_last: true)
 }
 
-// The faders are set aside before the paths are added, since those may have controls of their own.
-fn Plan.add_control(edit self, name: Id, kind: ControlKind, weights: [F32]) {
+// Returns the first of the control's faders. They're set aside before its paths are added, since
+// those may have controls of their own.
+fn Plan.add_control(edit self, name: Id, kind: ControlKind, weights: [F32]) -> Size {
   require weights.size > 0, kind is :named_mix or weights.size == 2
 
-  @controls.push(Control { name, kind, weights, first_fader: @fader_histories.size })
+  first_fader = @fader_histories.size
+  @controls.push(Control { name, kind, weights, first_fader })
   @fader_histories.grow_by(weights.size - 1, @pass_size)
+  first_fader
 }
 
 fn Plan.add_join(
@@ -264,7 +285,7 @@ fn Plan.add_join(
   is_last: Bool,
 ) -> Size fails Problem {
   proved require @is_fed_by(fork), @is_made_from(first, fork), @is_made_from(second, fork)
-  proved require if share is :fader(at) { at < @fader_histories.size } else { true }
+  proved require @has_fader_for(share)
   claim if succeeds {
     @extends(old self, min(first, second))
       and result == @steps.size > old @steps.size
@@ -384,6 +405,10 @@ pub spec fn Plan.only_delays(self) -> Bool {
 
 // Whether every signal after this one is made from it.
 spec fn Plan.is_fed_by(self, from: Int) -> Bool { wiring.leads_to(@steps, from, @steps.size) }
+
+spec fn Plan.has_fader_for(self, share: Share) -> Bool {
+  if share is :fader(at) { at < @fader_histories.size } else { true }
+}
 
 // Whether a signal can be the end of a path that starts at `from`.
 spec fn Plan.is_made_from(self, signal: Int, from: Int) -> Bool {
