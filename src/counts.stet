@@ -106,15 +106,15 @@ proof fn never_overtakes<Id: Plain>(steps: [Step<Id>], source: Int, signal: Int,
 }
 
 // So a join with a dry path finishes just what its other path does.
-pub proof fn keeps_to_pacer<Id: Plain>(steps: [Step<Id>], signal: Size, supplied: Int) {
+pub proof fn finishes_like_pacer<Id: Plain>(steps: [Step<Id>], signal: Size, supplied: Int) {
   require is_in_order(steps), pacers_fit(steps), signal <= steps.size, supplied >= 0
   claim finished(steps, signal, supplied) == finished(steps, pacer_of(steps, signal), supplied)
   decreases signal
 
   if signal > 0 and steps[signal - 1] is :join(join) and join.pacer is not none {
-    keeps_to_pacer(steps, join.fork, supplied)
-    keeps_to_pacer(steps, join.first.signal, supplied)
-    keeps_to_pacer(steps, join.second.signal, supplied)
+    finishes_like_pacer(steps, join.fork, supplied)
+    finishes_like_pacer(steps, join.first.signal, supplied)
+    finishes_like_pacer(steps, join.second.signal, supplied)
 
     // Either side may be the one with the effects, and it's never ahead of the fork.
     if leads_to(steps, join.fork, join.first.signal) {
@@ -129,7 +129,7 @@ pub proof fn keeps_to_pacer<Id: Plain>(steps: [Step<Id>], signal: Size, supplied
 }
 
 // The same, for any count that the host may have supplied.
-pub proof fn always_keeps_to_pacer<Id: Plain>(steps: [Step<Id>], signal: Size) {
+pub proof fn always_finishes_like_pacer<Id: Plain>(steps: [Step<Id>], signal: Size) {
   require is_in_order(steps), pacers_fit(steps), signal <= steps.size
   claim finish_alike(steps, signal, steps, pacer_of(steps, signal))
 
@@ -138,7 +138,7 @@ pub proof fn always_keeps_to_pacer<Id: Plain>(steps: [Step<Id>], signal: Size) {
       finished(steps, signal, supplied) == finished(steps, pacer_of(steps, signal), supplied)
     }
   } by {
-    keeps_to_pacer(steps, signal, supplied)
+    finishes_like_pacer(steps, signal, supplied)
   }
 }
 
@@ -186,7 +186,7 @@ proof fn lasts_until<Id: Plain>(steps: [Step<Id>], silence: Int, period: Int, su
 }
 
 // A signal keeps to its timing, and finishes only whole frames if it's given whole frames.
-pub proof fn keeps_time<Id: Plain>(
+pub proof fn count_fits_timing<Id: Plain>(
   steps: [Step<Id>],
   signals: [Signal],
   channels: Int,
@@ -202,15 +202,15 @@ pub proof fn keeps_time<Id: Plain>(
 
   if signal > 0 {
     if steps[signal - 1] is :stage(stage) {
-      keeps_time(steps, signals, channels, pass_size, stage.from.signal, supplied)
+      count_fits_timing(steps, signals, channels, pass_size, stage.from.signal, supplied)
     }
 
     if steps[signal - 1] is :join(join) {
-      keeps_time(steps, signals, channels, pass_size, join.first.signal, supplied)
-      keeps_time(steps, signals, channels, pass_size, join.second.signal, supplied)
+      count_fits_timing(steps, signals, channels, pass_size, join.first.signal, supplied)
+      count_fits_timing(steps, signals, channels, pass_size, join.second.signal, supplied)
       if join.pacer is some(pacer) {
-        keeps_time(steps, signals, channels, pass_size, pacer, supplied)
-        keeps_to_pacer(steps, signal, supplied)
+        count_fits_timing(steps, signals, channels, pass_size, pacer, supplied)
+        finishes_like_pacer(steps, signal, supplied)
       }
 
       // Each side is still whole frames with its silence in front.
@@ -221,7 +221,7 @@ pub proof fn keeps_time<Id: Plain>(
 }
 
 // No pass adds more to a signal than its burst.
-pub proof fn keeps_to_burst<Id: Plain>(
+pub proof fn growth_fits_burst<Id: Plain>(
   steps: [Step<Id>],
   signals: [Signal],
   channels: Int,
@@ -242,19 +242,19 @@ pub proof fn keeps_to_burst<Id: Plain>(
 
   if signal > 0 {
     if steps[signal - 1] is :stage(stage) {
-      keeps_to_burst(steps, signals, channels, pass_size, stage.from.signal, before, after)
-      keeps_time(steps, signals, channels, pass_size, stage.from.signal, after)
+      growth_fits_burst(steps, signals, channels, pass_size, stage.from.signal, before, after)
+      count_fits_timing(steps, signals, channels, pass_size, stage.from.signal, after)
     }
 
     if steps[signal - 1] is :join(join) {
-      keeps_to_burst(steps, signals, channels, pass_size, join.first.signal, before, after)
-      keeps_to_burst(steps, signals, channels, pass_size, join.second.signal, before, after)
+      growth_fits_burst(steps, signals, channels, pass_size, join.first.signal, before, after)
+      growth_fits_burst(steps, signals, channels, pass_size, join.second.signal, before, after)
 
       // A join with a dry path has its pacer's count at both ends of the pass.
       if join.pacer is some(pacer) {
-        keeps_to_burst(steps, signals, channels, pass_size, pacer, before, after)
-        keeps_to_pacer(steps, signal, before)
-        keeps_to_pacer(steps, signal, after)
+        growth_fits_burst(steps, signals, channels, pass_size, pacer, before, after)
+        finishes_like_pacer(steps, signal, before)
+        finishes_like_pacer(steps, signal, after)
       }
     }
   }
@@ -276,7 +276,7 @@ pub proof fn lag_is_enough<Id: Plain>(
       finished(steps, signal, supplied) + signals[signal].timing.lag >= supplied
     }
   } by {
-    keeps_time(steps, signals, channels, pass_size, signal, supplied)
+    count_fits_timing(steps, signals, channels, pass_size, signal, supplied)
   }
 }
 
@@ -299,7 +299,7 @@ pub proof fn whole_frames_are_enough<Id: Plain>(
       finished(steps, steps.size, supplied) + silence >= supplied
     }
   } by {
-    keeps_time(steps, signals, channels, pass_size, steps.size, supplied)
+    count_fits_timing(steps, signals, channels, pass_size, steps.size, supplied)
 
     // A shortfall would be at least a whole frame.
     multiples.are_apart(finished(steps, steps.size, supplied), silence, supplied, channels)

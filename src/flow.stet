@@ -65,11 +65,11 @@ pub proof fn step_can_run<Id: Plain>(
   claim has_shares(plan.steps[at], rings[..at + 1], faders, rings[at + 1])
   claim ready_count(plan.steps[at], rings[..at + 1]) == finished(plan.steps, at + 1, after)
 
-  keeps_pace(plan, at + 1, before, after)
-  if plan.steps[at] is :stage(stage) { keeps_pace(plan, stage.from.signal, before, after) }
+  pass_fits_timing(plan, at + 1, before, after)
+  if plan.steps[at] is :stage(stage) { pass_fits_timing(plan, stage.from.signal, before, after) }
   if plan.steps[at] is :join(join) {
-    keeps_pace(plan, join.first.signal, before, after)
-    keeps_pace(plan, join.second.signal, before, after)
+    pass_fits_timing(plan, join.first.signal, before, after)
+    pass_fits_timing(plan, join.second.signal, before, after)
   }
 }
 
@@ -84,10 +84,10 @@ pub proof fn output_is_ready<Id: Plain>(plan: Plan<Id>, rings: [Ring], before: I
   claim last.written - last.history <= before - plan.output.silence
   claim after - plan.output.silence <= last.written
 
-  keeps_pace(plan, plan.output.signal, before, after)
+  pass_fits_timing(plan, plan.output.signal, before, after)
 }
 
-proof fn keeps_pace<Id: Plain>(plan: Plan<Id>, signal: Int, before: Int, after: Int) {
+proof fn pass_fits_timing<Id: Plain>(plan: Plan<Id>, signal: Int, before: Int, after: Int) {
   require 0 <= signal <= plan.steps.size, is_pass(plan, before, after)
 
   spec timing = plan.signals[signal].timing
@@ -96,7 +96,7 @@ proof fn keeps_pace<Id: Plain>(plan: Plan<Id>, signal: Int, before: Int, after: 
 
   claim timing.allows(before, had) and timing.allows(after, has) and timing.allows_pass(had, has)
 
-  counts.keeps_to_burst(
+  counts.growth_fits_burst(
     plan.steps, plan.signals, plan.channels, plan.pass_size, signal, before, after,
   )
 }

@@ -21,7 +21,7 @@ pub fn Limit.enforce(self, edit block: [F32], position: Int, source: Ring, input
     identical(block, old block)
   }
 
-  if is_within(block, @peak) { return false }
+  if is_within_peak(block, @peak) { return false }
 
   // Effects that change nothing have to give back the input, however loud or odd that is.
   is_untouched =
@@ -33,7 +33,7 @@ pub fn Limit.enforce(self, edit block: [F32], position: Int, source: Ring, input
 }
 
 // A NaN isn't within any limit, since it fails every comparison.
-simd fn is_within(block: [F32], peak: F32) -> Bool {
+simd fn is_within_peak(block: [F32], peak: F32) -> Bool {
   claim if peak > 0.0 { result == not is_past(block, peak) }
 
   block.all(sample => sample.abs() <= peak)

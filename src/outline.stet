@@ -36,7 +36,9 @@ pub fn outline<Id: Plain>(steps: [Step<Id>], last: Size) -> List<Step<Id>> {
         finished(kept, kept.size, supplied) == finished(steps, end, supplied)
       }
     } by {
-      if end > 0 { keeps_time(kept, steps, start, places, end, supplied) }
+      if end > 0 {
+        copy_finishes_alike(kept, steps, start, places, end, supplied)
+      }
     }
   }
 
@@ -81,12 +83,13 @@ fn with_taps<Id: Plain>(step: Step<Id>, moved: fn(Tap) -> Tap) -> Step<Id> {
 // Whether all that a step reads keeps pace with the input, or with a signal after `start`.
 spec fn needs_only<Id: Plain>(steps: [Step<Id>], step: Step<Id>, start: Int) -> Bool {
   match step {
-    :stage(stage) => is_within(steps, stage.from, start)
-    :join(join) => is_within(steps, join.first, start) and is_within(steps, join.second, start)
+    :stage(stage) => is_paced_after(steps, stage.from, start)
+    :join(join) =>
+      is_paced_after(steps, join.first, start) and is_paced_after(steps, join.second, start)
   }
 }
 
-spec fn is_within<Id: Plain>(steps: [Step<Id>], tap: Tap, start: Int) -> Bool {
+spec fn is_paced_after<Id: Plain>(steps: [Step<Id>], tap: Tap, start: Int) -> Bool {
   pacer_of(steps, tap.signal) == 0 or pacer_of(steps, tap.signal) > start
 }
 
@@ -130,7 +133,7 @@ spec fn is_moved<Id: Plain>(
 }
 
 // So it finishes as many samples there as it does in the plan.
-proof fn keeps_time<Id: Plain>(
+proof fn copy_finishes_alike<Id: Plain>(
   kept: [Step<Id>],
   steps: [Step<Id>],
   start: Size,
@@ -147,16 +150,23 @@ proof fn keeps_time<Id: Plain>(
   // Each source finishes what its pacer does, and that's the input or an earlier step here.
   if steps[signal - 1] is :stage(stage) {
     source = pacer_of(steps, stage.from.signal)
-    counts.keeps_to_pacer(steps, stage.from.signal, supplied)
-    if source > 0 { keeps_time(kept, steps, start, places, source, supplied) }
+    counts.finishes_like_pacer(steps, stage.from.signal, supplied)
+    if source > 0 {
+      copy_finishes_alike(kept, steps, start, places, source, supplied)
+    }
   }
 
   if steps[signal - 1] is :join(join) {
     first = pacer_of(steps, join.first.signal)
     second = pacer_of(steps, join.second.signal)
-    counts.keeps_to_pacer(steps, join.first.signal, supplied)
-    counts.keeps_to_pacer(steps, join.second.signal, supplied)
-    if first > 0 { keeps_time(kept, steps, start, places, first, supplied) }
-    if second > 0 { keeps_time(kept, steps, start, places, second, supplied) }
+    counts.finishes_like_pacer(steps, join.first.signal, supplied)
+    counts.finishes_like_pacer(steps, join.second.signal, supplied)
+    if first > 0 {
+      copy_finishes_alike(kept, steps, start, places, first, supplied)
+    }
+
+    if second > 0 {
+      copy_finishes_alike(kept, steps, start, places, second, supplied)
+    }
   }
 }

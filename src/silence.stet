@@ -63,8 +63,8 @@ pub fn least_silence<Id: Plain>(plan: Plan<Id>, effort: Size) -> Size {
     invariant every signal, wait in waits { wait.silence <= plan.signals[signal].timing.lag }
 
     proof if step is :join(join) {
-      counts.always_keeps_to_pacer(steps, join.first.signal)
-      counts.always_keeps_to_pacer(steps, join.second.signal)
+      counts.always_finishes_like_pacer(steps, join.first.signal)
+      counts.always_finishes_like_pacer(steps, join.second.signal)
     }
 
     end = at + 1
