@@ -78,7 +78,7 @@ fn Adapter.with_passes<Id: Plain + Equal>(
 pub fn Adapter.channels(self) -> Size { @plan.channels }
 
 // How many frames later than the input the output is. It never changes.
-pub fn Adapter.delay(self) -> Size { @plan.delay() }
+pub fn Adapter.delay(self) -> Size { @plan.delay_frames() }
 
 // Replaces a delivery of any number of frames with as many frames of output. `effects` is called
 // with each block that becomes ready and the id of its effect, and changes the block in place.
@@ -119,7 +119,7 @@ pub fn Adapter.process(edit self, edit samples: [F32], effects: fn(Id, edit [F32
       @is_delay_line() and every at in 0..done {
         identical(
           samples[at],
-          heard_at(old @input + old samples, old @input.size + at - @plan.lateness()),
+          heard_at(old @input + old samples, old @input.size + at - @plan.delay_samples()),
         )
       }
     }
@@ -234,7 +234,7 @@ fn Adapter.run_pass(edit self, edit samples: [F32], effects: fn(Id, edit [F32]))
 
   claim if is_plain {
     @is_delay_line() and every at in 0..samples.size {
-      identical(samples[at], heard_at(@input, old @input.size + at - @plan.lateness()))
+      identical(samples[at], heard_at(@input, old @input.size + at - @plan.delay_samples()))
     }
   }
 

@@ -116,8 +116,8 @@ pub fn Plan.new<Id: Plain + Equal>(route: Route<Id>, channels: Int, pass_frames:
 }
 
 // How many frames late the host's output is.
-pub fn Plan.delay(self) -> Size {
-  claim if @never_runs_short() { result * @channels == @lateness() }
+pub fn Plan.delay_frames(self) -> Size {
+  claim if @never_runs_short() { result * @channels == @delay_samples() }
 
   (@signals[@output.signal].timing.shift + @output.silence) / @channels
 }
@@ -183,7 +183,7 @@ fn Plan.add_stage(edit self, id: Id, blocks: Blocks, from: Size) -> Size fails P
     limit = Limit {
       peak,
       source_shift: @add_tap(from, overlap + latency, backlog: size - 1 + latency).silence,
-      input_shift: @add_tap(0, timing.shift, backlog: timing.delay()).silence,
+      input_shift: @add_tap(0, timing.shift, backlog: timing.delay_samples()).silence,
     }
   }
 
@@ -304,7 +304,8 @@ fn Plan.add_join(
 
   // A share waits for as long as its sample takes to get here, and a pass may add more first.
   if share is :fader(at) {
-    @fader_histories[at] = max(@fader_histories[at], checked_samples(timing.delay() + @pass_size))
+    @fader_histories[at] =
+      max(@fader_histories[at], checked_samples(timing.delay_samples() + @pass_size))
   }
 
   join = Join {
@@ -397,7 +398,9 @@ pub spec fn Plan.fits_scratch(self, size: Int) -> Bool {
 }
 
 // How many samples late the host's output is.
-pub spec fn Plan.lateness(self) -> Int { @signals[@output.signal].timing.shift + @output.silence }
+pub spec fn Plan.delay_samples(self) -> Int {
+  @signals[@output.signal].timing.shift + @output.silence
+}
 
 pub spec fn Plan.only_delays(self) -> Bool {
   every at, step in @steps { wiring.only_delays(step, @signals, @signals[at + 1]) }

@@ -44,10 +44,12 @@ pub fn Timing.after_stage(self, hop: Size, shift: Size) -> Timing {
   }
 }
 
-// How late this signal could be played with no gaps.
-pub fn Timing.delay(self) -> Int { @shift + @lag }
+// How many samples late this signal could be played with no gaps.
+pub fn Timing.delay_samples(self) -> Int { @shift + @lag }
 
-pub fn Timing.is_in_range(self) -> Bool { @delay() <= max_samples and @burst <= max_samples }
+pub fn Timing.is_in_range(self) -> Bool {
+  @delay_samples() <= max_samples and @burst <= max_samples
+}
 
 // The silence that this signal needs in front of it, so that it isn't ahead of the other.
 pub fn Timing.silence_to_match(self, other: Timing) -> Size { max(other.shift - @shift, 0) }
@@ -62,13 +64,13 @@ pub fn Timing.joined(self, other: Timing) -> Timing {
 
   // A sound arrives by both paths at once, and no later than it has to.
   claim @shift + mine == result.shift and other.shift + theirs == result.shift
-  claim result.delay() == max(@delay(), other.delay())
+  claim result.delay_samples() == max(@delay_samples(), other.delay_samples())
   claim result.covers_join(self, mine, other, theirs)
 
   shift = max(@shift, other.shift)
   Timing {
     shift,
-    lag: max(@delay(), other.delay()) - shift,
+    lag: max(@delay_samples(), other.delay_samples()) - shift,
     burst: max(@burst, other.burst),
     grain: shared_grain(@grain, shift - @shift, other.grain, shift - other.shift),
   }

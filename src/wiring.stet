@@ -136,7 +136,8 @@ spec fn join_fits(join: Join, signals: [Signal], out: Signal, channels: Int) -> 
       pacer <= max(join.first.signal, join.second.signal) and out.timing == signals[pacer].timing
     } else {
       out.timing.covers_join(first.timing, join.first.silence, second.timing, join.second.silence)
-        and out.timing.delay() == max(first.timing.delay(), second.timing.delay())
+        and out.timing.delay_samples()
+          == max(first.timing.delay_samples(), second.timing.delay_samples())
     })
     and join.shift == out.timing.shift
     and out.draft_size == 0
