@@ -2,7 +2,6 @@
 
 import ./reblock { Adapter, Problem, Route, Switch }
 import ./src/route { is_transparent }
-import ./src/wiring { is_multiple }
 
 // Something that a host does. A change may be one that's refused.
 pub type Action =

@@ -8,13 +8,13 @@ must terminate
 
 import ./src/fader { Fader, are_faders_for, follows_on, new_faders, start_ramp }
 import ./src/flow
-import ./src/sound { all_carry, heard_at }
+import ./src/multiples { is_multiple }
 import ./src/plan { ControlKind, Plan }
 import ./src/ring { Ring, max_position, new_buffer }
 import ./src/route as routes
+import ./src/sound { all_carry, heard_at }
 import ./src/steps
 import ./src/unchanged { changes_nothing }
-import ./src/wiring { is_multiple }
 
 pub type Route<Id: Plain> = routes.Route<Id>
 pub type Blocks = routes.Blocks

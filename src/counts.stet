@@ -1,10 +1,10 @@
 // How many samples each signal has finished, for any number that the host has supplied. It doesn't
 // depend on the deliveries. This is only for proofs, and none of it is compiled.
 
-import ./multiples
+import ./multiples { is_multiple }
 import ./plan { Signal, Step, pacer_of }
 import ./timing { whole_hops }
-import ./wiring { is_multiple, is_wired, leads_to, pacers_fit, reads_before }
+import ./wiring { is_wired, leads_to, pacers_fit, reads_before }
 
 pub spec fn finished<Id: Plain>(steps: [Step<Id>], signal: Int, supplied: Int) -> Int {
   decreases max(signal, 0)

@@ -5,10 +5,9 @@
 // queue, however many there are.
 
 import ./mixing
-import ./multiples
+import ./multiples { is_multiple }
 import ./plan { Plan }
 import ./ring { Ring, max_position }
-import ./wiring { is_multiple }
 
 // How much of a whole control is a join's second path, and how much is all the paths before it.
 // These move evenly in a ramp. The join's own share is a ratio of them, and so it doesn't.

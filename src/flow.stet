@@ -3,10 +3,10 @@
 
 import ./counts { finished }
 import ./fader { Fader, are_faders_for }
+import ./multiples { is_multiple }
 import ./plan { Plan }
 import ./ring { Ring, max_position }
 import ./steps { can_run, has_shares, is_between_blocks, ready_count }
-import ./wiring { is_multiple }
 
 pub spec fn are_rings_for<Id: Plain>(plan: Plan<Id>, rings: [Ring]) -> Bool {
   rings.size == plan.signals.size
@@ -76,7 +76,7 @@ pub proof fn step_can_run<Id: Plain>(
 // At the end of a pass, the last ring has all the samples that the host is owed.
 pub proof fn output_is_ready<Id: Plain>(plan: Plan<Id>, rings: [Ring], before: Int, after: Int) {
   require are_rings_for(plan, rings), plan.never_runs_short()
-  require is_pass(plan, before, after), is_multiple(after, plan.channels)
+  require is_pass(plan, before, after)
   require have_caught_up(plan, rings, 0, rings.size, after)
 
   spec last = rings[plan.output.signal]

@@ -1,7 +1,10 @@
 // Facts about multiples. This is only for proofs, and none of it is compiled.
 
 import ./timing { whole_hops }
-import ./wiring { is_multiple }
+
+pub spec fn is_multiple(count: Int, unit: Int) -> Bool {
+  unit > 0 and count >= 0 and count % unit == 0
+}
 
 pub proof fn pass_on(count: Int, larger: Int, smaller: Int) {
   require is_multiple(count, larger), is_multiple(larger, smaller)

@@ -4,10 +4,11 @@
 import ./counts
 import ./limit { Limit }
 import ./mixing
+import ./multiples { is_multiple }
 import ./route { Blocks, Merge, Problem, Route, Switch, can_total_one, is_transparent }
 import ./silence { default_effort, least_silence }
 import ./timing { Timing, max_samples }
-import ./wiring { is_multiple, is_wired }
+import ./wiring { is_wired }
 
 // A stream of samples, which gets a ring that reaches `history` samples back, and has room for
 // `draft_size` unfinished ones ahead. The history is a multiple of `unit`.

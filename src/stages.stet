@@ -1,12 +1,12 @@
 // Takes a stage through all the blocks that are ready, and puts their results in its ring.
 
 import ./merging { can_merge, overlap_add }
+import ./multiples { is_multiple }
 import ./plan { Stage }
 import ./ring { Ring }
 import ./runner { Runner, can_enforce, is_given_input, is_harmless }
 import ./timing { whole_hops }
 import ./unchanged { changes_nothing, has_passed_on }
-import ./wiring { is_multiple }
 
 // With nothing to merge, the effect can work directly in the next ring, which saves a copy.
 pub fn run_in_place<Id: Plain>(

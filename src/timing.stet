@@ -1,7 +1,6 @@
 // How a signal inside the adapter keeps time with the host.
 
-import ./multiples
-import ./wiring { is_multiple }
+import ./multiples { is_multiple }
 
 // No list can be longer than this. Staying below it also keeps the sums here from overflowing.
 pub const max_samples = 1 << 48

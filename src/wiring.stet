@@ -1,6 +1,7 @@
 // What a plan's steps and rings have to be like for sound to flow through them. This is only for
 // proofs, and none of it is compiled.
 
+import ./multiples { is_multiple }
 import ./plan { Join, Signal, Stage, Step, Tap, pacer_of }
 import ./timing { Timing, max_samples }
 
@@ -158,8 +159,4 @@ pub spec fn only_delays<Id: Plain>(step: Step<Id>, signals: [Signal], out: Signa
       and out.timing.shift == signals[stage.from.signal].timing.shift + stage.from.silence
     :join(join) => join.share is not :added
   }
-}
-
-pub spec fn is_multiple(count: Int, unit: Int) -> Bool {
-  unit > 0 and count >= 0 and count % unit == 0
 }
