@@ -55,6 +55,7 @@ pub spec fn joined_count(join: Join, first: Ring, second: Ring) -> Int {
   min(first.written + join.first.silence, second.written + join.second.silence)
 }
 
+// Whether both sides still have all that's yet to be merged, and `out` has room for it.
 pub spec fn can_run_join(join: Join, first: Ring, second: Ring, out: Ring) -> Bool {
   out.draft_size() == 0
     and first.still_holds(out.written - join.first.silence)
@@ -96,6 +97,7 @@ spec fn follows_fader(
   }
 }
 
+// Whether the join would only take means of samples that are the same.
 pub spec fn join_can_pass_on(join: Join, first: Ring, second: Ring, out: Ring) -> Bool {
   join.share is not :added and every position in out.written..joined_count(join, first, second) {
     identical(

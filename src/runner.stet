@@ -71,6 +71,7 @@ spec fn Runner.can_keep_to_limit<Id: Plain>(self, stage: Stage<Id>, start: Int, 
     }
 }
 
+// Whether the stage's limit, if it has one, allows each sample of a result.
 pub spec fn is_harmless<Id: Plain>(
   stage: Stage<Id>,
   block: [F32],

@@ -46,6 +46,7 @@ pub fn run_in_place<Id: Plain>(
   }
 }
 
+// Overlapping results share samples, so the effect works in `scratch`, and each is then merged.
 pub fn run_overlapping<Id: Plain>(
   stage: Stage<Id>,
   edit runner: Runner,
@@ -87,6 +88,7 @@ pub fn run_overlapping<Id: Plain>(
   }
 }
 
+// Whether the source still has the next block, and `out` has room for its result.
 pub spec fn can_run_stage<Id: Plain>(stage: Stage<Id>, source: Ring, out: Ring) -> Bool {
   stage.from.silence == stage.size - stage.hop
     and source.still_holds(out.written - stage.from.silence)
@@ -102,6 +104,7 @@ pub spec fn stage_is_between_blocks<Id: Plain>(stage: Stage<Id>, out: Ring) -> B
       or (is_multiple(out.head, stage.size) and is_multiple(out.history, stage.size)))
 }
 
+// Whether an unchanged block would only be crossfaded with a draft of the same samples.
 pub spec fn stage_can_pass_on<Id: Plain>(stage: Stage<Id>, source: Ring, out: Ring) -> Bool {
   stage.merge is :crossfade and has_passed_on(out, out, source, stage.from.silence)
 }

@@ -1,5 +1,6 @@
 // Runs a plan's steps while sound is flowing. A step keeps no position of its own, since the count
-// of samples that it has written also says how far it has read.
+// of samples that it has written also says how far it has read. The work is in src/stages.stet and
+// src/joins.stet, and each condition here just picks theirs for the kind of step.
 //
 // `must only panic explicitly` can't use claims in a function that takes `effects`. So those leave
 // their indexes to helpers, whose callers prove what's needed.
