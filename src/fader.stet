@@ -174,6 +174,7 @@ pub proof fn follows_on(
   require middle.has_followed(start, first, channels), end.has_followed(middle, second, channels)
   claim end.has_followed(start, first + second, channels)
 
+  // The first part is whole frames, so the two parts' frames can be counted apart.
   multiples.divide_apart(first, second, channels)
   prove every position in middle.shares.written..end.shares.written {
     (position - start.shares.written) / channels

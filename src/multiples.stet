@@ -27,10 +27,13 @@ pub proof fn leave_less(count: Int, grain: Int, hop: Int, common: Int) {
   claim 0 <= count - whole_hops(count, hop) <= hop - common
   claim is_multiple(whole_hops(count, hop), hop)
 
-  // The count and the end of the next hop are different multiples of `common`.
   pass_on(count, grain, common)
+
+  // Like the count, the end of the next hop is a multiple of `common`.
   pass_on(whole_hops(count, hop), hop, common)
   add_up(whole_hops(count, hop), hop, common)
+
+  // They're different multiples, so they're at least that far apart.
   are_apart(count, 0, whole_hops(count, hop) + hop, common)
 }
 

@@ -159,6 +159,8 @@ proof fn copy_finishes_alike<Id: Plain>(
   if steps[signal - 1] is :join(join) {
     first = pacer_of(steps, join.first.signal)
     second = pacer_of(steps, join.second.signal)
+
+    // The same goes for both sides of a join.
     counts.finishes_like_pacer(steps, join.first.signal, supplied)
     counts.finishes_like_pacer(steps, join.second.signal, supplied)
     if first > 0 {
